@@ -21,13 +21,17 @@ pub fn Stem.new(place: Size, length: Size) -> Stem {
 
 // Takes in a sip at the foot, which lifts everything by one segment.
 pub fn Stem.drink(edit self, sip: Sip) {
-  claim @place == old @place
-  claim @segments == (old @segments)[1..] + [sip]
-  claim @petals == old @petals + measures_in((old @segments)[..1])
+  claim @is_one_sip_on(old self, sip)
   claim @measures() == old @measures() + if sip is none { 0 } else { 1 }
 
   @segments.push(sip)
   if @segments.remove(0) is some(dye) { @petals.push(dye) }
+}
+
+pub spec fn Stem.is_one_sip_on(self, before: Stem, sip: Sip) -> Bool {
+  @place == before.place
+    and @segments == before.segments[1..] + [sip]
+    and @petals == before.petals + measures_in(before.segments[..1])
 }
 
 // How many measures are on their way up.

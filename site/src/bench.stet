@@ -1,0 +1,131 @@
+// The florist's bench: a row of vases, the stems that stand in them, and what a move does.
+import ./dye { Dye }
+import ./stem { Sip, Stem }
+import ./vase { Vase }
+
+// A move names two places on the bench, counting from 0 at the left.
+pub type Move = swap(from: Size, to: Size) | pour(from: Size, into: Size)
+
+pub type Bench {
+  pub readonly vases: List<Vase>,
+  // The stems drink in this order.
+  pub readonly stems: List<Stem>,
+  // How many measures the bench was set up with.
+  pub readonly measures: Int,
+}
+  // Every measure is in a vase, a stem or a petal.
+  claim @measures == @vases.sum(vase => vase.level) + @stems.sum(stem => stem.measures())
+  claim every stem in @stems { stem.place < @vases.size }
+
+pub fn Bench.new(take vases: List<Vase>, take stems: List<Stem>) -> Bench {
+  require stems.all(stem => stem.place < vases.size)
+
+  measures = vases.sum(vase => vase.level) + stems.sum(stem => stem.measures())
+  Bench { vases, stems, measures }
+}
+
+pub fn Bench.allows(self, move: Move) -> Bool { is_possible(@vases, move) }
+
+fn is_possible(vases: [Vase], move: Move) -> Bool {
+  match move {
+    :swap(from, to) => from != to and from < vases.size and to < vases.size
+    :pour(from, into) => from != into
+      and from < vases.size
+      and into < vases.size
+      and vases[from].can_pour_into(vases[into])
+  }
+}
+
+// The vases as a move leaves them, before any stem has drunk.
+pub fn rearranged(vases: [Vase], move: Move) -> List<Vase> {
+  require is_possible(vases, move)
+  claim result.size == vases.size
+  claim result.sum(vase => vase.level) == vases.sum(vase => vase.level)
+  claim if move is :swap(from, to) { result[from] == vases[to] and result[to] == vases[from] }
+  claim every place in 0..vases.size { move.touches(place) or result[place] == vases[place] }
+
+  var moved: List<Vase> = vases
+  match move {
+    :swap(from, to) => moved.swap(from, to)
+    :pour(from, into) => {
+      var giver = moved[from], taker = moved[into]
+      giver.pour_into(edit taker)
+      moved[from] = giver
+      moved[into] = taker
+    }
+  }
+
+  moved
+}
+
+pub fn Move.touches(self, place: Size) -> Bool {
+  match self {
+    :swap(a, b) | :pour(a, b) => place == a or place == b
+  }
+}
+
+// How many of these stems stand at a place.
+pub fn standing_at(stems: [Stem], place: Size) -> Int { stems.count(stem => stem.place == place) }
+
+// How many stems drink from the same vase before this one does. The page shows it on the stem.
+pub fn stems_ahead(stems: [Stem], index: Size) -> Int {
+  standing_at(stems[..index], stems[index].place)
+}
+
+// A stem gets a measure just when its vase has more of them than there are stems ahead of it.
+pub fn sip_for(vases: [Vase], stems: [Stem], index: Size) -> Sip {
+  vase = vases[stems[index].place]
+  if stems_ahead(stems, index) < vase.level { vase.dye } else { none }
+}
+
+// Makes a move, and then has every stem drink. Returns false if the move can't be made.
+pub fn Bench.play(edit self, move: Move) -> Bool {
+  claim result == old @allows(move)
+  claim result or identical(self, old self)
+  claim @measures == old @measures
+  claim if result {
+    have_drunk(rearranged(old @vases, move), old @stems, @vases, @stems)
+  }
+
+  if not @allows(move) { return false }
+  @vases = rearranged(@vases, move)
+  drink_in_turn(edit @vases, edit @stems)
+  true
+}
+
+// What one round of drinking does to the vases and the stems.
+spec fn have_drunk(vases: [Vase], stems: [Stem], vases_after: [Vase], stems_after: [Stem]) -> Bool {
+  vases_after.size == vases.size
+    and stems_after.size == stems.size
+    and (every index in 0..stems.size {
+      stems_after[index].is_one_sip_on(stems[index], sip_for(vases, stems, index))
+    })
+    and (every place in 0..vases.size {
+      is_drawn_down(vases_after[place], vases[place], standing_at(stems, place))
+    })
+}
+
+spec fn is_drawn_down(vase: Vase, before: Vase, drinkers: Int) -> Bool {
+  vase.id == before.id and vase.dye == before.dye and vase.level == max(0, before.level - drinkers)
+}
+
+fn drink_in_turn(edit vases: List<Vase>, edit stems: List<Stem>) {
+  require stems.all(stem => stem.place < vases.size)
+  claim have_drunk(old vases, old stems, vases, stems)
+  claim vases.sum(vase => vase.level) + stems.sum(stem => stem.measures())
+    == old vases.sum(vase => vase.level) + old stems.sum(stem => stem.measures())
+
+  for index in 0..stems.size {
+    sip = vases[stems[index].place].draw()
+    stems[index].drink(sip)
+  }
+}
+
+pub fn Bench.in_vases(self) -> Int { @vases.sum(vase => vase.level) }
+pub fn Bench.in_stems(self) -> Int { @stems.sum(stem => stem.climbing()) }
+pub fn Bench.in_petals(self) -> Int { @stems.sum(stem => stem.petals.size) }
+
+// The three figures that the page shows account for every measure.
+pub proof fn tally_adds_up(bench: Bench) {
+  claim bench.in_vases() + bench.in_stems() + bench.in_petals() == bench.measures
+}
