@@ -1,0 +1,81 @@
+// What a bloom shows of the dye that has reached it, and what it's about to show.
+import ./dye { Dye }
+import ./stem { Stem, measures_in }
+
+pub const ring_count = 3
+
+// The colors of a bloom's rings from the edge to the heart, which is the order they arrived in.
+pub type Rings = [Dye; ring_count]
+
+pub const white: Rings = [:clear, :clear, :clear]
+
+// A new color opens at the heart, and pushes the others one ring outward.
+pub fn after_arrival(rings: Rings, dye: Dye) -> Rings { [rings[1], rings[2], dye] }
+
+// A bloom shows the last three measures to arrive, and is white where there aren't yet that many.
+pub spec fn shows(rings: Rings, petals: [Dye]) -> Bool {
+  rings[0] == arrived(petals, 3)
+    and rings[1] == arrived(petals, 2)
+    and rings[2] == arrived(petals, 1)
+}
+
+spec fn arrived(petals: [Dye], ago: Int) -> Dye {
+  if 1 <= ago <= petals.size { petals[petals.size - ago] } else { :clear }
+}
+
+pub fn rings_of(petals: [Dye]) -> Rings {
+  claim shows(result, petals)
+
+  match petals {
+    [] => white
+    [heart] => [:clear, :clear, heart]
+    [middle, heart] => [:clear, middle, heart]
+    [.., edge, middle, heart] => [edge, middle, heart]
+  }
+}
+
+// The older measures, which have been pushed past the outer ring and show as flecks on its frill.
+pub fn flecks_of(petals: [Dye]) -> [Dye] { petals[..max(0, petals.size - ring_count)] }
+
+// What a stem's bloom will show some moves from now. No move can change that, as long as there are
+// no more of them than the stem has segments.
+pub fn rings_after(stem: Stem, moves: Size) -> Rings {
+  require moves <= stem.segments.size
+  claim shows(result, stem.petals + measures_in(stem.segments[..moves]))
+
+  var rings = rings_of(stem.petals)
+  for sip in stem.segments[..moves] {
+    if sip is some(dye) { rings = after_arrival(rings, dye) }
+  }
+
+  rings
+}
+
+// How many of the wanted rings, counting from the edge, are the last things that a stem has drunk.
+pub fn rings_begun(stem: Stem, wanted: Rings) -> Int {
+  coming = rings_after(stem, stem.segments.size)
+  for count in reverse 1..=ring_count {
+    if coming[ring_count - count..] == wanted[..count] { return count }
+  }
+
+  0
+}
+
+expect rings_of([:red]) == [:clear, :clear, :red]
+expect rings_of([:red, :blue, :green, :yellow]) == [:blue, :green, :yellow]
+expect flecks_of([:red, :blue, :green, :yellow]) == [:red]
+
+test "air in the stem doesn't push the rings outward" {
+  stem = Stem { place: 0, segments: [some(:blue), none, some(:green)], petals: [:red] }
+  expect rings_after(stem, 1) == [:clear, :red, :blue]
+  expect rings_after(stem, 2) == [:clear, :red, :blue]
+  expect rings_after(stem, 3) == [:red, :blue, :green]
+}
+
+test "a pattern is begun by the last things drunk, even if they're still climbing" {
+  stem = Stem { place: 0, segments: [some(:blue), some(:green)], petals: [:red] }
+  expect rings_begun(stem, [:red, :blue, :green]) == 3
+  expect rings_begun(stem, [:blue, :green, :red]) == 2
+  expect rings_begun(stem, [:green, :green, :green]) == 1
+  expect rings_begun(stem, [:red, :blue, :blue]) == 0
+}

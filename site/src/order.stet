@@ -1,0 +1,99 @@
+// A florist's order: the blooms that are wanted, and the bench that they're to be dyed on.
+import ./bench { Bench }
+import ./bloom { Rings, rings_after, rings_of }
+import ./dye { Dye }
+import ./stem { Stem }
+import ./vase { Level, Vase }
+
+pub type Length = Size where it >= 1
+
+// Where one part of a flower's stem stands, and the rings that its petals should end up with.
+pub data Part { place: Size, wanted: Rings }
+
+// A flower has one part, or two if its stem is split. Then each part dyes its own side of the
+// bloom.
+pub data Flower { length: Length, parts: List<Part> } where 1 <= parts.size <= 2
+
+pub data Order {
+  vases: List<(Dye, Level)>,
+  // From left to right, which is the order that they drink in.
+  flowers: List<Flower>,
+}
+
+pub fn Order.opening_bench(self) -> Bench {
+  var vases = List<Vase>(), stems = List<Stem>()
+  for id, (dye, level) in @vases { vases.push(Vase { id, dye, level }) }
+  for flower in @flowers {
+    for part in flower.parts { stems.push(Stem(part.place, flower.length)) }
+  }
+
+  Bench(vases, stems)
+}
+
+// The rings that are wanted of each stem, in the bench's order.
+pub fn Order.wanted(self) -> List<Rings> {
+  @flowers.flat_map(flower => flower.parts.map(part => part.wanted))
+}
+
+// Where a flower's stems are in the bench's list.
+pub fn Order.stem_span(self, flower: Size) -> (Size, Size) {
+  first = @flowers[..flower].sum(earlier => earlier.parts.size)
+  (first, first + @flowers[flower].parts.size)
+}
+
+// An order is filled when every bloom is right at the same time.
+pub fn is_filled(stems: [Stem], wanted: [Rings]) -> Bool {
+  require stems.size == wanted.size
+  claim result == every index in 0..stems.size { rings_of(stems[index].petals) == wanted[index] }
+
+  for index, stem in stems {
+    if rings_of(stem.petals) != wanted[index] { return false }
+  }
+
+  true
+}
+
+// How soon these stems will all be right together, if what's already in them makes that certain.
+pub fn moves_until_right(stems: [Stem], wanted: [Rings]) -> Int? {
+  shortest = try stems.map(stem => stem.segments.size).min()
+  for moves in 0..=shortest {
+    if are_right_after(stems, wanted, moves) { return moves }
+  }
+
+  none
+}
+
+fn are_right_after(stems: [Stem], wanted: [Rings], moves: Size) -> Bool {
+  for index, stem in stems {
+    if rings_after(stem, moves) != wanted[index] { return false }
+  }
+
+  true
+}
+
+// These write an order briefly, with a letter for each dye.
+
+// "R5 -- B2" is five measures of red, an empty vase and two of blue.
+pub fn vases_of(text: Str) -> List<(Dye, Level)> {
+  text.words().list().map(word => {
+    if word == "--" { return (Dye.clear, Level(0)) }
+    (dye_of(word[..1]), Level(word[1..].to_int() else panic("a level is a number")))
+  })
+}
+
+pub fn whole(length: Length, place: Size, wanted: Str) -> Flower {
+  Flower { length, parts: [part_of(place, wanted)] }
+}
+
+// The right half stands in the next place along from the left.
+pub fn split(length: Length, place: Size, left: Str, right: Str) -> Flower {
+  Flower { length, parts: [part_of(place, left), part_of(place + 1, right)] }
+}
+
+fn part_of(place: Size, letters: Str) -> Part {
+  Part { place, wanted: [dye_of(letters[0..1]), dye_of(letters[1..2]), dye_of(letters[2..3])] }
+}
+
+fn dye_of(letter: Str) -> Dye {
+  Dye.all.first_where(dye => dye.letter == letter) else panic("no dye has that letter")
+}
