@@ -1,0 +1,102 @@
+// Where everything is in the picture of the bench. The bench's top is at y = 0, and up is negative.
+import ./bench { standing_at, stems_ahead }
+import ./carnation { bloom_radius }
+import ./order { Order }
+
+pub const place_width = 150.0
+pub const vase_height = 128.0
+pub const ticket_width = 144.0
+
+const segment_height = 48.0
+const lowest_segment_y = -vase_height - 24.0
+const flower_spacing = ticket_width + 8.0
+const room_for_tickets = 150.0
+
+pub data Point { x: F64, y: F64 }
+
+// A stem rises straight out of its vase at `foot_x`, and then curves over to its bloom at `top`.
+pub data Course { foot_x: F64, top: Point, length: Size }
+
+pub data Layout { width: F64, height: F64, blooms: List<Point>, courses: List<Course> }
+
+pub fn place_x(place: Size) -> F64 { (F64(place) + 0.5) * place_width }
+
+pub fn Layout.new(order: Order) -> Layout {
+  width = F64(order.vases.size) * place_width
+  feet = feet_of(order)
+  centers = spread_out(centers_over(order, feet), width)
+  var blooms = List<Point>(), courses = List<Course>()
+  for index, flower in order.flowers {
+    bloom = Point { x: centers[index], y: bloom_y(flower.length) }
+    blooms.push(bloom)
+    for side in 0..flower.parts.size {
+      top = Point { x: bloom.x + fanned(side, flower.parts.size, 12.0), y: bloom.y + bloom_radius }
+      courses.push(Course { foot_x: feet[courses.size], top, length: flower.length })
+    }
+  }
+
+  tallest = order.flowers.map(flower => flower.length).max() else 1
+  Layout {
+    width,
+    height: bloom_radius + room_for_tickets - bloom_y(max(tallest, 2)),
+    blooms,
+    courses,
+  }
+}
+
+fn bloom_y(length: Size) -> F64 {
+  lowest_segment_y - F64(length) * segment_height - bloom_radius
+}
+
+// How far from their middle one of `count` things is, when they're `gap` apart.
+fn fanned(index: Int, count: Int, gap: F64) -> F64 { (F64(index) - F64(count - 1) / 2.0) * gap }
+
+fn feet_of(order: Order) -> List<F64> {
+  stems = order.opening_bench().stems
+  List.filled_by(stems.size, index => {
+    place = stems[index].place
+    place_x(place) + fanned(stems_ahead(stems, index), standing_at(stems, place), 32.0)
+  })
+}
+
+fn centers_over(order: Order, feet: [F64]) -> List<F64> {
+  List.filled_by(order.flowers.size, flower => {
+    (first, end) = order.stem_span(flower)
+    (feet[first] + feet[end - 1]) / 2.0
+  })
+}
+
+// Nudges neighbors apart until their tickets don't overlap, and keeps them inside the picture.
+fn spread_out(take centers: List<F64>, width: F64) -> List<F64> {
+  for _ in 0..30 {
+    for right in 1..centers.size {
+      overlap = max(0.0, flower_spacing - (centers[right] - centers[right - 1]))
+      centers[right - 1] -= overlap / 2.0
+      centers[right] += overlap / 2.0
+    }
+
+    for edit x in centers {
+      x = x.clamp(flower_spacing / 2.0, width - flower_spacing / 2.0)
+    }
+  }
+
+  centers
+}
+
+// The middle of a segment, counting from 1 at the foot. Step 0 is down in the water, and the step
+// after the last is inside the bloom.
+pub fn Course.at_step(self, step: Int) -> Point {
+  if step < 1 { return Point { x: @foot_x, y: -24.0 } }
+  if step > @length { return Point { x: @top.x, y: @top.y - bloom_radius / 2.0 } }
+
+  y = lowest_segment_y - F64(step - 1) * segment_height
+  rise = (y + vase_height) / (@top.y + vase_height)
+  Point { x: @foot_x + (@top.x - @foot_x) * rise * rise * (3.0 - 2.0 * rise), y }
+}
+
+// With its control points a third of the way from each end, the curve is the one in `at_step`.
+pub fn Course.path(self) -> Text {
+  third = (@top.y + vase_height) / 3.0
+  "M{@foot_x} -12V{-vase_height}"
+    + "C{@foot_x} {third - vase_height} {@top.x} {@top.y - third} {@top.x} {@top.y}v-20"
+}
