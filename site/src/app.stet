@@ -1,8 +1,14 @@
-import ./catalog { order_book }
-import ./scene { Scene }
+import ./panel { Brief, Controls }
+import ./play
+import ./stage { Stage }
 
 view Page() {
-  order = order_book[10].order
-
-  <main style.width="40rem"><Scene order={order} bench={order.opening_bench()}/></main>
+  <div class="shop dark">
+    <header><h1>"Carnations " <em>"Drinking Dye"</em></h1></header>
+    <main>
+      <Brief puzzle={play.game.puzzle}/>
+      <Stage/>
+      <aside><Controls/></aside>
+    </main>
+  </div>
 }

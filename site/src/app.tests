@@ -1,8 +1,55 @@
-import test_tabs { css, open_tab }
+import test_tabs { css, open_tab, wait }
+import ./player { climbing, moves_made, pour, rings, status, swap, vases }
 
-test "the bench is drawn with its vases, and white flowers" with test_tabs {
+with test_tabs
+
+test "the first order can be filled as its tip says" {
   tab = open_tab("/")
-  expect tab.texts(css(".vase text")) == ["4 clear", "5 red", "5 blue", "4 yellow"]
-  expect tab.count(css(".bloom .petal")) == tab.count(css(".bloom .petal[data-dye=clear]"))
-  expect tab.texts(css(".turn")) == ["1st", "2nd"]
+  expect vases(tab) == "5 red, 5 clear, 5 clear" and rings(tab, "#bloom-1", "left") == "CCC"
+  swap(tab, 1, 2)
+  expect vases(tab) == "5 clear, 4 red, 5 clear" and climbing(tab, 1) == "R"
+  expect rings(tab, "#bloom-1", "left") == "CCC" and moves_made(tab) == "1 move"
+  swap(tab, 1, 3)
+  expect rings(tab, "#bloom-1", "left") == "CCR"
+  swap(tab, 1, 3)
+  expect status(tab) == "It's all on its way up. Any move will finish the order."
+  swap(tab, 1, 3)
+  expect rings(tab, "#bloom-1", "left") == "RRR" and rings(tab, "#bloom-1", "right") == "RRR"
+  expect status(tab) == "The order is filled." and tab.is_disabled("Vase 1")
+}
+
+test "a second click puts a vase down, and a click on another vase swaps them" {
+  tab = open_tab("/")
+  tab.click("Vase 1")
+  expect status(tab) == "Holding 5 red. Swap it with another vase, or pour it in."
+  tab.click("Vase 1")
+  expect status(tab) == "Pick up a vase." and moves_made(tab) == "0 moves"
+  tab.click("Vase 1")
+  tab.click("Vase 3")
+  wait(2s)
+  expect vases(tab) == "5 clear, 4 clear, 5 red"
+}
+
+test "a pour stops at the brim, and a full vase takes no more" {
+  tab = open_tab("/")
+  pour(tab, 1, 3)
+  expect vases(tab) == "2 red, 4 clear, 8 red"
+  tab.click("Vase 1")
+  expect tab.is_disabled("Pour into vase 3") and not tab.is_disabled("Pour into vase 2")
+}
+
+test "Undo puts everything back, and Redo replays what Start over took back" {
+  tab = open_tab("/")
+  expect tab.is_disabled("Undo") and tab.is_disabled("Redo") and tab.is_disabled("Start over")
+  swap(tab, 1, 2)
+  pour(tab, 1, 2)
+  tab.click("Vase 3")
+  tab.click("Undo")
+  expect vases(tab) == "5 clear, 4 red, 5 clear" and rings(tab, "#bloom-1", "left") == "CCC"
+  expect status(tab) == "Pick up a vase." and moves_made(tab) == "1 move"
+  tab.click("Start over")
+  expect vases(tab) == "5 red, 5 clear, 5 clear" and climbing(tab, 1) == "."
+  tab.click("Redo")
+  tab.click("Redo")
+  expect vases(tab) == "1 clear, 7 red, 5 clear" and moves_made(tab) == "2 moves"
 }

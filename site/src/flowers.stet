@@ -6,8 +6,8 @@ import ./dye { Dye }
 import ./layout { Course, Point, vase_height }
 import ./stem { Stem }
 
-pub view StemPicture(stem: Stem, course: Course, moves_made: Int) {
-  <g class="stem">
+pub view StemPicture(number: Int, stem: Stem, course: Course, moves_made: Int) {
+  <g class="stem" data-stem={number}>
     <path class="stalk" d={course.path()}/>
     <path class="sheen" d={course.path()}/>
     for step in 1..=course.length {
@@ -52,11 +52,11 @@ table ordinal(number: Int) -> Text {
 }
 
 // `stems` is the flower's one stem, or the two halves of it.
-pub view BloomPicture(stems: [Stem], center: Point) {
+pub view BloomPicture(number: Int, stems: [Stem], center: Point) {
   left = stems[0].petals
   right = stems[stems.size - 1].petals
 
-  <g class="bloom" transform="translate({center.x} {center.y})">
+  <g id="bloom-{number}" transform="translate({center.x} {center.y})">
     <g transform="translate(0 {bloom_radius})">
       <path class="leaf" d="M0 16C-14 14-30 16-46 2C-28 6-14 2 0 8Z"/>
       <path class="leaf" d="M0 16C14 14 30 16 46 2C28 6 14 2 0 8Z"/>

@@ -11,5 +11,8 @@
 .water.gone { opacity: 0; }
 .water .surface { fill: rgb(255 255 255 / 0.45); }
 
-.label rect { fill: var(--paper); }
-.label text { fill: var(--ink); font-size: 14.5px; font-weight: 600; }
+.label { fill: var(--paper); font-size: 16px; font-weight: 600; }
+
+@media (width < 560px) {
+  .label { font-size: 22px; }
+}

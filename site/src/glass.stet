@@ -35,10 +35,7 @@ pub view Glass(vase: Vase) {
   <path class="shine" d="M-38-84C-44-66-44-48-39-32"/>
   <path class="edge" d={outline}/>
   <path class="edge" d="M-47 {-vase_height}H47"/>
-  <g class="label" transform="translate(0 16)">
-    <rect x="-39" y="-11" width="78" height="22" rx="11"/>
-    <text>{describe(vase)}</text>
-  </g>
+  <text class="label" y="18">{describe(vase)}</text>
 }
 
 // The page draws this once, inside the <defs> of an <svg>.

@@ -1,0 +1,47 @@
+.places { position: absolute; inset: auto 0 0; display: flex; }
+
+/* A place is as tall as a vase, and its moves hang below it on the front of the counter. */
+.place { position: relative; flex: 1; aspect-ratio: 150 / 134; container-type: inline-size; }
+
+.grip {
+  position: absolute;
+  inset: 0 6% -20%;
+  height: auto;
+  padding: 0;
+  border: 0;
+  border-radius: 16px;
+  background: none;
+  box-shadow: none;
+  cursor: grab;
+}
+
+.grip:disabled { cursor: default; }
+
+.moves {
+  position: absolute;
+  inset: 124% 4px auto;
+  display: flex;
+  justify-content: center;
+  gap: 4px;
+}
+
+.number { padding-top: 0.3rem; color: #d9b48c; font: 700 1.1rem var(--font-heading); }
+
+.move {
+  flex: 0 1 4.2rem;
+  min-height: 2.2rem;
+  padding: 0;
+  border: 0;
+  border-radius: 0.55rem;
+  background: var(--paper);
+  color: var(--ink);
+  font-weight: 600;
+}
+
+.move:hover:enabled { background: var(--gold); }
+.move:disabled { opacity: 0.3; }
+
+@container (width < 100px) {
+  .moves { flex-direction: column; }
+  .move { flex: none; }
+}

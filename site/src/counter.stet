@@ -1,0 +1,52 @@
+// The controls that lie over the picture: a button on each vase, and its moves on the counter
+// below.
+import ./bench { Bench, Move }
+import ./glass { describe }
+import ./play
+
+pub view Counter(bench: Bench) {
+  <div class="places" role="group" aria-label="Vases">
+    for place in 0..bench.vases.size { <Place bench={bench} place={place}/> }
+  </div>
+}
+
+view Place(bench: Bench, place: Size) {
+  <div class="place">
+    <button
+      id="vase-{place}"
+      class="grip"
+      aria-label="Vase {place + 1}"
+      aria-description={describe(bench.vases[place])}
+      aria-pressed={play.held == place}
+      disabled={play.is_won}
+      on.click={play.choose(place)}
+    ></button>
+    <div class="moves">
+      if play.held is some(from) and from != place {
+        <MoveButton move={:swap(from, place)} label="Swap with vase {place + 1}" to={place}>
+          "Swap"
+        </MoveButton>
+        <MoveButton move={:pour(from, place)} label="Pour into vase {place + 1}" to={place}>
+          "Pour"
+        </MoveButton>
+      } else {
+        <span class="number" aria-hidden="true">{place + 1}</span>
+      }
+    </div>
+  </div>
+}
+
+view MoveButton(move: Move, label: Str, to: Size, children: view()) {
+  <button
+    class="move"
+    aria-label={label}
+    disabled={not play.game.bench.allows(move)}
+    on.click={
+      play.make(move)
+      // This button is about to go, so the focus follows the vase.
+      Window.focus("vase-{to}")
+    }
+  >
+    children()
+  </button>
+}

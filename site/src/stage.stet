@@ -1,0 +1,23 @@
+// The shop's wall and counter, with the picture of the bench standing on it.
+import ./counter { Counter }
+import ./layout { Layout }
+import ./play
+import ./scene { Scene }
+import ./wording
+
+pub view Stage() {
+  live order = play.game.puzzle.order
+  live layout = Layout(@order)
+
+  <section class="stage" aria-label="The bench">
+    <div class="wall">
+      <div class="picture" style.--shape={@layout.width / @layout.height}>
+        <Scene order={@order} layout={@layout}/>
+        <Counter bench={play.game.bench}/>
+      </div>
+    </div>
+    <div class="counter">
+      <p role="status">{wording.status(play.game, play.held)}</p>
+    </div>
+  </section>
+}
