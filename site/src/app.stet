@@ -1,5 +1,7 @@
+import widgets/tooltips
 import ./panel { Brief, Controls }
 import ./play
+import ./reference { Mixtures, Tally }
 import ./stage { Stage }
 
 view Page() {
@@ -8,7 +10,8 @@ view Page() {
     <main>
       <Brief puzzle={play.game.puzzle}/>
       <Stage/>
-      <aside><Controls/></aside>
+      <aside><Controls/><Tally bench={play.game.bench}/><Mixtures/></aside>
     </main>
+    <tooltips.Tooltips/>
   </div>
 }

@@ -53,3 +53,34 @@ test "Undo puts everything back, and Redo replays what Start over took back" {
   tab.click("Redo")
   expect vases(tab) == "1 clear, 7 red, 5 clear" and moves_made(tab) == "2 moves"
 }
+
+test "the ticket ticks off each color as it's drunk, and counts down to the bloom" {
+  tab = open_tab("/")
+  expect rings(tab, "#ticket-1", "left") == "RRR" and tab.count(css(".ticked")) == 0
+  swap(tab, 1, 2)
+  swap(tab, 1, 3)
+  expect tab.count(css(".ticked")) == 2 and tab.texts(css(".caption")) == ["Wanted"]
+  swap(tab, 1, 2)
+  expect tab.count(css(".ticked")) == 0
+  tab.click("Undo")
+  swap(tab, 1, 3)
+  expect tab.count(css(".ticked")) == 3 and tab.texts(css(".caption")) == ["Ready in 1"]
+  swap(tab, 1, 2)
+  expect tab.count(css(".ticked")) == 3 and tab.texts(css(".caption")) == ["Ready"]
+}
+
+test "every measure is counted, and one that's pushed past the outer ring shows as a fleck" {
+  tab = open_tab("/")
+  swap(tab, 1, 2)
+  for _ in 0..4 { swap(tab, 1, 2) }
+
+  expect tab.texts(css(".tally h3")) == ["Where the 15 measures are"]
+  expect tab.texts(css(".tally li")) == ["10 in vases", "1 in stems", "4 in petals"]
+  expect rings(tab, "#bloom-1", "left") == "CRC"
+  expect tab.count(css(".fleck")) == 1 and tab.attribute(css(".fleck"), "data-dye") == "red"
+}
+
+test "the chart of mixtures is right" {
+  expect open_tab("/").texts(css(".mixtures li")).map(text => text.replace(" ", ""))
+    == ["R+Y=O", "Y+B=G", "R+B=V", "O+B=M"]
+}

@@ -10,7 +10,7 @@ pub const ticket_width = 144.0
 const segment_height = 48.0
 const lowest_segment_y = -vase_height - 24.0
 const flower_spacing = ticket_width + 8.0
-const room_for_tickets = 150.0
+const room_for_tickets = 156.0
 
 pub data Point { x: F64, y: F64 }
 
