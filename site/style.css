@@ -6,6 +6,8 @@
 :root {
   color-scheme: dark;
   --background: #0e1f1b;
+  --popover: #132b25;
+  --card: #132b25;
   --paper: #f7efdd;
   --ink: #33291f;
   --gold: #f2cb6e;

@@ -15,7 +15,8 @@ test "the first order can be filled as its tip says" {
   expect status(tab) == "It's all on its way up. Any move will finish the order."
   swap(tab, 1, 3)
   expect rings(tab, "#bloom-1", "left") == "RRR" and rings(tab, "#bloom-1", "right") == "RRR"
-  expect status(tab) == "The order is filled." and tab.is_disabled("Vase 1")
+  expect status(tab) == "Filled in 4 moves. It can't be done in fewer."
+  expect tab.is_disabled("Vase 1")
 }
 
 test "a second click puts a vase down, and a click on another vase swaps them" {

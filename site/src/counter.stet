@@ -29,7 +29,7 @@ view Place(bench: Bench, place: Size) {
         <MoveButton move={:pour(from, place)} label="Pour into vase {place + 1}" to={place}>
           "Pour"
         </MoveButton>
-      } else {
+      } else if not play.is_won {
         <span class="number" aria-hidden="true">{place + 1}</span>
       }
     </div>

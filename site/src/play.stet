@@ -1,8 +1,9 @@
 // The game that's being played, and what the player has in hand.
 import extra/undo
 import ./bench { Move }
-import ./catalog { Puzzle, order_book }
+import ./catalog { order_book }
 import ./game { Game }
+import ./shop
 
 pub var game = Game(order_book[0])
 pub var history = undo.History<Game>.new()
@@ -12,7 +13,10 @@ pub var held: Size? = none
 
 pub live is_won = @game.is_won()
 
-pub fn open(puzzle: Puzzle) {
+task follow_address {
+  restart on shop.asked_for
+
+  puzzle = shop.find_puzzle() else return
   @game = Game(puzzle)
   @history.clear()
   put_down()
@@ -34,6 +38,7 @@ pub fn make(move: Move) {
   before = copy @game
   if not @game.play(move) { return }
   @history.record(before)
+  if @is_won { shop.record(@game.puzzle.customer, @game.moves.size) }
   put_down()
 }
 

@@ -48,3 +48,11 @@ pub fn rings(tab: BrowserTab, inside: Str, side: Str) -> Text {
     })
     .join("")
 }
+
+// Fills the first order, after wasting some moves.
+pub fn fill_first_order(tab: BrowserTab, wasted: Int = 0) {
+  for _ in 0..wasted { swap(tab, 2, 3) }
+
+  swap(tab, 1, 2)
+  for _ in 0..3 { swap(tab, 1, 3) }
+}

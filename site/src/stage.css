@@ -13,6 +13,7 @@
 .picture { position: relative; width: min(100cqw - 0.5rem, 100cqh * var(--shape), 680px * var(--shape)); }
 
 .counter {
+  position: relative;
   display: grid;
   place-items: center;
   height: 8.2rem;

@@ -1,5 +1,6 @@
 // The shop's wall and counter, with the picture of the bench standing on it.
 import ./counter { Counter }
+import ./finish { Finish }
 import ./layout { Layout }
 import ./play
 import ./scene { Scene }
@@ -17,6 +18,7 @@ pub view Stage() {
       </div>
     </div>
     <div class="counter">
+      if play.is_won { <Finish game={play.game}/> }
       <p role="status">{wording.status(play.game, play.held)}</p>
     </div>
   </section>

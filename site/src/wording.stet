@@ -10,7 +10,9 @@ pub fn status(game: Game, held: Size?) -> Text {
   }
 
   match game.outlook() {
-    :won => "The order is filled."
+    :won if game.moves.size <= game.puzzle.par =>
+      "Filled in {game.moves.size} moves. It can't be done in fewer."
+    :won => "Filled in {game.moves.size} moves. It can be done in {game.puzzle.par}."
     :certain(1) => "It's all on its way up. Any move will finish the order."
     :certain(moves) => "It's all on its way up. Any {moves} moves will finish the order."
     :dry => "Every drop has been drunk. Undo some moves, or start over."

@@ -1,0 +1,72 @@
+import test_tabs { BrowserTab, css, open_tab }
+import ./player { fill_first_order, moves_made, swap, status, vases }
+
+with test_tabs
+
+fn title(tab: BrowserTab) -> Text { tab.texts(css(".brief h2")).join("") }
+
+fn first_results(tab: BrowserTab) -> List<Text> {
+  tab.click("Order book")
+  results = tab.texts(css(".entry small"))
+  tab.click("Close")
+  results[..2]
+}
+
+test "a filled order leads to the next, which starts afresh" {
+  tab = open_tab("/")
+  fill_first_order(tab)
+  expect tab.texts(css(".rating")) == ["★★★"]
+  tab.click("Next order")
+  expect title(tab) == "Rhubarb and Custard" and vases(tab) == "4 red, 5 clear, 4 yellow"
+  expect moves_made(tab) == "0 moves" and tab.is_disabled("Undo")
+  tab.back()
+  expect title(tab) == "First Blush"
+}
+
+test "the best result is kept, and a new visit begins at the first order that's unfilled" {
+  tab = open_tab("/")
+  expect first_results(tab) == ["Par 4", "Par 5"]
+  fill_first_order(tab, wasted: 1)
+  expect status(tab) == "Filled in 5 moves. It can be done in 4."
+  tab.click("Start over")
+  fill_first_order(tab, wasted: 3)
+  expect tab.texts(css(".rating")) == ["★☆☆"]
+
+  other = open_tab("/")
+  expect title(other) == "Rhubarb and Custard"
+  expect first_results(other) == ["★★☆ 5 moves", "Par 5"]
+}
+
+test "two tabs keep each other's results" {
+  (one, other) = (open_tab("/?order=1"), open_tab("/?order=2"))
+  swap(other, 1, 2)
+  fill_first_order(one)
+  for (from, to) in [(2, 3), (2, 3), (1, 3), (1, 3)] { swap(other, from, to) }
+
+  expect first_results(one) == ["★★★ 4 moves", "★★★ 5 moves"]
+}
+
+test "the book opens any order, and choosing the one in hand doesn't restart it" {
+  tab = open_tab("/")
+  swap(tab, 1, 2)
+  tab.click("Order book")
+  tab.click(css(".title", text: "1. First Blush"))
+  expect moves_made(tab) == "1 move"
+  tab.click("Vase 3")
+  tab.click("Order book")
+  tab.click(css(".title", text: "15. The Wedding"))
+  expect title(tab) == "The Wedding" and status(tab) == "Pick up a vase."
+}
+
+test "a walk-in's address gives a friend the same bench" {
+  tab = open_tab("/")
+  tab.click("Order book")
+  tab.click("Serve a walk-in")
+  friend = open_tab(tab.address(), browser: "friend")
+  expect title(friend) == "Off the Street" and vases(friend) == vases(tab)
+}
+
+test "an address that names no order opens the first" {
+  tab = open_tab(each("/?order=0", "/?order=16", "/?order=rose", "/?walk-in="))
+  expect title(tab) == "First Blush" and tab.address() == "/?order=1"
+}
