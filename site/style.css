@@ -24,3 +24,7 @@
 [data-dye="mud"] { --dye: #82603f; --on-dye: #fff; }
 
 svg text { text-anchor: middle; dominant-baseline: central; }
+
+@media (prefers-reduced-motion: reduce) {
+  * { animation: none !important; transition: none !important; }
+}

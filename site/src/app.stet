@@ -19,7 +19,7 @@ view Page() {
     <main>
       <Brief puzzle={play.game.puzzle}/>
       <Stage key={play.game.puzzle.customer}/>
-      <aside><Controls/><Tally bench={play.game.bench}/><Mixtures/></aside>
+      <aside><Controls/><Tally bench={play.shown.bench}/><Mixtures/></aside>
     </main>
     if @is_book_open { <OrderBook on.close={@is_book_open = false}/> }
     <tooltips.Tooltips/>

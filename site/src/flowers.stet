@@ -4,9 +4,9 @@ import ./bloom { flecks_of, rings_of }
 import ./carnation { Carnation, Flecks, bloom_radius }
 import ./dye { Dye }
 import ./layout { Course, Point, vase_height }
-import ./stem { Stem }
+import ./stem { Sip, Stem }
 
-pub view StemPicture(number: Int, stem: Stem, course: Course, moves_made: Int) {
+pub view StemPicture(number: Int, stem: Stem, course: Course, moves_made: Int, arriving: Sip) {
   <g class="stem" data-stem={number}>
     <path class="stalk" d={course.path()}/>
     <path class="sheen" d={course.path()}/>
@@ -14,15 +14,14 @@ pub view StemPicture(number: Int, stem: Stem, course: Course, moves_made: Int) {
       at = course.at_step(step)
       <circle class="segment" cx={at.x} cy={at.y} r="14"/>
     }
-    // A measure's key is the move that it was drunk on, so it slides from one segment to the next.
-    for index, sip in stem.segments key moves_made + index {
-      step = course.length - index
+    // A measure's key follows the move that it was drunk on, so it slides from segment to segment.
+    // There's an extra step at each end, for it to slide in from and out to.
+    for index, sip in [arriving] + stem.segments + [none] key moves_made + index {
+      step = course.length + 1 - index
       at = course.at_step(step)
-      if sip is some(dye) {
-        <g class="measure" data-step={step} style.translate="{at.x}px {at.y}px">
-          <Bead dye={dye}/>
-        </g>
-      }
+      <g class="measure" data-step={step} style.translate="{at.x}px {at.y}px">
+        if sip is some(dye) { <Bead dye={dye}/> }
+      </g>
     }
   </g>
 }

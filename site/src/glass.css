@@ -5,13 +5,14 @@
 .mark { stroke: rgb(255 255 255 / 0.55); stroke-width: 1.5; }
 .shine { stroke: rgb(255 255 255 / 0.45); stroke-width: 4; }
 
-.water { opacity: 0.84; transition: translate 0.45s ease-in-out, opacity 0.45s; }
+.water { opacity: 0.84; transition: translate 0.5s ease-in-out, rotate 0.38s ease-in-out, opacity 0.45s; }
 .water rect { fill: var(--dye); transition: fill 0.45s; }
 .water[data-dye="clear"] { --dye: #cfe9ee; opacity: 0.42; }
 .water.gone { opacity: 0; }
 .water .surface { fill: rgb(255 255 255 / 0.45); }
 
-.label { fill: var(--paper); font-size: 16px; font-weight: 600; }
+.label { fill: var(--paper); font-size: 16px; font-weight: 600; transition: fill-opacity 0.2s; }
+.label.faded { fill-opacity: 0; }
 
 @media (width < 560px) {
   .label { font-size: 22px; }

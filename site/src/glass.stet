@@ -12,14 +12,18 @@ pub fn describe(vase: Vase) -> Text {
   if vase.level == 0 { "empty" } else { "{vase.level} {vase.dye.name}" }
 }
 
-pub view Glass(vase: Vase) {
+pub fn surface_y(level: Int) -> F64 { floor_y - F64(level) * measure_height }
+
+// `degrees` is how far the vase has been tipped. The water turns the other way, to stay level.
+pub view Glass(vase: Vase, degrees: F64) {
   <path class="glass" d={outline}/>
   <g clip-path="url(#inside-vase)">
     <g
       class="water"
       class.gone={vase.level == 0}
       data-dye={vase.dye.name}
-      style.translate="0px {floor_y - F64(vase.level) * measure_height}px"
+      style.translate="0px {surface_y(vase.level)}px"
+      style.rotate="{-degrees}deg"
     >
       <rect x="-160" width="320" height="200"/>
       <rect class="surface" x="-160" width="320" height="3"/>
@@ -27,15 +31,12 @@ pub view Glass(vase: Vase) {
     <rect class="base" x="-60" y={floor_y} width="120" height="8"/>
   </g>
   for mark in 1..=capacity {
-    <path
-      class="mark"
-      d="M24 {floor_y - F64(mark) * measure_height}h{if mark % 2 == 0 { 12 } else { 7 }}"
-    />
+    <path class="mark" d="M24 {surface_y(mark)}h{if mark % 2 == 0 { 12 } else { 7 }}"/>
   }
   <path class="shine" d="M-38-84C-44-66-44-48-39-32"/>
   <path class="edge" d={outline}/>
   <path class="edge" d="M-47 {-vase_height}H47"/>
-  <text class="label" y="18">{describe(vase)}</text>
+  <text class="label" class.faded={degrees != 0.0} y="18">{describe(vase)}</text>
 }
 
 // The page draws this once, inside the <defs> of an <svg>.

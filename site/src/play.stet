@@ -3,6 +3,7 @@ import extra/undo
 import ./bench { Move }
 import ./catalog { order_book }
 import ./game { Game }
+import ./playback
 import ./shop
 
 pub var game = Game(order_book[0])
@@ -13,13 +14,16 @@ pub var held: Size? = none
 
 pub live is_won = @game.is_won()
 
+// The picture lags behind the game while a move is being played back.
+pub live shown: Game = playback.earlier_game else @game
+
 task follow_address {
   restart on shop.asked_for
 
   puzzle = shop.find_puzzle() else return
   @game = Game(puzzle)
   @history.clear()
-  put_down()
+  settle()
 }
 
 // Picks up a vase, puts it down again, or swaps it with the one that's in hand.
@@ -38,21 +42,28 @@ pub fn make(move: Move) {
   before = copy @game
   if not @game.play(move) { return }
   @history.record(before)
+  playback.show(before, move)
   if @is_won { shop.record(@game.puzzle.customer, @game.moves.size) }
   put_down()
 }
 
 pub fn take_back() {
   @history.undo(edit @game)
-  put_down()
+  settle()
 }
 
 pub fn redo() {
   @history.redo(edit @game)
-  put_down()
+  settle()
 }
 
 // Takes back every move, so that Redo can still replay them.
 pub fn start_over() {
   while @history.can_undo() { take_back() }
+}
+
+// Forgets all that belonged to the position that has just been left.
+fn settle() {
+  put_down()
+  playback.cut_short()
 }

@@ -11,7 +11,7 @@ pub fn swap(tab: BrowserTab, from: Int, to: Int) {
 pub fn pour(tab: BrowserTab, from: Int, into: Int) {
   tab.click("Vase {from}")
   tab.click("Pour into vase {into}")
-  wait(2s)
+  wait(3s)
 }
 
 pub fn status(tab: BrowserTab) -> Text { tab.texts(css(".counter p")).join("") }
@@ -31,7 +31,7 @@ pub fn climbing(tab: BrowserTab, stem: Int) -> Text {
   selector = ".stem[data-stem=\"{stem}\"]"
   List
     .filled_by(tab.count(css("{selector} .segment")), index => {
-      tab.texts(css("{selector} .measure[data-step=\"{index + 1}\"]")).first() else "."
+      tab.texts(css("{selector} .measure[data-step=\"{index + 1}\"] text")).first() else "."
     })
     .join("")
 }

@@ -2,14 +2,15 @@
 import ./carnation { PetalShade }
 import ./flowers { BloomPicture, StemPicture, TurnTag }
 import ./glass { Glass, InsideVase }
-import ./layout { Layout, place_x }
+import ./layout { Layout }
 import ./order { Order }
 import ./play
+import ./playback
 import ./ticket { Ticket }
-import ./vase { Vase }
+import ./vases { Vases }
 
 pub view Scene(order: Order, layout: Layout) {
-  live stems = play.game.bench.stems
+  live stems = play.shown.bench.stems
   live wanted = order.wanted()
   live line_y = 20.0 - layout.height
 
@@ -21,7 +22,8 @@ pub view Scene(order: Order, layout: Layout) {
         number={index + 1}
         stem={@stems[index]}
         course={course}
-        moves_made={play.game.moves.size}
+        moves_made={play.shown.moves.size}
+        arriving={playback.arriving(index)}
       />
     }
     for index, center in layout.blooms key index {
@@ -35,22 +37,9 @@ pub view Scene(order: Order, layout: Layout) {
       />
       <BloomPicture number={index + 1} stems={@stems[first..end]} center={center}/>
     }
-    for place, vase in play.game.bench.vases { <VasePicture vase={vase} place={place}/> }
+    <Vases vases={playback.earlier_vases else play.game.bench.vases}/>
     for index, course in layout.courses key index {
       <TurnTag stems={@stems} index={index} course={course}/>
     }
   </svg>
-}
-
-view VasePicture(vase: Vase, place: Size) {
-  is_held = play.held == place
-
-  <g
-    class="vase"
-    class.held={is_held}
-    data-place={place}
-    style.translate="{place_x(place)}px {if is_held { -10 } else { 0 }}px"
-  >
-    <Glass vase={vase}/>
-  </g>
 }

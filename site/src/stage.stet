@@ -3,6 +3,7 @@ import ./counter { Counter }
 import ./finish { Finish }
 import ./layout { Layout }
 import ./play
+import ./playback
 import ./scene { Scene }
 import ./wording
 
@@ -18,8 +19,10 @@ pub view Stage() {
       </div>
     </div>
     <div class="counter">
-      if play.is_won { <Finish game={play.game}/> }
-      <p role="status">{wording.status(play.game, play.held)}</p>
+      if play.is_won and playback.current is none { <Finish game={play.game}/> }
+      <p role="status">
+        {wording.status(if play.held is none { play.shown } else { play.game }, play.held)}
+      </p>
     </div>
   </section>
 }

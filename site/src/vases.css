@@ -1,0 +1,18 @@
+.vase { transition: translate 0.38s ease-in-out, rotate 0.38s ease-in-out; }
+.vase.held { --rim: var(--gold); }
+
+.stream {
+  fill: none;
+  stroke: var(--dye);
+  stroke-width: 7;
+  stroke-linecap: round;
+  stroke-dasharray: 1 2;
+  opacity: 0.85;
+  animation: fall 0.52s linear;
+}
+
+@keyframes fall {
+  0% { stroke-dashoffset: 1; }
+  20%, 80% { stroke-dashoffset: 0; }
+  100% { stroke-dashoffset: -1; }
+}
