@@ -85,3 +85,29 @@ test "the chart of mixtures is right" {
   expect open_tab("/").texts(css(".mixtures li")).map(text => text.replace(" ", ""))
     == ["R+Y=O", "Y+B=G", "R+B=V", "O+B=M"]
 }
+
+test "pointing at a move says what it would do, and the move then does it" {
+  tab = open_tab("/?order=6")
+  expect tab.texts(css(".turn")) == ["1st", "2nd"]
+  swap(tab, 1, 3)
+  tab.click("Vase 1")
+  tab.hover("Vase 2")
+  expect status(tab) == "Swap, and the stems will drink clear and clear."
+  tab.click("Vase 1")
+  tab.click("Vase 3")
+  tab.hover("Swap with vase 1")
+  expect status(tab) == "Swap, and the stems will drink yellow and air."
+  expect tab.texts(css(".next-sip")) == ["Y", "air"]
+  tab.click("Swap with vase 1")
+  wait(2s)
+  expect climbing(tab, 1) == "YY" and climbing(tab, 2) == ".Y" and tab.count(css(".next-sip")) == 0
+}
+
+test "the preview of a pour has the mixture and what's left over" {
+  tab = open_tab("/?order=2")
+  tab.click("Vase 1")
+  tab.focus("Pour into vase 3")
+  expect status(tab) == "Pour to make 8 orange. The stem will drink clear."
+  tab.focus("Pour into vase 2")
+  expect status(tab) == "Pour to make 8 red, with 1 red left over. The stem will drink red."
+}

@@ -78,6 +78,18 @@ pub fn sip_for(vases: [Vase], stems: [Stem], index: Size) -> Sip {
   if stems_ahead(stems, index) < vase.level { vase.dye } else { none }
 }
 
+// What each stem would drink if this move were made.
+pub fn Bench.sips_after(self, move: Move) -> List<Sip> {
+  require @allows(move)
+  claim result.size == @stems.size
+  claim every index in 0..@stems.size {
+    result[index] == sip_for(rearranged(@vases, move), @stems, index)
+  }
+
+  moved = rearranged(@vases, move)
+  List.filled_by(@stems.size, index => sip_for(moved, @stems, index))
+}
+
 // Makes a move, and then has every stem drink. Returns false if the move can't be made.
 pub fn Bench.play(edit self, move: Move) -> Bool {
   claim result == old @allows(move)

@@ -25,7 +25,15 @@
   gap: 4px;
 }
 
-.number { padding-top: 0.3rem; color: #d9b48c; font: 700 1.1rem var(--font-heading); }
+.number {
+  align-self: center;
+  margin-top: 0.35rem;
+  padding: 0.1rem 0.55rem;
+  border-radius: 0.3rem;
+  background: rgb(0 0 0 / 0.22);
+  color: #e3c29d;
+  font-size: 0.8rem;
+}
 
 .move {
   flex: 0 1 4.2rem;

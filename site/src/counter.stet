@@ -20,6 +20,8 @@ view Place(bench: Bench, place: Size) {
       aria-pressed={play.held == place}
       disabled={play.is_won}
       on.click={play.choose(place)}
+      on.pointerenter={if play.held is some(from) { play.aim_at(Move.swap(from, place)) }}
+      on.pointerleave={play.aim_at(none)}
     ></button>
     <div class="moves">
       if play.held is some(from) and from != place {
@@ -41,6 +43,10 @@ view MoveButton(move: Move, label: Str, to: Size, children: view()) {
     class="move"
     aria-label={label}
     disabled={not play.game.bench.allows(move)}
+    on.pointerenter={play.aim_at(move)}
+    on.pointerleave={play.aim_at(none)}
+    on.focus={play.aim_at(move)}
+    on.blur={if play.aim == move { play.aim_at(none) }}
     on.click={
       play.make(move)
       // This button is about to go, so the focus follows the vase.

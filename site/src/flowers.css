@@ -12,3 +12,7 @@
 
 .turn rect { fill: var(--paper); }
 .turn text { fill: var(--ink); font-size: 12.5px; font-weight: 700; }
+
+.next-sip path { fill: none; stroke: var(--gold); stroke-width: 3; stroke-linecap: round; stroke-linejoin: round; }
+.halo { fill: #16302a; stroke: var(--gold); stroke-width: 2; stroke-dasharray: 4 2.7; }
+.air { fill: var(--paper); font-size: 14px; }

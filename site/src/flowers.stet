@@ -33,6 +33,15 @@ pub view Bead(dye: Dye) {
   </g>
 }
 
+// Shows, at the foot of a stem, what it would drink next.
+pub view NextSip(sip: Sip, course: Course) {
+  <g class="next-sip" transform="translate({course.foot_x} -72)">
+    <path d="M-6-19l6-7 6 7"/>
+    <circle class="halo" r="15"/>
+    if sip is some(dye) { <Bead dye={dye}/> } else { <text class="air">"air"</text> }
+  </g>
+}
+
 // Stems that share a vase are numbered in the order that they drink.
 pub view TurnTag(stems: [Stem], index: Size, course: Course) {
   if standing_at(stems, stems[index].place) > 1 {

@@ -12,6 +12,9 @@ pub var history = undo.History<Game>.new()
 // The place of the vase that has been picked up.
 pub var held: Size? = none
 
+// The move that the player is pointing at, and hasn't yet made.
+pub var aim: Move? = none
+
 pub live is_won = @game.is_won()
 
 // The picture lags behind the game while a move is being played back.
@@ -36,7 +39,14 @@ pub fn choose(place: Size) {
   }
 }
 
-pub fn put_down() { @held = none }
+pub fn put_down() {
+  @held = none
+  @aim = none
+}
+
+pub fn aim_at(move: Move?) {
+  @aim = if move is some(it) and @game.bench.allows(it) { it } else { none }
+}
 
 pub fn make(move: Move) {
   before = copy @game

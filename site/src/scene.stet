@@ -1,6 +1,6 @@
 // The picture of the bench, with its flowers and vases.
 import ./carnation { PetalShade }
-import ./flowers { BloomPicture, StemPicture, TurnTag }
+import ./flowers { BloomPicture, NextSip, StemPicture, TurnTag }
 import ./glass { Glass, InsideVase }
 import ./layout { Layout }
 import ./order { Order }
@@ -40,6 +40,11 @@ pub view Scene(order: Order, layout: Layout) {
     <Vases vases={playback.earlier_vases else play.game.bench.vases}/>
     for index, course in layout.courses key index {
       <TurnTag stems={@stems} index={index} course={course}/>
+    }
+    if play.aim is some(move) {
+      for index, sip in play.game.bench.sips_after(move) key index {
+        <NextSip sip={sip} course={layout.courses[index]}/>
+      }
     }
   </svg>
 }

@@ -7,6 +7,12 @@ import ./playback
 import ./scene { Scene }
 import ./wording
 
+live status = match (play.aim, play.held) {
+  (some(move), _) => wording.preview(play.game.bench, move)
+  (none, some(place)) => wording.holding(play.game.bench.vases[place])
+  (none, none) => wording.outlook(play.shown)
+}
+
 pub view Stage() {
   live order = play.game.puzzle.order
   live layout = Layout(@order)
@@ -20,9 +26,7 @@ pub view Stage() {
     </div>
     <div class="counter">
       if play.is_won and playback.current is none { <Finish game={play.game}/> }
-      <p role="status">
-        {wording.status(if play.held is none { play.shown } else { play.game }, play.held)}
-      </p>
+      <p role="status">{@status}</p>
     </div>
   </section>
 }

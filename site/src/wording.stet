@@ -1,14 +1,30 @@
 // The sentences that tell the player how things stand.
+import ./bench { Bench, Move, rearranged }
 import ./game { Game }
 import ./glass { describe }
+import ./vase { Vase }
 
-pub fn status(game: Game, held: Size?) -> Text {
-  if held is some(place) {
-    vase = game.bench.vases[place]
-    if vase.level == 0 { return "This vase is empty. Swap it with another." }
-    return "Holding {describe(vase)}. Swap it with another vase, or pour it in."
-  }
+pub fn holding(vase: Vase) -> Text {
+  if vase.level == 0 { return "This vase is empty. Swap it with another." }
+  "Holding {describe(vase)}. Swap it with another vase, or pour it in."
+}
 
+pub fn preview(bench: Bench, move: Move) -> Text {
+  sips = bench.sips_after(move).map(sip => Text(sip?.name else "air"))
+  drinking = "{if sips.size == 1 { "stem" } else { "stems" }} will drink {listed(sips)}"
+  :pour(from, into) = move else return "Swap, and the {drinking}."
+
+  vases = rearranged(bench.vases, move)
+  left_over = if vases[from].level > 0 { ", with {describe(vases[from])} left over" } else { "" }
+  "Pour to make {describe(vases[into])}{left_over}. The {drinking}."
+}
+
+fn listed(words: [Text]) -> Text {
+  if words.size < 2 { return words.join("") }
+  "{words[..words.size - 1].join(", ")} and {words[words.size - 1]}"
+}
+
+pub fn outlook(game: Game) -> Text {
   match game.outlook() {
     :won if game.moves.size <= game.puzzle.par =>
       "Filled in {game.moves.size} moves. It can't be done in fewer."
