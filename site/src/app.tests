@@ -111,3 +111,37 @@ test "the preview of a pour has the mixture and what's left over" {
   tab.focus("Pour into vase 2")
   expect status(tab) == "Pour to make 8 red, with 1 red left over. The stem will drink red."
 }
+
+test "a hint lights up its move, and following the hints fills the last order in par" {
+  tab = open_tab("/?order=15")
+  tab.click("Hint")
+  expect status(tab) == "Swap vases 1 and 2. The order is 8 moves away."
+  expect tab.name_of(css(".hinted")) == "Swap with vase 2"
+  for _ in 0..8 {
+    tab.click("Hint")
+    tab.click(css(".hinted"))
+  }
+
+  wait(3s)
+  expect status(tab) == "Filled in 8 moves. It can't be done in fewer." and tab.is_disabled("Hint")
+  bouquet = ["#bloom-1", "#bloom-2", "#bloom-3"].map(
+    it => "{rings(tab, it, "left")} {rings(tab, it, "right")}"
+  )
+  tickets = ["#ticket-1", "#ticket-2", "#ticket-3"].map(
+    it => "{rings(tab, it, "left")} {rings(tab, it, "right")}"
+  )
+  expect bouquet == ["CRR CVV", "YYO YYO", "VVC RRC"] and tickets == bouquet
+  expect tab.texts(css("#ticket-3 .wanted")).join("") == "VVCRRC"
+  expect tab.is_visible("Next walk-in")
+}
+
+test "when the order is spoiled, a hint offers to go back to before that" {
+  tab = open_tab("/?order=4")
+  swap(tab, 2, 3)
+  pour(tab, 3, 2)
+  swap(tab, 1, 3)
+  tab.click("Hint")
+  expect status(tab) == "The florist can't see a way from here."
+  tab.click("Go back 2 moves")
+  expect vases(tab) == "3 red, 3 blue, 3 yellow" and status(tab) == "Pick up a vase."
+}

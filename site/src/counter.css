@@ -47,7 +47,13 @@
 }
 
 .move:hover:enabled { background: var(--gold); }
+.move.hinted { background: var(--gold); animation: beckon 1.2s ease-out infinite; }
 .move:disabled { opacity: 0.3; }
+
+@keyframes beckon {
+  from { box-shadow: 0 0 0 0 var(--gold); }
+  to { box-shadow: 0 0 0 12px transparent; }
+}
 
 @container (width < 100px) {
   .moves { flex-direction: column; }

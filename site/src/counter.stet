@@ -41,6 +41,7 @@ view Place(bench: Bench, place: Size) {
 view MoveButton(move: Move, label: Str, to: Size, children: view()) {
   <button
     class="move"
+    class.hinted={play.hint is some(:make(hinted, _)) and hinted == move}
     aria-label={label}
     disabled={not play.game.bench.allows(move)}
     on.pointerenter={play.aim_at(move)}

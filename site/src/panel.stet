@@ -33,6 +33,9 @@ pub view Controls() {
       <button disabled={not play.history.can_undo()} on.click={play.start_over()}>
         <Icon name={icons.rotate_ccw}/>"Start over"
       </button>
+      <button disabled={play.is_won} on.click={play.ask_for_hint()}>
+        <Icon name={icons.lightbulb}/>"Hint"
+      </button>
     </div>
   </section>
 }

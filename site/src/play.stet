@@ -3,6 +3,7 @@ import extra/undo
 import ./bench { Move }
 import ./catalog { order_book }
 import ./game { Game }
+import ./hint { Hint, hint_for }
 import ./playback
 import ./shop
 
@@ -14,6 +15,8 @@ pub var held: Size? = none
 
 // The move that the player is pointing at, and hasn't yet made.
 pub var aim: Move? = none
+
+pub var hint: Hint? = none
 
 pub live is_won = @game.is_won()
 
@@ -33,15 +36,21 @@ task follow_address {
 pub fn choose(place: Size) {
   if @is_won { return }
   match @held {
-    none => @held = place
+    none => pick_up(place)
     some(from) if from == place => put_down()
     some(from) => make(:swap(from, place))
   }
 }
 
+pub fn pick_up(place: Size) {
+  put_down()
+  @held = place
+}
+
 pub fn put_down() {
   @held = none
   @aim = none
+  @hint = none
 }
 
 pub fn aim_at(move: Move?) {
@@ -57,8 +66,9 @@ pub fn make(move: Move) {
   put_down()
 }
 
-pub fn take_back() {
-  @history.undo(edit @game)
+pub fn take_back(moves: Int = 1) {
+  for _ in 0..moves { @history.undo(edit @game) }
+
   settle()
 }
 
@@ -68,8 +78,14 @@ pub fn redo() {
 }
 
 // Takes back every move, so that Redo can still replay them.
-pub fn start_over() {
-  while @history.can_undo() { take_back() }
+pub fn start_over() { take_back(@game.moves.size) }
+
+// A hint that names a move also picks up its vase, so that one click makes it.
+pub fn ask_for_hint() {
+  settle()
+  found = hint_for(@game)
+  if found is some(:make(:swap(from, _) | :pour(from, _), _)) { pick_up(from) }
+  @hint = found
 }
 
 // Forgets all that belonged to the position that has just been left.

@@ -14,8 +14,10 @@
 
 .counter {
   position: relative;
-  display: grid;
-  place-items: center;
+  display: flex;
+  justify-content: center;
+  align-items: center;
+  gap: 0.7rem;
   height: 8.2rem;
   padding: 4.9rem 0.75rem 0.3rem;
   border-top: 5px solid #b98552;
@@ -24,6 +26,7 @@
     linear-gradient(#6f4527, #452915);
 }
 
+button { flex: none; border: 0; background: var(--gold); color: var(--ink); font-weight: 700; }
 p { margin: 0; color: var(--paper); text-align: center; text-wrap: balance; line-height: 1.3; }
 
 @media (width < 860px) {

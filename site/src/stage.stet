@@ -7,10 +7,11 @@ import ./playback
 import ./scene { Scene }
 import ./wording
 
-live status = match (play.aim, play.held) {
-  (some(move), _) => wording.preview(play.game.bench, move)
-  (none, some(place)) => wording.holding(play.game.bench.vases[place])
-  (none, none) => wording.outlook(play.shown)
+live status = match (play.aim, play.hint, play.held) {
+  (some(move), _, _) => wording.preview(play.game.bench, move)
+  (_, some(hint), _) => wording.advice(hint)
+  (_, _, some(place)) => wording.holding(play.game.bench.vases[place])
+  else => wording.outlook(play.shown)
 }
 
 pub view Stage() {
@@ -27,6 +28,11 @@ pub view Stage() {
     <div class="counter">
       if play.is_won and playback.current is none { <Finish game={play.game}/> }
       <p role="status">{@status}</p>
+      if play.hint is some(:go_back(moves)) {
+        <button class="small" on.click={play.take_back(moves)}>
+          "Go back {moves.with_noun("move", "moves")}"
+        </button>
+      }
     </div>
   </section>
 }

@@ -2,6 +2,7 @@
 import ./bench { Bench, Move, rearranged }
 import ./game { Game }
 import ./glass { describe }
+import ./hint { Hint }
 import ./vase { Vase }
 
 pub fn holding(vase: Vase) -> Text {
@@ -22,6 +23,13 @@ pub fn preview(bench: Bench, move: Move) -> Text {
 fn listed(words: [Text]) -> Text {
   if words.size < 2 { return words.join("") }
   "{words[..words.size - 1].join(", ")} and {words[words.size - 1]}"
+}
+
+pub table advice(hint: Hint) -> Text {
+  :make(_, 1)                    => "Any move will finish the order."
+  :make(:swap(from, to), left)   => "Swap vases {from + 1} and {to + 1}. The order is {left} moves away."
+  :make(:pour(from, into), left) => "Pour vase {from + 1} into vase {into + 1}. The order is {left} moves away."
+  :go_back(_)                    => "The florist can't see a way from here."
 }
 
 pub fn outlook(game: Game) -> Text {

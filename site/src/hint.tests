@@ -1,0 +1,50 @@
+import ./catalog { Customer, order_book, puzzle_for }
+import ./solver { moves_on }
+
+fn follow_hints(edit game: Game) {
+  while hint_for(game) is some(hint) {
+    :make(move, _) = hint else panic("a hint led to a dead end")
+    expect game.play(move)
+  }
+}
+
+test "following the hints from the start fills any order in par" {
+  number = each(1..=15)
+  puzzle = puzzle_for(each(Customer.booked(number), Customer.walk_in(number))) else panic("missing")
+  var game = Game(puzzle)
+  follow_hints(edit game)
+  expect game.is_won() and game.moves.size == puzzle.par
+}
+
+fn played(number: Size, moves: [Move]) -> Game {
+  var game = Game(order_book[number - 1])
+  for move in moves { expect game.play(move) }
+
+  game
+}
+
+test "a hint goes back to just before the move that spoiled the order" {
+  // The second move turns all of the yellow to green, and the order needs orange.
+  expect hint_for(played(4, [:swap(1, 2), :pour(2, 1), :swap(0, 2)])) == some(:go_back(2))
+}
+
+type EarlyOrder = Size where 1 <= it <= 9
+
+test "after any wandering, doing as the hints say fills the order" (
+  number: EarlyOrder,
+  choices: [u8; 4],
+) {
+  set_time_limit(120s)
+  var game = played(number, [])
+  for choice in choices {
+    moves = moves_on(game.bench)
+    _ = game.play(moves[choice % moves.size])
+  }
+
+  if hint_for(game) is some(:go_back(count)) {
+    game = played(number, game.moves[..game.moves.size - count])
+  }
+
+  follow_hints(edit game)
+  expect game.is_won()
+}
