@@ -1,6 +1,7 @@
 import icons { Icon }
 import widgets/tooltips
 import ./book { OrderBook }
+import ./carry
 import ./panel { Brief, Controls }
 import ./play
 import ./reference { Mixtures, Tally }
@@ -9,7 +10,7 @@ import ./stage { Stage }
 view Page() {
   var is_book_open = false
 
-  <div class="shop dark">
+  <div class="shop dark" on.keydown.escape={carry.give_up()}>
     <header>
       <h1>"Carnations " <em>"Drinking Dye"</em></h1>
       <button class="ghost" aria-label="Order book" on.click={@is_book_open = true}>

@@ -13,6 +13,7 @@
   background: none;
   box-shadow: none;
   cursor: grab;
+  touch-action: none;
 }
 
 .grip:disabled { cursor: default; }

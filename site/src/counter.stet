@@ -1,6 +1,7 @@
 // The controls that lie over the picture: a button on each vase, and its moves on the counter
 // below.
 import ./bench { Bench, Move }
+import ./carry
 import ./glass { describe }
 import ./play
 
@@ -8,6 +9,11 @@ pub view Counter(bench: Bench) {
   <div class="places" role="group" aria-label="Vases">
     for place in 0..bench.vases.size { <Place bench={bench} place={place}/> }
   </div>
+}
+
+// A drag takes its own aim.
+fn point_at(move: Move?) {
+  if carry.pointer is none { play.aim_at(move) }
 }
 
 view Place(bench: Bench, place: Size) {
@@ -19,12 +25,16 @@ view Place(bench: Bench, place: Size) {
       aria-description={describe(bench.vases[place])}
       aria-pressed={play.held == place}
       disabled={play.is_won}
-      on.click={play.choose(place)}
-      on.pointerenter={if play.held is some(from) { play.aim_at(Move.swap(from, place)) }}
-      on.pointerleave={play.aim_at(none)}
+      on.click={
+        is_from_keyboard = event.click_count == 0
+        if is_from_keyboard or not carry.was_dragged { play.choose(place) }
+      }
+      on.pointerdown={carry.begin(place, event)}
+      on.pointerenter={point_at(play.held.map(from => Move.swap(from, place)))}
+      on.pointerleave={point_at(none)}
     ></button>
     <div class="moves">
-      if play.held is some(from) and from != place {
+      if play.held is some(from) and from != place and carry.pointer is none {
         <MoveButton move={:swap(from, place)} label="Swap with vase {place + 1}" to={place}>
           "Swap"
         </MoveButton>

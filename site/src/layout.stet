@@ -1,5 +1,5 @@
 // Where everything is in the picture of the bench. The bench's top is at y = 0, and up is negative.
-import ./bench { standing_at, stems_ahead }
+import ./bench { Move, standing_at, stems_ahead }
 import ./carnation { bloom_radius }
 import ./order { Order }
 
@@ -20,6 +20,14 @@ pub data Course { foot_x: F64, top: Point, length: Size }
 pub data Layout { width: F64, height: F64, blooms: List<Point>, courses: List<Course> }
 
 pub fn place_x(place: Size) -> F64 { (F64(place) + 0.5) * place_width }
+
+// The move that's meant by bringing a vase to a point, though it may not be one that can be made.
+pub fn move_toward(point: Point, from: Size) -> Move? {
+  to = try Size.of(try (point.x / place_width).floor().to_int())
+  if -vase_height <= point.y <= 40.0 { return :swap(from, to) }
+  if -2.2 * vase_height <= point.y < -vase_height { return :pour(from, to) }
+  none
+}
 
 pub fn Layout.new(order: Order) -> Layout {
   width = F64(order.vases.size) * place_width

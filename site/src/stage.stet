@@ -1,4 +1,5 @@
 // The shop's wall and counter, with the picture of the bench standing on it.
+import ./carry
 import ./counter { Counter }
 import ./finish { Finish }
 import ./layout { Layout }
@@ -10,6 +11,7 @@ import ./wording
 live status = match (play.aim, play.hint, play.held) {
   (some(move), _, _) => wording.preview(play.game.bench, move)
   (_, some(hint), _) => wording.advice(hint)
+  (_, _, some(_)) if carry.pointer is not none => wording.carrying
   (_, _, some(place)) => wording.holding(play.game.bench.vases[place])
   else => wording.outlook(play.shown)
 }
@@ -20,7 +22,7 @@ pub view Stage() {
 
   <section class="stage" aria-label="The bench">
     <div class="wall">
-      <div class="picture" style.--shape={@layout.width / @layout.height}>
+      <div id="picture" class="picture" style.--shape={@layout.width / @layout.height}>
         <Scene order={@order} layout={@layout}/>
         <Counter bench={play.game.bench}/>
       </div>

@@ -1,5 +1,6 @@
 .vase { transition: translate 0.38s ease-in-out, rotate 0.38s ease-in-out; }
 .vase.held { --rim: var(--gold); }
+.vase.carried { transition: translate 0.08s, rotate 0.38s ease-in-out; }
 
 .stream {
   fill: none;

@@ -5,6 +5,8 @@ import ./glass { describe }
 import ./hint { Hint }
 import ./vase { Vase }
 
+pub const carrying = "Let go on a vase to swap, or just above it to pour."
+
 pub fn holding(vase: Vase) -> Text {
   if vase.level == 0 { return "This vase is empty. Swap it with another." }
   "Holding {describe(vase)}. Swap it with another vase, or pour it in."

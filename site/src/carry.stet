@@ -1,0 +1,53 @@
+// Dragging a vase. Letting go on another vase swaps them, and letting go above one pours.
+import page
+import extra/sortable/dragging
+import ./layout { Point, move_toward, place_width }
+import ./play
+
+// Where the pointer is in the picture, while it's dragging the vase that's held.
+pub var pointer: Point? = none
+
+// The browser follows a drag that ends where it began with a click, which should be ignored.
+pub var was_dragged = false
+
+live drag = dragging.drag<Size>(
+  on.lift: lift(value),
+  on.follow: follow(),
+  on.drop: let_go(),
+  on.cancel: give_up(),
+)
+
+pub fn begin(place: Size, event: PointerEvent) {
+  @was_dragged = false
+  if not play.is_won { @drag.begin(place, event.handle, on_handle: true) }
+}
+
+fn lift(place: Size) {
+  @was_dragged = true
+  play.pick_up(place)
+  follow()
+}
+
+fn follow() {
+  box = page.rect("#picture") else return
+  places = play.game.bench.vases.size
+  scale = F64(places) * place_width / box.width
+  point = Point {
+    x: (@drag.pointer.x - box.x) * scale,
+    y: (@drag.pointer.y - box.y - box.height) * scale,
+  }
+
+  @pointer = point
+  if play.held is some(from) { play.aim_at(move_toward(point, from)) }
+}
+
+fn let_go() {
+  if play.aim is some(move) { play.make(move) }
+  give_up()
+}
+
+pub fn give_up() {
+  @drag.stop()
+  @pointer = none
+  play.put_down()
+}

@@ -1,0 +1,70 @@
+import test_tabs { BrowserTab, css, open_blank_tab, open_tab, wait }
+import ./player { moves_made, status, vases }
+
+with test_tabs
+
+// `y` is measured down from the top of the other vase.
+fn carry(tab: BrowserTab, from: Int, to: Int, y: F64) {
+  tab.point_at("Vase {from}", 50.0, 70.0)
+  tab.pointer_down()
+  tab.point_at("Vase {from}", 70.0, 70.0)
+  tab.point_at("Vase {to}", 50.0, y)
+}
+
+fn release(tab: BrowserTab) {
+  tab.pointer_up()
+  wait(3s)
+}
+
+test "a vase that's dropped on another swaps with it" {
+  tab = open_tab("/?order=4")
+  carry(tab, 1, 3, 70.0)
+  expect status(tab) == "Swap, and the stem will drink yellow."
+  release(tab)
+  expect vases(tab) == "4 blue, 2 yellow, 3 red" and status(tab) == "Pick up a vase."
+}
+
+test "a vase that's let go above another pours into it" {
+  tab = open_tab("/?order=4")
+  carry(tab, 1, 2, -40.0)
+  release(tab)
+  expect vases(tab) == "empty, 5 orange, 4 blue" and moves_made(tab) == "1 move"
+}
+
+test "a vase that's brought back, or let go far from the others, costs no move" {
+  tab = open_tab("/?order=4")
+  (to, y) = each((1, 70.0), (2, -320.0), (2, 230.0))
+  carry(tab, 1, 2, 70.0)
+  tab.point_at("Vase {to}", 50.0, y)
+  expect status(tab) == "Let go on a vase to swap, or just above it to pour."
+  release(tab)
+  expect moves_made(tab) == "0 moves" and status(tab) == "Pick up a vase."
+}
+
+test "Escape gives up a drag" {
+  tab = open_tab("/?order=4")
+  carry(tab, 1, 2, 70.0)
+  tab.press("escape")
+  release(tab)
+  expect moves_made(tab) == "0 moves" and status(tab) == "Pick up a vase."
+}
+
+test "on a phone, taps and drags both work, and an interrupted drag costs no move" {
+  tab = open_blank_tab()
+  tab.add_touch_screen()
+  tab.resize(390, 800)
+  tab.visit("/?order=4")
+  tab.finger_down("Vase 1", 40.0, 50.0)
+  tab.finger_move("Vase 3", 40.0, 50.0)
+  tab.cancel_touch()
+  expect moves_made(tab) == "0 moves" and tab.count(css(".vase.held")) == 0
+  tab.finger_down("Vase 1", 40.0, 50.0)
+  tab.finger_move("Vase 3", 40.0, 50.0)
+  tab.finger_up()
+  wait(2s)
+  tab.tap("Vase 3")
+  tab.tap("Pour into vase 2")
+  wait(3s)
+  expect vases(tab) == "4 blue, 4 orange, empty"
+  expect not tab.overflows_horizontally(css("html"))
+}
