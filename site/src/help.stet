@@ -1,0 +1,58 @@
+// The rules, as the player reads them.
+import widgets/dialog
+import widgets/shortcuts
+import ./bloom { rings_of }
+import ./carnation { Carnation }
+import ./dye { Dye }
+import ./keys
+import ./vase { capacity }
+
+pub view Help(on.close) {
+  <dialog.Dialog class="help dark" aria-labelledby="help-title" on.close={on.close()}>
+    <h2 id="help-title" tabindex="-1" autofocus>"How to play"</h2>
+    <p>"Make every bloom match its ticket at the same time, in as few moves as you can."</p>
+    <Arrivals dyes={[:red, :yellow, :blue, :violet]}/>
+    <ul>
+      <li>
+        <b>"A move is a swap or a pour. "</b>
+        "Click a vase and choose, or drag it onto another to swap and above it to pour. "
+        "Pouring mixes the colors, and a vase holds {capacity} measures."
+      </li>
+      <li>
+        <b>"After each move, every stem drinks one measure. "</b>
+        "Whatever is in the stem climbs one segment, so long stems deliver late."
+      </li>
+      <li>
+        <b>"A bloom shows its last three colors. "</b>
+        "Each opens at the heart and pushes the others outward. Clear water makes a white ring, "
+        "and each half of a split stem dyes its own side."
+      </li>
+      <li>
+        <b>"Stems that share a vase drink from left to right. "</b>
+        "A stem that finds it dry draws air, which climbs like the rest but dyes nothing."
+      </li>
+    </ul>
+    <details>
+      <summary>"Keys"</summary>
+      <p>
+        "A vase's number picks it up, and another number swaps it. To pour, press "
+        <shortcuts.KeyCaps keys="p"/>" before the second number."
+      </p>
+      <shortcuts.Sheet commands={keys.general}/>
+    </details>
+    <footer><button class="primary" on.click={on.close()}>"Back to the bench"</button></footer>
+  </dialog.Dialog>
+}
+
+// One bloom, as each of these colors arrives in it.
+view Arrivals(dyes: [Dye]) {
+  <div class="arrivals">
+    for index, dye in dyes key index {
+      rings = rings_of(dyes[..index + 1])
+      <figure>
+        <svg viewBox="-76 -76 152 152" aria-hidden="true"><Carnation left={rings} right={rings}/></svg>
+        <figcaption>if index == 0 { "First {dye.name}" } else { "then {dye.name}" }</figcaption>
+      </figure>
+    }
+  </div>
+}

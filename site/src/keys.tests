@@ -1,0 +1,48 @@
+import test_tabs { BrowserTab, open_tab, wait }
+import ./player { moves_made, status, vases }
+
+with test_tabs
+
+fn press_all(tab: BrowserTab, keys: Str) {
+  for key in keys.words() { tab.press(key) }
+
+  wait(3s)
+}
+
+test "an order can be filled from the keyboard, and Enter then opens the next" {
+  tab = open_tab("/?order=4")
+  press_all(tab, "1 3 3 p 2")
+  expect vases(tab) == "4 blue, 4 orange, empty"
+  press_all(tab, "1 3 1 3 1 3")
+  expect status(tab) == "Filled in 5 moves. It can't be done in fewer."
+  press_all(tab, "1 2 h")
+  expect moves_made(tab) == "5 moves"
+  press_all(tab, "enter")
+  expect tab.address() == "/?order=5"
+}
+
+test "each key in the help does what it says" {
+  tab = open_tab("/")
+  press_all(tab, "1 2 1 3 u")
+  expect moves_made(tab) == "1 move"
+  press_all(tab, "r")
+  expect moves_made(tab) == "2 moves"
+  press_all(tab, "s h")
+  expect status(tab) == "Swap vases 1 and 2. The order is 4 moves away."
+  press_all(tab, "escape")
+  expect status(tab) == "Pick up a vase."
+}
+
+test "keys that name no move do nothing" {
+  tab = open_tab("/")
+  press_all(tab, "4 p 2 1 p 1 escape u r")
+  expect vases(tab) == "5 red, 5 clear, 5 clear" and moves_made(tab) == "0 moves"
+}
+
+test "keys don't reach the bench through the help" {
+  tab = open_tab("/")
+  tab.click("How to play")
+  press_all(tab, "1 2")
+  tab.click("Back to the bench")
+  expect moves_made(tab) == "0 moves"
+}
