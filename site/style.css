@@ -5,9 +5,7 @@
 /* The shop is always dark, since white flowers need something to stand against. */
 :root {
   color-scheme: dark;
-  --background: #0e1f1b;
-  --popover: #132b25;
-  --card: #132b25;
+  --background: light-dark(#fff, #0e1f1b);
   --paper: #f7efdd;
   --ink: #33291f;
   --gold: #f2cb6e;

@@ -21,7 +21,7 @@ pub view OrderBook(on.close) {
       }
     </ul>
     <footer>
-      <p>"Walk-ins never run out. Each wants a different bouquet."</p>
+      <p>"For a bouquet that isn't in the book, open the door."</p>
       <button
         on.click={
           shop.serve_walk_in()

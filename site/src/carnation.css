@@ -13,4 +13,4 @@
 .petal[data-ring="1"] { transition-delay: 0.3s; }
 .petal[data-ring="0"] { transition-delay: 0.4s; }
 
-.fleck { fill: var(--dye); stroke: rgb(40 10 24 / 0.55); stroke-width: 0.8; }
+.fleck { fill: var(--dye); stroke: rgb(40 10 24 / 0.35); stroke-width: 0.6; }

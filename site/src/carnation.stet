@@ -79,12 +79,13 @@ pub view Carnation(left: Rings, right: Rings) {
 // right.
 pub view Flecks(dyes: [Dye], side: F64) {
   for index, dye in dyes key index {
-    <circle
+    <ellipse
       class="fleck"
       data-dye={dye.name}
-      cy={5.0 - bloom_radius}
-      r="3.2"
-      transform="rotate({side * F64(12 + index * 47 % 160)})"
+      cy={8.0 - bloom_radius}
+      rx="1.8"
+      ry="5.5"
+      transform="rotate({side * F64(15 + (index + 1) * 47 % 150)})"
     />
   }
 }
@@ -94,6 +95,6 @@ pub view PetalShade() {
   <linearGradient id="petal-shade" x1="0" y1="0" x2="0" y2="1">
     <stop offset="0" stop-color="#fff" stop-opacity="0.34"/>
     <stop offset="0.14" stop-color="#fff" stop-opacity="0"/>
-    <stop offset="0.45" stop-color="#2a0a18" stop-opacity="0.22"/>
+    <stop offset="0.5" stop-color="#5a1420" stop-opacity="0.17"/>
   </linearGradient>
 }

@@ -40,7 +40,7 @@ pub const order_book: List<Puzzle> = [
     customer: :booked(1),
     title: "First Blush",
     note: "One red carnation, please. It's for a buttonhole.",
-    tip: "Swap the red vase under the stem. A stem only drinks when you move, so then keep swapping the other two.",
+    tip: "Make the bloom match its ticket. Swap the red vase under the stem. It only drinks when you move, so then keep swapping the other two.",
     order: Order { vases: vases_of("R5 C5 C5"), flowers: [whole(1, 1, "RRR")] },
     par: 4,
   },

@@ -57,6 +57,6 @@
 }
 
 @container (width < 100px) {
-  .moves { flex-direction: column; }
+  .moves { flex-direction: column; margin-top: 5px; }
   .move { flex: none; }
 }

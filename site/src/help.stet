@@ -24,8 +24,8 @@ pub view Help(on.close) {
       </li>
       <li>
         <b>"A bloom shows its last three colors. "</b>
-        "Each opens at the heart and pushes the others outward. Clear water makes a white ring, "
-        "and each half of a split stem dyes its own side."
+        "Each opens at the heart and pushes the others outward, until they're only flecks on the frill. "
+        "Clear water makes a white ring, and each half of a split stem dyes its own side."
       </li>
       <li>
         <b>"Stems that share a vase drink from left to right. "</b>
@@ -50,8 +50,12 @@ view Arrivals(dyes: [Dye]) {
     for index, dye in dyes key index {
       rings = rings_of(dyes[..index + 1])
       <figure>
-        <svg viewBox="-76 -76 152 152" aria-hidden="true"><Carnation left={rings} right={rings}/></svg>
-        <figcaption>if index == 0 { "First {dye.name}" } else { "then {dye.name}" }</figcaption>
+        <svg viewBox="-76 -76 152 152" aria-hidden="true">
+          <Carnation left={rings} right={rings}/>
+        </svg>
+        <figcaption>
+          if index == 0 { "First {dye.name}" } else { "then {dye.name}" }
+        </figcaption>
       </figure>
     }
   </div>

@@ -1,5 +1,6 @@
 // The picture of the bench, with its flowers and vases.
 import ./carnation { PetalShade }
+import ./decoration { Ivy }
 import ./flowers { BloomPicture, NextSip, StemPicture, TurnTag }
 import ./glass { Glass, InsideVase }
 import ./layout { Layout }
@@ -16,6 +17,15 @@ pub view Scene(order: Order, layout: Layout) {
 
   <svg viewBox="0 {-layout.height} {layout.width} {layout.height}" aria-hidden="true">
     <defs><PetalShade/><InsideVase/></defs>
+    for (x, leaves) in [
+      (-50.0, 7),
+      (-110.0, 14),
+      (layout.width + 60.0, 12),
+      (layout.width + 120.0, 6),
+    ]
+        key leaves {
+      <Ivy x={x} top={-layout.height} leaves={leaves}/>
+    }
     <path class="line" d="M-900 {@line_y}H{layout.width + 900.0}"/>
     for index, course in layout.courses key index {
       <StemPicture

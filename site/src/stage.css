@@ -2,14 +2,14 @@
   grid-area: stage;
   display: grid;
   grid-template: minmax(0, 1fr) auto / minmax(0, 1fr);
-  overflow: hidden;
+  overflow: clip;
   border-radius: 1rem;
   background:
     radial-gradient(ellipse 70% 75% at 50% 42%, rgb(120 190 160 / 0.2), transparent),
     repeating-linear-gradient(90deg, #17332c 0 78px, #132b25 78px 80px);
 }
 
-.wall { z-index: 1; display: grid; place-items: end center; container-type: size; }
+.wall { position: relative; z-index: 1; display: grid; place-items: end center; container-type: size; }
 .picture { position: relative; width: min(100cqw - 0.5rem, 100cqh * var(--shape), 680px * var(--shape)); }
 
 .counter {

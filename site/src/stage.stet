@@ -1,6 +1,7 @@
 // The shop's wall and counter, with the picture of the bench standing on it.
 import ./carry
 import ./counter { Counter }
+import ./decoration { Confetti }
 import ./finish { Finish }
 import ./layout { Layout }
 import ./play
@@ -19,6 +20,7 @@ live status = match (play.aim, play.hint, play.held) {
 pub view Stage() {
   live order = play.game.puzzle.order
   live layout = Layout(@order)
+  live is_finished = play.is_won and playback.current is none
 
   <section class="stage" aria-label="The bench">
     <div class="wall">
@@ -26,9 +28,12 @@ pub view Stage() {
         <Scene order={@order} layout={@layout}/>
         <Counter bench={play.game.bench}/>
       </div>
+      if @is_finished {
+        <Confetti dyes={@order.wanted().flat_map(rings => rings)}/>
+      }
     </div>
     <div class="counter">
-      if play.is_won and playback.current is none { <Finish game={play.game}/> }
+      if @is_finished { <Finish game={play.game}/> }
       <p role="status">{@status}</p>
       if play.hint is some(:go_back(moves)) {
         <button class="small" on.click={play.take_back(moves)}>
