@@ -1,4 +1,4 @@
-.carnation { filter: drop-shadow(0 2px 3px rgb(0 0 0 / 0.3)); }
+.shadow { fill: rgb(0 0 0 / 0.16); }
 
 .petal {
   fill: var(--dye);

@@ -58,7 +58,8 @@ fn frilled_fan(layer: Layer, edit rng: random.Rng) -> Text {
 
 // A flower whose stem isn't split has the same rings on both sides.
 pub view Carnation(left: Rings, right: Rings) {
-  <g class="carnation">
+  <g>
+    <circle class="shadow" cy="5" r={bloom_radius - 2.0}/>
     for index, petal in petals key index {
       dye = if petal.is_left { left[petal.ring] } else { right[petal.ring] }
       <g transform="rotate({petal.degrees.to_fixed(1)})">

@@ -1,5 +1,6 @@
 .thread { stroke: rgb(247 239 221 / 0.3); stroke-width: 1.5; stroke-dasharray: 1 6; stroke-linecap: round; }
-.paper { fill: #e6d3ad; filter: drop-shadow(0 3px 4px rgb(0 0 0 / 0.4)); transition: fill 0.4s 0.5s; }
+.shadow { fill: rgb(0 0 0 / 0.22); translate: 2px 4px; }
+.paper { fill: #e6d3ad; transition: fill 0.4s 0.5s; }
 .ready .paper { fill: #cfe6b8; }
 .peg { fill: #b98552; stroke: #6f4527; }
 .caption { fill: var(--ink); font: italic 600 16px var(--font-heading); }

@@ -36,6 +36,13 @@ pub view Ticket(number: Int, stems: [Stem], wanted: [Rings], bloom: Point, top: 
     class.ready={ready_in == 0}
     transform="translate({bloom.x} {top})"
   >
+    <rect
+      class="shadow"
+      x={-ticket_width / 2.0}
+      width={ticket_width}
+      height={ticket_height}
+      rx="8"
+    />
     <rect class="paper" x={-ticket_width / 2.0} width={ticket_width} height={ticket_height} rx="6"/>
     <rect class="peg" x="-4" y="-12" width="8" height="21" rx="2"/>
     <g transform="translate({if is_split { 0 } else { -18 }} 52) scale(0.54)">
