@@ -145,3 +145,15 @@ test "when the order is spoiled, a hint offers to go back to before that" {
   tab.click("Go back 2 moves")
   expect vases(tab) == "3 red, 3 blue, 3 yellow" and status(tab) == "Pick up a vase."
 }
+
+test "a screen reader is told about each stem" {
+  tab = open_tab("/?order=3")
+  swap(tab, 2, 3)
+  swap(tab, 3, 1)
+  expect tab.texts(css(".narration li")) == [
+    "Flower 1, left half, in vase 2. Wanted from edge to heart: red, red, red. "
+      + "Showing: clear, clear, clear. Arriving next: red, red.",
+    "Flower 1, right half, in vase 3. Wanted from edge to heart: blue, blue, blue. "
+      + "Showing: clear, clear, clear. Arriving next: blue, clear.",
+  ]
+}

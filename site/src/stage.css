@@ -1,4 +1,5 @@
 .stage {
+  position: relative;
   grid-area: stage;
   display: grid;
   grid-template: minmax(0, 1fr) auto / minmax(0, 1fr);

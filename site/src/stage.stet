@@ -4,6 +4,7 @@ import ./counter { Counter }
 import ./decoration { Confetti }
 import ./finish { Finish }
 import ./layout { Layout }
+import ./narration { Narration }
 import ./play
 import ./playback
 import ./scene { Scene }
@@ -23,6 +24,7 @@ pub view Stage() {
   live is_finished = play.is_won and playback.current is none
 
   <section class="stage" aria-label="The bench">
+    <Narration game={play.game}/>
     <div class="wall">
       <div id="picture" class="picture" style.--shape={@layout.width / @layout.height}>
         <Scene order={@order} layout={@layout}/>

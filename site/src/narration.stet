@@ -1,0 +1,26 @@
+// The flowers in words, for someone who uses a screen reader.
+import ./bloom { Rings, rings_of }
+import ./game { Game }
+import ./stem { Stem }
+
+pub view Narration(game: Game) {
+  order = game.puzzle.order
+
+  <ol class="sr-only narration" aria-label="Stems, in the order that they drink">
+    for index, flower in order.flowers key index {
+      (first, _) = order.stem_span(index)
+      for side, part in flower.parts key side {
+        half = if flower.parts.size == 1 { "" } else if side == 0 { ", left half" } else { ", right half" }
+        <li>"Flower {index + 1}{half}, {describe(game.bench.stems[first + side], part.wanted)}"</li>
+      }
+    }
+  </ol>
+}
+
+fn describe(stem: Stem, wanted: Rings) -> Text {
+  climbing = stem.segments.map(sip => Text(sip?.name else "air")).join(", ")
+  "in vase {stem.place + 1}. Wanted from edge to heart: {names(wanted)}. "
+    + "Showing: {names(rings_of(stem.petals))}. Arriving next: {climbing}."
+}
+
+fn names(rings: Rings) -> Text { rings.map(dye => Text(dye.name)).join(", ") }
