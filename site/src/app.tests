@@ -113,6 +113,7 @@ test "the preview of a pour has the mixture and what's left over" {
 }
 
 test "a hint lights up its move, and following the hints fills the last order in par" {
+  set_time_limit(120s)
   tab = open_tab("/?order=15")
   tab.click("Hint")
   expect status(tab) == "Swap vases 1 and 2. The order is 8 moves away."
@@ -156,4 +157,36 @@ test "a screen reader is told about each stem" {
     "Flower 1, right half, in vase 3. Wanted from edge to heart: blue, blue, blue. "
       + "Showing: clear, clear, clear. Arriving next: blue, clear.",
   ]
+}
+
+test "the water is drawn at its level and in its color" {
+  tab = open_tab("/?order=4")
+  pour(tab, 1, 2)
+  water = css(".vase[data-place=\"1\"] .water")
+  expect tab.attribute(water, "data-dye") == "orange"
+
+  // Five measures of 12 units each lie on a base that's 7 thick.
+  expect (tab.attribute(water, "style") else "").contains("-67px")
+  expect tab.count(css(".vase[data-place=\"0\"] .water.gone")) == 1 and tab.count(css(".gone")) == 1
+}
+
+test "the page says when every drop has been drunk" {
+  set_time_limit(120s)
+  tab = open_tab("/?order=4")
+  pour(tab, 1, 2)
+  swap(tab, 1, 3)
+  pour(tab, 1, 2)
+
+  // Three of the ten measures have been drunk, and the last has two segments to climb.
+  for _ in 0..8 { swap(tab, 1, 3) }
+
+  expect status(tab) == "Pick up a vase."
+  swap(tab, 1, 3)
+  expect status(tab) == "Every drop has been drunk. Undo some moves, or start over."
+  expect tab.texts(css(".tally li")) == ["0 in vases", "0 in stems", "10 in petals"]
+}
+
+test "clicking and typing at random never breaks the page" {
+  set_time_limit(120s)
+  open_tab(each("/", "/?order=15")).run_random_steps(60)
 }

@@ -10,7 +10,13 @@ pub view Narration(game: Game) {
     for index, flower in order.flowers key index {
       (first, _) = order.stem_span(index)
       for side, part in flower.parts key side {
-        half = if flower.parts.size == 1 { "" } else if side == 0 { ", left half" } else { ", right half" }
+        half = if flower.parts.size == 1 {
+          ""
+        } else if side == 0 {
+          ", left half"
+        } else {
+          ", right half"
+        }
         <li>"Flower {index + 1}{half}, {describe(game.bench.stems[first + side], part.wanted)}"</li>
       }
     }

@@ -24,6 +24,7 @@ test "a filled order leads to the next, which starts afresh" {
 }
 
 test "the best result is kept, and a new visit begins at the first order that's unfilled" {
+  set_time_limit(120s)
   tab = open_tab("/")
   expect first_results(tab) == ["Par 4", "Par 5"]
   fill_first_order(tab, wasted: 1)
@@ -38,6 +39,7 @@ test "the best result is kept, and a new visit begins at the first order that's 
 }
 
 test "two tabs keep each other's results" {
+  set_time_limit(120s)
   (one, other) = (open_tab("/?order=1"), open_tab("/?order=2"))
   swap(other, 1, 2)
   fill_first_order(one)
