@@ -1,7 +1,7 @@
 // The florist's bench: a row of vases, the stems that stand in them, and what a move does.
 import ./dye { Dye }
 import ./stem { Sip, Stem }
-import ./vase { Vase }
+import ./vase { Vase, capacity }
 
 // A move names two places on the bench, counting from 0 at the left.
 pub type Move = swap(from: Size, to: Size) | pour(from: Size, into: Size)
@@ -24,7 +24,15 @@ pub fn Bench.new(take vases: List<Vase>, take stems: List<Stem>) -> Bench {
   Bench { vases, stems, measures }
 }
 
-pub fn Bench.allows(self, move: Move) -> Bool { is_possible(@vases, move) }
+pub fn Bench.allows(self, move: Move) -> Bool {
+  // Any two vases can be swapped, so the player is never left without a move.
+  claim if move is :swap(from, to) { result == (from != to and max(from, to) < @vases.size) }
+  claim if move is :pour(from, into) and from != into and max(from, into) < @vases.size {
+    result == (@vases[from].level > 0 and @vases[into].level < capacity)
+  }
+
+  is_possible(@vases, move)
+}
 
 fn is_possible(vases: [Vase], move: Move) -> Bool {
   match move {
@@ -42,6 +50,14 @@ pub fn rearranged(vases: [Vase], move: Move) -> List<Vase> {
   claim result.size == vases.size
   claim result.sum(vase => vase.level) == vases.sum(vase => vase.level)
   claim if move is :swap(from, to) { result[from] == vases[to] and result[to] == vases[from] }
+  claim if move is :pour(from, into) {
+    (giver, taker) = (vases[from], vases[into])
+    result[into].level == min(capacity, giver.level + taker.level)
+      and result[from].dye == giver.dye
+      and result[into].dye
+        == if taker.level == 0 { giver.dye } else { giver.dye.mixed_with(taker.dye) }
+  }
+
   claim every place in 0..vases.size { move.touches(place) or result[place] == vases[place] }
 
   var moved: List<Vase> = vases
@@ -76,6 +92,12 @@ pub fn stems_ahead(stems: [Stem], index: Size) -> Int {
 pub fn sip_for(vases: [Vase], stems: [Stem], index: Size) -> Sip {
   vase = vases[stems[index].place]
   if stems_ahead(stems, index) < vase.level { vase.dye } else { none }
+}
+
+// No stem jumps the queue: if one drinks, so does each before it that shares its vase.
+pub proof fn earlier_stems_drink_first(vases: [Vase], stems: [Stem], earlier: Size, later: Size) {
+  require earlier < later < stems.size and stems[earlier].place == stems[later].place < vases.size
+  claim sip_for(vases, stems, later) is none or sip_for(vases, stems, earlier) is not none
 }
 
 // What each stem would drink if this move were made.
