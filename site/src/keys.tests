@@ -1,13 +1,7 @@
-import test_tabs { BrowserTab, open_tab, wait }
-import ./player { moves_made, status, vases }
+import test_tabs { open_tab }
+import ./player { moves_made, press_all, status, vases }
 
 with test_tabs
-
-fn press_all(tab: BrowserTab, keys: Str) {
-  for key in keys.words() { tab.press(key) }
-
-  wait(3s)
-}
 
 test "an order can be filled from the keyboard, and Enter then opens the next" {
   tab = open_tab("/?order=4")

@@ -14,6 +14,12 @@ pub fn pour(tab: BrowserTab, from: Int, into: Int) {
   wait(3s)
 }
 
+pub fn press_all(tab: BrowserTab, keys: Str) {
+  for key in keys.words() { tab.press(key) }
+
+  wait(3s)
+}
+
 pub fn status(tab: BrowserTab) -> Text { tab.texts(css(".counter p")).join("") }
 pub fn moves_made(tab: BrowserTab) -> Text { tab.texts(css(".made")).join("") }
 
