@@ -76,8 +76,7 @@ pub view Carnation(left: Rings, right: Rings) {
   </g>
 }
 
-// One fleck on the frill for each older measure. `side` is -1 for the left half, and 1 for the
-// right.
+// One fleck on the frill for each older measure. `side` is -1 on the left, and 1 on the right.
 pub view Flecks(dyes: [Dye], side: F64) {
   for index, dye in dyes key index {
     <ellipse

@@ -1,5 +1,4 @@
-// The controls that lie over the picture: a button on each vase, and its moves on the counter
-// below.
+// The controls that lie over the picture: a button on each vase, with its moves below it.
 import ./bench { Bench, Move }
 import ./carry
 import ./glass { describe }

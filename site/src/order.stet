@@ -10,8 +10,7 @@ pub type Length = Size where it >= 1
 // Where one part of a flower's stem stands, and the rings that its petals should end up with.
 pub data Part { place: Size, wanted: Rings }
 
-// A flower has one part, or two if its stem is split. Then each part dyes its own side of the
-// bloom.
+// A flower has one part, or two if its stem is split, and then each dyes one side of the bloom.
 pub data Flower { length: Length, parts: List<Part> } where 1 <= parts.size <= 2
 
 pub data Order {

@@ -49,12 +49,9 @@ pub live earlier_vases: List<Vase>? = match @current {
 }
 
 // The two places, while a vase is held over another.
-pub live pouring: (Size, Size)? = if @current is some(now)
-    and now.step is :tip | :flow
-    and now.move is :pour(from, into) {
-  (from, into)
-} else {
-  none
+pub live pouring: (Size, Size)? = match (@current?.step, @current?.move) {
+  (some(:tip | :flow), some(:pour(from, into))) => (from, into)
+  else => none
 }
 
 pub live is_flowing = @current?.step == :flow

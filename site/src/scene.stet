@@ -17,15 +17,10 @@ pub view Scene(order: Order, layout: Layout) {
 
   <svg viewBox="0 {-layout.height} {layout.width} {layout.height}" aria-hidden="true">
     <defs><PetalShade/><InsideVase/></defs>
-    for (x, leaves) in [
-      (-50.0, 7),
-      (-110.0, 14),
-      (layout.width + 60.0, 12),
-      (layout.width + 120.0, 6),
-    ]
-        key leaves {
-      <Ivy x={x} top={-layout.height} leaves={leaves}/>
-    }
+    <Ivy x={-110.0} top={-layout.height} leaves={14}/>
+    <Ivy x={-50.0} top={-layout.height} leaves={7}/>
+    <Ivy x={layout.width + 60.0} top={-layout.height} leaves={12}/>
+    <Ivy x={layout.width + 120.0} top={-layout.height} leaves={6}/>
     <path class="line" d="M-900 {@line_y}H{layout.width + 900.0}"/>
     for index, course in layout.courses key index {
       <StemPicture

@@ -41,7 +41,7 @@ pub fn Stem.measures(self) -> Int { @climbing() + @petals.size }
 
 pub spec fn measures_in(sips: [Sip]) -> [Dye] { sips.filter_map(sip => sip) }
 
-// Drinks each sip in turn. Its claims are those of `drink`, carried over any number of moves.
+// The page drinks one sip at a time. This is here to prove what `drink` does over many moves.
 pub fn Stem.drink_all(edit self, sips: [Sip]) {
   // Picture one line, of what was in the stem and then what it drank. After n moves, the first n of
   // them have reached the petals, and the rest are in the stem, all still in the same order.
