@@ -53,6 +53,8 @@ pub fn rearranged(vases: [Vase], move: Move) -> List<Vase> {
   claim if move is :pour(from, into) {
     (giver, taker) = (vases[from], vases[into])
     result[into].level == min(capacity, giver.level + taker.level)
+      and result[from].level == giver.level + taker.level - result[into].level
+      and (result[from].id, result[into].id) == (giver.id, taker.id)
       and result[from].dye == giver.dye
       and result[into].dye
         == if taker.level == 0 { giver.dye } else { giver.dye.mixed_with(taker.dye) }
@@ -74,7 +76,7 @@ pub fn rearranged(vases: [Vase], move: Move) -> List<Vase> {
   moved
 }
 
-pub fn Move.touches(self, place: Size) -> Bool {
+pub spec fn Move.touches(self, place: Size) -> Bool {
   match self {
     :swap(a, b) | :pour(a, b) => place == a or place == b
   }
@@ -117,14 +119,17 @@ pub fn Bench.play(edit self, move: Move) -> Bool {
   claim result == old @allows(move)
   claim result or identical(self, old self)
   claim @measures == old @measures
-  claim if result {
-    have_drunk(rearranged(old @vases, move), old @stems, @vases, @stems)
-  }
+  claim if result { @is_one_move_on(old self, move) }
 
   if not @allows(move) { return false }
   @vases = rearranged(@vases, move)
   drink_in_turn(edit @vases, edit @stems)
   true
+}
+
+// A move swaps or pours, and is followed by just one round of drinking.
+pub spec fn Bench.is_one_move_on(self, before: Bench, move: Move) -> Bool {
+  before.allows(move) and have_drunk(rearranged(before.vases, move), before.stems, @vases, @stems)
 }
 
 // What one round of drinking does to the vases and the stems.

@@ -7,10 +7,20 @@ pub type Game {
   pub readonly puzzle: Puzzle,
   pub readonly bench: Bench,
   pub readonly moves: List<Move>,
+  // The bench as it opened, and after each move.
+  positions: ProofOnly<List<Bench>>,
 }
+  // Nothing happens to the bench but the moves that are counted, each of them once.
+  claim @positions.size == @moves.size + 1 and @positions[@moves.size] == @bench
+  claim every index, move in @moves {
+    @positions[index + 1].is_one_move_on(@positions[index], move)
+  }
 
 pub fn Game.new(take puzzle: Puzzle) -> Game {
-  Game { bench: puzzle.order.opening_bench(), puzzle, moves: [] }
+  claim result.puzzle == puzzle and result.moves.is_empty()
+
+  bench = puzzle.order.opening_bench()
+  Game { puzzle, moves: [], positions: proof_only([bench]), bench }
 }
 
 pub fn Game.is_won(self) -> Bool { is_filled(@bench.stems, @puzzle.order.wanted()) }
@@ -20,9 +30,13 @@ pub fn Game.play(edit self, move: Move) -> Bool {
   // A move that's made counts once, and one that's refused costs nothing.
   claim if result { @moves == old @moves + [move] } else { identical(self, old self) }
   claim result == (not old @is_won() and old @bench.allows(move))
+  claim if result {
+    @bench.is_one_move_on(old @bench, move) and @puzzle == old @puzzle
+  }
 
   if @is_won() or not @bench.play(move) { return false }
   @moves.push(move)
+  @positions = proof_only(@positions + [@bench])
   true
 }
 
