@@ -1,7 +1,7 @@
 // One attempt at a puzzle.
 import ./bench { Bench, Move }
 import ./catalog { Puzzle }
-import ./order { is_filled, moves_until_right }
+import ./order { is_filled, moves_until_right, plans_of }
 
 pub type Game {
   pub readonly puzzle: Puzzle,
@@ -10,8 +10,12 @@ pub type Game {
   // The bench as it opened, and after each move.
   positions: ProofOnly<List<Bench>>,
 }
+  // Every measure that the order began with is on the bench, and each stem has its ticket.
+  claim @bench.measures == @puzzle.order.stock()
+  claim @bench.stems.size == plans_of(@puzzle.order.flowers).size
   // Nothing happens to the bench but the moves that are counted, each of them once.
   claim @positions.size == @moves.size + 1 and @positions[@moves.size] == @bench
+  claim @puzzle.order.opens_with(@positions[0])
   claim every index, move in @moves {
     @positions[index + 1].is_one_move_on(@positions[index], move)
   }

@@ -19,11 +19,60 @@ pub data Order {
   flowers: List<Flower>,
 }
 
+// How many measures the order's vases are filled with.
+pub spec fn Order.stock(self) -> Int { @vases.sum(vase => vase.1) }
+
+// What the order says of one stem.
+pub data Plan { place: Size, length: Length, wanted: Rings }
+
+pub spec fn Flower.plans(self) -> [Plan] {
+  @parts.map(part => Plan { place: part.place, length: @length, wanted: part.wanted })
+}
+
+pub spec fn plans_of(flowers: [Flower]) -> [Plan] { flowers.flat_map(flower => flower.plans()) }
+
+proof fn one_plan_for_each_part(flowers: [Flower]) {
+  claim plans_of(flowers).size == flowers.sum(flower => flower.parts.size)
+
+  if flowers.size > 0 {
+    one_plan_for_each_part(flowers[..flowers.size - 1])
+    plans_join(flowers[..flowers.size - 1], flowers[flowers.size - 1..])
+  }
+}
+
+proof fn plans_join(left: [Flower], right: [Flower]) {
+  claim plans_of(left + right) == plans_of(left) + plans_of(right)
+}
+
+spec fn are_fresh(stems: [Stem], plans: [Plan]) -> Bool {
+  stems.size == plans.size
+    and every index, stem in stems { stem.is_fresh(plans[index].place, plans[index].length) }
+}
+
+// The vases are as the order lists them, and the flowers are white, with nothing in their stems.
+pub spec fn Order.opens_with(self, bench: Bench) -> Bool {
+  bench.vases.size == @vases.size
+    and (every place, vase in bench.vases {
+      vase.id == place and (vase.dye, vase.level) == @vases[place]
+    })
+    and are_fresh(bench.stems, plans_of(@flowers))
+}
+
 pub fn Order.opening_bench(self) -> Bench {
+  claim @opens_with(result) and result.measures == @stock()
+
   var vases = List<Vase>(), stems = List<Stem>()
   for id, (dye, level) in @vases { vases.push(Vase { id, dye, level }) }
-  for flower in @flowers {
-    for part in flower.parts { stems.push(Stem(part.place, flower.length)) }
+  for index, flower in @flowers {
+    invariant are_fresh(stems, plans_of(@flowers[..index]))
+    invariant stems.sum(stem => stem.measures()) == 0
+
+    for side, part in flower.parts {
+      invariant are_fresh(stems, plans_of(@flowers[..index]) + flower.plans()[..side])
+      invariant stems.sum(stem => stem.measures()) == 0
+
+      stems.push(Stem(part.place, flower.length))
+    }
   }
 
   Bench(vases, stems)
@@ -31,11 +80,19 @@ pub fn Order.opening_bench(self) -> Bench {
 
 // The rings that are wanted of each stem, in the bench's order.
 pub fn Order.wanted(self) -> List<Rings> {
+  claim result == plans_of(@flowers).map(plan => plan.wanted)
+
   @flowers.flat_map(flower => flower.parts.map(part => part.wanted))
 }
 
 // Where a flower's stems are in the bench's list.
 pub fn Order.stem_span(self, flower: Size) -> (Size, Size) {
+  require flower < @flowers.size
+  claim plans_of(@flowers)[result.0..result.1] == @flowers[flower].plans()
+
+  proof one_plan_for_each_part(@flowers[..flower])
+  prove plans_of(@flowers) == plans_of(@flowers[..flower + 1]) + plans_of(@flowers[flower + 1..])
+  prove plans_of(@flowers[..flower + 1]) == plans_of(@flowers[..flower]) + @flowers[flower].plans()
   first = @flowers[..flower].sum(earlier => earlier.parts.size)
   (first, first + @flowers[flower].parts.size)
 }

@@ -15,8 +15,16 @@ pub data Stem {
 
 pub fn Stem.new(place: Size, length: Size) -> Stem {
   require length >= 1
+  claim result.is_fresh(place, length) and result.measures() == 0
 
   Stem { place, segments: List<Sip>.filled(length, none) }
+}
+
+pub spec fn Stem.is_fresh(self, place: Size, length: Size) -> Bool {
+  @place == place
+    and @segments.size == length
+    and @segments.all(sip => sip is none)
+    and @petals.is_empty()
 }
 
 // Takes in a sip at the foot, which lifts everything by one segment.
