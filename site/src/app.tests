@@ -1,5 +1,5 @@
 import test_tabs { css, open_tab, wait }
-import ./player { climbing, moves_made, pour, rings, status, swap, vases }
+import ./player { climbing, moves_made, pour, press_all, rings, status, swap, vases }
 
 with test_tabs
 
@@ -68,6 +68,17 @@ test "the ticket ticks off each color as it's drunk, and counts down to the bloo
   expect tab.count(css(".ticked")) == 3 and tab.texts(css(".caption")) == ["Ready in 1"]
   swap(tab, 1, 2)
   expect tab.count(css(".ticked")) == 3 and tab.texts(css(".caption")) == ["Ready"]
+}
+
+test "when the page says that any two moves will do, the second of them fills the order" {
+  tab = open_tab("/?order=2")
+  press_all(tab, "1 2 2 3 2 3")
+  expect status(tab) == "It's all on its way up. Any 2 moves will finish the order."
+  expect tab.texts(css(".caption")) == ["Ready in 2"]
+  press_all(tab, each("1 2", "3 p 2"))
+  expect status(tab) == "It's all on its way up. Any move will finish the order."
+  press_all(tab, each("2 3", "2 p 1"))
+  expect status(tab) == "Filled in 5 moves. It can't be done in fewer."
 }
 
 test "every measure is counted, and one that's pushed past the outer ring shows as a fleck" {

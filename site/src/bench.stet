@@ -87,11 +87,25 @@ pub fn standing_at(stems: [Stem], place: Size) -> Int { stems.count(stem => stem
 
 // How many stems drink from the same vase before this one does. The page shows it on the stem.
 pub fn stems_ahead(stems: [Stem], index: Size) -> Int {
+  claim result == stems[..index].count(other => other.place == stems[index].place)
+
   standing_at(stems[..index], stems[index].place)
 }
 
 // A stem gets a measure just when its vase has more of them than there are stems ahead of it.
+pub spec fn sip_due(vases: [Vase], stems: [Stem], index: Int) -> Sip {
+  stem = try stems.get(index)
+  vase = try vases.get(stem.place)
+  if vase.level > stems[..index].count(other => other.place == stem.place) {
+    vase.dye
+  } else {
+    none
+  }
+}
+
 pub fn sip_for(vases: [Vase], stems: [Stem], index: Size) -> Sip {
+  claim result == sip_due(vases, stems, index)
+
   vase = vases[stems[index].place]
   if stems_ahead(stems, index) < vase.level { vase.dye } else { none }
 }
@@ -99,7 +113,7 @@ pub fn sip_for(vases: [Vase], stems: [Stem], index: Size) -> Sip {
 // No stem jumps the queue: if one drinks, so does each before it that shares its vase.
 pub proof fn earlier_stems_drink_first(vases: [Vase], stems: [Stem], earlier: Size, later: Size) {
   require earlier < later < stems.size and stems[earlier].place == stems[later].place < vases.size
-  claim sip_for(vases, stems, later) is none or sip_for(vases, stems, earlier) is not none
+  claim sip_due(vases, stems, later) is none or sip_due(vases, stems, earlier) is not none
 }
 
 // What each stem would drink if this move were made.
@@ -107,7 +121,7 @@ pub fn Bench.sips_after(self, move: Move) -> List<Sip> {
   require @allows(move)
   claim result.size == @stems.size
   claim every index in 0..@stems.size {
-    result[index] == sip_for(rearranged(@vases, move), @stems, index)
+    result[index] == sip_due(rearranged(@vases, move), @stems, index)
   }
 
   moved = rearranged(@vases, move)
@@ -137,10 +151,10 @@ spec fn have_drunk(vases: [Vase], stems: [Stem], vases_after: [Vase], stems_afte
   vases_after.size == vases.size
     and stems_after.size == stems.size
     and (every index in 0..stems.size {
-      stems_after[index].is_one_sip_on(stems[index], sip_for(vases, stems, index))
+      stems_after[index].is_one_sip_on(stems[index], sip_due(vases, stems, index))
     })
     and (every place in 0..vases.size {
-      is_drawn_down(vases_after[place], vases[place], standing_at(stems, place))
+      is_drawn_down(vases_after[place], vases[place], stems.count(it => it.place == place))
     })
 }
 
@@ -167,4 +181,32 @@ pub fn Bench.in_petals(self) -> Int { @stems.sum(stem => stem.petals.size) }
 // The three figures that the page shows account for every measure.
 pub proof fn tally_adds_up(bench: Bench) {
   claim bench.in_vases() + bench.in_stems() + bench.in_petals() == bench.measures
+}
+
+pub spec fn Bench.has_only_air(self) -> Bool {
+  @vases.all(vase => vase.level == 0) and @stems.all(stem => stem.has_only_air())
+}
+
+// Every drop has reached the petals.
+pub fn Bench.is_dry(self) -> Bool {
+  claim result == @has_only_air()
+
+  prove @measures
+    == @vases.sum(vase => vase.level)
+      + @stems.sum(stem => stem.segments.count(sip => sip is not none))
+      + @stems.sum(stem => stem.petals.size)
+  prove every stem in @stems {
+    stem.has_only_air() == (stem.segments.count(sip => sip is not none) == 0)
+  }
+
+  @in_petals() == @measures
+}
+
+// Once every drop has been drunk, no move changes a bloom.
+pub proof fn stays_dry(before: Bench, move: Move, after: Bench) {
+  require after.is_one_move_on(before, move) and before.has_only_air()
+  claim after.has_only_air()
+  claim every index, stem in after.stems { stem.petals == before.stems[index].petals }
+
+  prove every vase in rearranged(before.vases, move) { vase.level == 0 }
 }

@@ -1,6 +1,6 @@
 // What a bloom shows of the dye that has reached it, and what it's about to show.
 import ./dye { Dye }
-import ./stem { Stem, measures_in }
+import ./stem { Stem }
 
 pub const ring_count = 3
 
@@ -41,7 +41,7 @@ pub fn flecks_of(petals: [Dye]) -> [Dye] { petals[..max(0, petals.size - ring_co
 // no more of them than the stem has segments.
 pub fn rings_after(stem: Stem, moves: Size) -> Rings {
   require moves <= stem.segments.size
-  claim shows(result, stem.petals + measures_in(stem.segments[..moves]))
+  claim shows(result, stem.petals_after(moves))
 
   var rings = rings_of(stem.petals)
   for sip in stem.segments[..moves] {

@@ -1,7 +1,7 @@
 // One attempt at a puzzle.
-import ./bench { Bench, Move }
+import ./bench { Bench, Move, stays_dry }
 import ./catalog { Puzzle }
-import ./order { is_filled, moves_until_right, plans_of }
+import ./order { counts_down, is_filled, is_right_in, moves_until_right, plans_of }
 
 pub type Game {
   pub readonly puzzle: Puzzle,
@@ -48,9 +48,41 @@ pub fn Game.play(edit self, move: Move) -> Bool {
 pub type Outlook = won | certain(moves: Int) | dry | open
 
 pub fn Game.outlook(self) -> Outlook {
+  claim (result == :won) == @is_won()
+  claim (result == :dry) == (not @is_won() and @bench.has_only_air())
+  claim if result is :certain(moves) { moves >= 1 }
+  claim every moves: Size {
+    (result == :certain(moves))
+      == (moves >= 1 and moves_until_right(@bench.stems, @puzzle.order.wanted()) == moves)
+  }
+
+  prove every stem in @bench.stems {
+    every moves in 0..=stem.segments.size {
+      not stem.has_only_air() or stem.petals_after(moves) == stem.petals
+    }
+  }
+
+  prove @is_won() == is_right_in(@bench.stems, @puzzle.order.wanted(), 0)
   match moves_until_right(@bench.stems, @puzzle.order.wanted()) {
     some(0) => :won
     some(moves) => :certain(moves)
-    none => if @bench.in_petals() == @bench.measures { :dry } else { :open }
+    none => if @bench.is_dry() { :dry } else { :open }
   }
+}
+
+// The player is never misled. If the page says that any N moves will finish the order, then it
+// takes just N, whichever they are, and an order that it says has run dry can't be filled.
+pub proof fn outlook_comes_true(before: Game, move: Move, after: Game) {
+  require after.puzzle == before.puzzle and after.bench.is_one_move_on(before.bench, move)
+  claim if before.outlook() is :certain(moves) {
+    after.outlook() == if moves == 1 { :won } else { :certain(moves - 1) }
+  }
+
+  claim if before.outlook() == :dry { after.outlook() == :dry }
+
+  if before.outlook() is :certain(moves) {
+    counts_down(before.bench.stems, after.bench.stems, before.puzzle.order.wanted(), moves - 1)
+  }
+
+  if before.outlook() == :dry { stays_dry(before.bench, move, after.bench) }
 }

@@ -1,8 +1,8 @@
 // A florist's order: the blooms that are wanted, and the bench that they're to be dyed on.
 import ./bench { Bench }
-import ./bloom { Rings, rings_after, rings_of }
+import ./bloom { Rings, rings_after, rings_of, shows }
 import ./dye { Dye }
-import ./stem { Stem }
+import ./stem { Stem, arrives_one_move_sooner, have_each_drunk }
 import ./vase { Level, Vase }
 
 pub type Length = Size where it >= 1
@@ -109,9 +109,22 @@ pub fn is_filled(stems: [Stem], wanted: [Rings]) -> Bool {
   true
 }
 
+// What's already in the stems will have made every bloom right after this many more moves.
+pub spec fn is_right_in(stems: [Stem], wanted: [Rings], moves: Int) -> Bool {
+  wanted.size >= stems.size and every index, stem in stems {
+    0 <= moves <= stem.segments.size and shows(wanted[index], stem.petals_after(moves))
+  }
+}
+
 // How soon these stems will all be right together, if what's already in them makes that certain.
 pub fn moves_until_right(stems: [Stem], wanted: [Rings]) -> Int? {
-  shortest = try stems.map(stem => stem.segments.size).min()
+  require wanted.size >= stems.size
+  claim if result is some(moves) { moves >= 0 and is_right_in(stems, wanted, moves) }
+  claim every moves: Size {
+    if is_right_in(stems, wanted, moves) { result is some(soonest) and soonest <= moves }
+  }
+
+  shortest = stems.map(stem => stem.segments.size).min() else 0
   for moves in 0..=shortest {
     if are_right_after(stems, wanted, moves) { return moves }
   }
@@ -120,11 +133,37 @@ pub fn moves_until_right(stems: [Stem], wanted: [Rings]) -> Int? {
 }
 
 fn are_right_after(stems: [Stem], wanted: [Rings], moves: Size) -> Bool {
+  require wanted.size >= stems.size
+  claim result == is_right_in(stems, wanted, moves)
+
   for index, stem in stems {
     if rings_after(stem, moves) != wanted[index] { return false }
   }
 
   true
+}
+
+// A countdown is never wrong: whatever the stems drink next, it goes down by just one.
+pub proof fn counts_down(before: [Stem], after: [Stem], wanted: [Rings], moves: Size) {
+  require wanted.size >= before.size and moves_until_right(before, wanted) == moves + 1
+  require have_each_drunk(before, after)
+  claim moves_until_right(after, wanted) == moves
+
+  one_move_nearer(before, after, wanted, moves)
+  if moves_until_right(after, wanted) is some(sooner) and sooner < moves {
+    one_move_nearer(before, after, wanted, sooner)
+  }
+}
+
+proof fn one_move_nearer(before: [Stem], after: [Stem], wanted: [Rings], moves: Size) {
+  require have_each_drunk(before, after) and every stem in before { moves < stem.segments.size }
+  claim is_right_in(after, wanted, moves) == is_right_in(before, wanted, moves + 1)
+
+  prove every index, stem in after {
+    stem.petals_after(moves) == before[index].petals_after(moves + 1)
+  } by {
+    arrives_one_move_sooner(before[index], stem, moves)
+  }
 }
 
 // These write an order briefly, with a letter for each dye.

@@ -42,12 +42,36 @@ pub spec fn Stem.is_one_sip_on(self, before: Stem, sip: Sip) -> Bool {
     and @petals == before.petals + measures_in(before.segments[..1])
 }
 
+// Each stem has taken one sip, of anything.
+pub spec fn have_each_drunk(before: [Stem], after: [Stem]) -> Bool {
+  after.size == before.size and every index, stem in after {
+    stem.is_one_sip_on(before[index], stem.segments[stem.segments.size - 1])
+  }
+}
+
 // How many measures are on their way up.
 pub fn Stem.climbing(self) -> Int { @segments.count(sip => sip is not none) }
 
 pub fn Stem.measures(self) -> Int { @climbing() + @petals.size }
 
+pub spec fn Stem.has_only_air(self) -> Bool { @segments.all(sip => sip is none) }
+
 pub spec fn measures_in(sips: [Sip]) -> [Dye] { sips.filter_map(sip => sip) }
+
+// The petals, once the top few segments have delivered what's in them.
+pub spec fn Stem.petals_after(self, moves: Size) -> [Dye] {
+  require moves <= @segments.size
+
+  @petals + measures_in(@segments[..moves])
+}
+
+pub proof fn arrives_one_move_sooner(before: Stem, after: Stem, moves: Size) {
+  require after.is_one_sip_on(before, after.segments[after.segments.size - 1])
+  require moves < before.segments.size
+  claim after.petals_after(moves) == before.petals_after(moves + 1)
+
+  prove before.segments[..moves + 1] == before.segments[..1] + after.segments[..moves]
+}
 
 // The page drinks one sip at a time. This is here to prove what `drink` does over many moves.
 pub fn Stem.drink_all(edit self, sips: [Sip]) {
