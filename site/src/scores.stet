@@ -14,11 +14,18 @@ pub fn Scores.record(edit self, number: Int, moves: Int) {
   // No result is ever lost, or replaced by a worse one.
   claim every other, before in old @best { @best.get(other) is some(now) and now <= before }
 
+  // No result is made up or changed for any other order.
+  claim every other: Int { other == number or @best.get(other) == (old @best).get(other) }
+
   @best[number] = min(moves, @best.get(number) else moves)
 }
 
 // Once every order has been filled, this starts again at the first.
 pub fn Scores.first_unfilled(self) -> Int {
+  claim 1 <= result <= order_book.size
+  claim every earlier in 1..result { @best.has(earlier) }
+  claim if @best.has(result) { result == 1 and every number in 1..=order_book.size { @best.has(number) } }
+
   for number in 1..=order_book.size {
     if not @best.has(number) { return number }
   }
@@ -27,6 +34,10 @@ pub fn Scores.first_unfilled(self) -> Int {
 }
 
 pub fn stars_for(moves: Int, par: Size) -> Int {
+  claim (result == 3) == (moves <= par)
+  claim (result == 2) == (par < moves <= par + 2)
+  claim 1 <= result <= 3
+
   if moves <= par { most_stars } else if moves <= par + 2 { 2 } else { 1 }
 }
 

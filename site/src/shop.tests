@@ -1,5 +1,5 @@
-import test_tabs { BrowserTab, css, open_tab }
-import ./player { fill_first_order, moves_made, swap, status, vases }
+import test_tabs { BrowserTab, css, open_tab, wait }
+import ./player { fill_first_order, moves_made, press_all, swap, status, vases }
 
 with test_tabs
 
@@ -66,6 +66,55 @@ test "a walk-in's address gives a friend the same bench" {
   tab.click("Serve a walk-in")
   friend = open_tab(tab.address(), browser: "friend")
   expect title(friend) == "Off the Street" and vases(friend) == vases(tab)
+}
+
+fn all_results(tab: BrowserTab) -> List<Text> {
+  tab.click("Order book")
+  tab.texts(css(".entry small")).filter(result => not result.starts_with("Par "))
+}
+
+fn follow_hints(tab: BrowserTab, moves: Int) {
+  for _ in 0..moves {
+    tab.click("Hint")
+    tab.click(css(".hinted"))
+  }
+
+  wait(3s)
+}
+
+test "a result is saved for the order that was filled, and for no other" {
+  set_time_limit(120s)
+  tab = open_tab("/?order=14")
+  follow_hints(tab, 7)
+  expect tab.stored(:local, "carnations.scores") is none
+  follow_hints(tab, 1)
+  expect tab.stored(:local, "carnations.scores") == `{"best":[[14,8]]}`
+  expect all_results(tab) == ["★★★ 8 moves"]
+  expect tab.texts(css(".book li:nth-child(14) small")) == ["★★★ 8 moves"]
+}
+
+test "a walk-in's result isn't saved as the order with the same number" {
+  set_time_limit(120s)
+  tab = open_tab("/?walk-in=3")
+  follow_hints(tab, 5)
+  expect tab.texts(css(".rating")) == ["★★★"] and tab.is_visible("Next walk-in")
+  expect all_results(tab) == []
+}
+
+test "a visit begins at the first gap in the results, or at the start once there's none" {
+  (filled, address) = each((3, "/?order=4"), (14, "/?order=15"), (15, "/?order=1"))
+  results = List.filled_by(filled, index => "[{index + 1},9]")
+  tab = open_tab("/?order=9")
+  tab.store(:local, "carnations.scores", "\{\"best\":[{results.join(",")}]}")
+  expect open_tab("/").address() == address
+}
+
+test "results that can't be read don't stop an order from being filled and saved" {
+  tab = open_tab("/?order=1")
+  tab.store(:local, "carnations.scores", each("", "[", `{"best":[["one",4]]}`))
+  tab.reload()
+  press_all(tab, "1 2 1 3 1 3 1 3")
+  expect all_results(tab) == ["★★★ 4 moves"]
 }
 
 test "an address that names no order opens the first" {
