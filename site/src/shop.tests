@@ -117,6 +117,20 @@ test "results that can't be read don't stop an order from being filled and saved
   expect all_results(tab) == ["★★★ 4 moves"]
 }
 
+// The page runs as JavaScript, where invent.tests runs as native code.
+test "a walk-in's address leads to the bouquet that it always has" {
+  (number, bench, wanted, par) = each(
+    ("1", "7 yellow, 7 red, 5 red, 4 blue", "RRYBVRYYR", "Par 7"),
+    ("37", "3 red, 6 blue, 7 yellow, 6 blue", "OBBOBBOOBCOB", "Par 6"),
+    ("99999", "7 red, 3 yellow, 5 blue, 7 yellow", "YGGCBBCBB", "Par 5"),
+    ("-1", "7 red, 3 blue, 7 red, 6 yellow", "RRRBBYROORRO", "Par 6"),
+    ("9223372036854775807", "3 red, 5 blue, 4 yellow, 5 yellow", "YYYBBYYYG", "Par 6"),
+  )
+  tab = open_tab("/?walk-in={number}")
+  expect tab.texts(css(".kicker")) == ["Walk-in {number}"] and tab.texts(css(".par")) == [par]
+  expect vases(tab) == bench and tab.texts(css(".wanted")).join("") == wanted
+}
+
 test "an address that names no order opens the first" {
   tab = open_tab(each("/?order=0", "/?order=16", "/?order=rose", "/?walk-in="))
   expect title(tab) == "First Blush" and tab.address() == "/?order=1"
