@@ -1,7 +1,9 @@
 // One attempt at a puzzle.
 import ./bench { Bench, Move, stays_dry }
 import ./catalog { Puzzle }
-import ./order { counts_down, is_filled, is_right_in, moves_until_right, plans_of }
+import ./order {
+  counts_down, is_filled, is_right_in, moves_until_right, plans_of, stand_as_planned,
+}
 
 pub type Game {
   pub readonly puzzle: Puzzle,
@@ -12,7 +14,7 @@ pub type Game {
 }
   // Every measure that the order began with is on the bench, and each stem has its ticket.
   claim @bench.measures == @puzzle.order.stock()
-  claim @bench.stems.size == plans_of(@puzzle.order.flowers).size
+  claim stand_as_planned(@bench.stems, plans_of(@puzzle.order.flowers))
   // Nothing happens to the bench but the moves that are counted, each of them once.
   claim @positions.size == @moves.size + 1 and @positions[@moves.size] == @bench
   claim @puzzle.order.opens_with(@positions[0])
@@ -28,6 +30,12 @@ pub fn Game.new(take puzzle: Puzzle) -> Game {
 }
 
 pub fn Game.is_won(self) -> Bool { is_filled(@bench.stems, @puzzle.order.wanted()) }
+
+// The stems drink in the order that the bench lists them, which is from left to right.
+pub proof fn drinks_left_to_right(game: Game) {
+  stems = game.bench.stems
+  claim every index in 1..stems.size { stems[index - 1].place <= stems[index].place }
+}
 
 // Returns false if the move can't be made, or if the order has already been filled.
 pub fn Game.play(edit self, move: Move) -> Bool {

@@ -19,6 +19,24 @@ pub data Order {
   flowers: List<Flower>,
 }
 
+// The stems drink in the order that they're listed, and the page says that's from left to right.
+pub fn Order.runs_left_to_right(self) -> Bool {
+  claim result == is_left_to_right(@flowers)
+
+  places = @flowers.flat_map(flower => flower.parts.map(part => part.place))
+  prove places == plans_of(@flowers).map(plan => plan.place)
+  for index in 1..places.size {
+    if places[index - 1] > places[index] { return false }
+  }
+
+  true
+}
+
+pub spec fn is_left_to_right(flowers: [Flower]) -> Bool {
+  plans = plans_of(flowers)
+  every index in 1..plans.size { plans[index - 1].place <= plans[index].place }
+}
+
 // How many measures the order's vases are filled with.
 pub spec fn Order.stock(self) -> Int { @vases.sum(vase => vase.1) }
 
@@ -42,6 +60,12 @@ proof fn one_plan_for_each_part(flowers: [Flower]) {
 
 proof fn plans_join(left: [Flower], right: [Flower]) {
   claim plans_of(left + right) == plans_of(left) + plans_of(right)
+}
+
+pub spec fn stand_as_planned(stems: [Stem], plans: [Plan]) -> Bool {
+  stems.size == plans.size and every index, stem in stems {
+    stem.place == plans[index].place and stem.segments.size == plans[index].length
+  }
 }
 
 spec fn are_fresh(stems: [Stem], plans: [Plan]) -> Bool {

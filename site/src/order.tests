@@ -11,6 +11,12 @@ test "an order opens with white flowers, and a stem for each half" {
   expect two_flowers.wanted()[1] == [:blue, :blue, :blue]
 }
 
+test "stems run from left to right if they share a vase, but not if they cross" {
+  red = whole(1, 1, "RRR")
+  expect Order { ..two_flowers, flowers: [split(2, 0, "RRR", "BBB"), red] }.runs_left_to_right()
+  expect not Order { ..two_flowers, flowers: [split(2, 1, "RRR", "BBB"), red] }.runs_left_to_right()
+}
+
 const red_hearts: List<Rings> = [[:clear, :clear, :red], [:clear, :clear, :red]]
 
 test "blooms that come right on different moves don't fill an order" {

@@ -15,7 +15,9 @@ pub fn Scores.record(edit self, number: Int, moves: Int) {
   claim every other, before in old @best { @best.get(other) is some(now) and now <= before }
 
   // No result is made up or changed for any other order.
-  claim every other: Int { other == number or @best.get(other) == (old @best).get(other) }
+  claim every other: Int {
+    other == number or @best.get(other) == (old @best).get(other)
+  }
 
   @best[number] = min(moves, @best.get(number) else moves)
 }
@@ -24,7 +26,9 @@ pub fn Scores.record(edit self, number: Int, moves: Int) {
 pub fn Scores.first_unfilled(self) -> Int {
   claim 1 <= result <= order_book.size
   claim every earlier in 1..result { @best.has(earlier) }
-  claim if @best.has(result) { result == 1 and every number in 1..=order_book.size { @best.has(number) } }
+  claim if @best.has(result) {
+    result == 1 and every number in 1..=order_book.size { @best.has(number) }
+  }
 
   for number in 1..=order_book.size {
     if not @best.has(number) { return number }
