@@ -141,6 +141,24 @@ pub fn Bench.play(edit self, move: Move) -> Bool {
   true
 }
 
+// Gives none if the move can't be made.
+pub fn Bench.after(self, move: Move) -> Bench? {
+  claim (result is none) == not @allows(move)
+  claim if result is some(next) { next.is_one_move_on(self, move) }
+
+  var next = copy self
+  if next.play(move) { next } else { none }
+}
+
+// Nothing about a move is left to chance.
+pub proof fn has_one_outcome(before: Bench, move: Move, one: Bench, other: Bench) {
+  require one.is_one_move_on(before, move) and other.is_one_move_on(before, move)
+  claim one == other
+
+  prove one.vases == other.vases
+  prove one.stems == other.stems
+}
+
 // A move swaps or pours, and is followed by just one round of drinking.
 pub spec fn Bench.is_one_move_on(self, before: Bench, move: Move) -> Bool {
   before.allows(move) and have_drunk(rearranged(before.vases, move), before.stems, @vases, @stems)

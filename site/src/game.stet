@@ -1,8 +1,8 @@
 // One attempt at a puzzle.
-import ./bench { Bench, Move, stays_dry }
+import ./bench { Bench, Move, has_one_outcome, stays_dry }
 import ./catalog { Puzzle }
 import ./order {
-  counts_down, is_filled, is_right_in, moves_until_right, plans_of, stand_as_planned,
+  counts_down, is_filled, is_right_in, moves_until_right, opens_one_way, plans_of, stand_as_planned,
 }
 
 pub type Game {
@@ -10,7 +10,7 @@ pub type Game {
   pub readonly bench: Bench,
   pub readonly moves: List<Move>,
   // The bench as it opened, and after each move.
-  positions: ProofOnly<List<Bench>>,
+  pub readonly positions: ProofOnly<List<Bench>>,
 }
   // Every measure that the order began with is on the bench, and each stem has its ticket.
   claim @bench.measures == @puzzle.order.stock()
@@ -50,6 +50,24 @@ pub fn Game.play(edit self, move: Move) -> Bool {
   @moves.push(move)
   @positions = proof_only(@positions + [@bench])
   true
+}
+
+// Works out again every position that the game has been in.
+pub fn Game.replay(self) -> List<Bench> {
+  claim result == @positions
+
+  var bench = @puzzle.order.opening_bench()
+  proof opens_one_way(@puzzle.order, bench, @positions[0])
+  var positions: List<Bench> = [bench]
+  for index, move in @moves {
+    invariant bench == @positions[index] and positions == @positions[..index + 1]
+
+    _ = bench.play(move)
+    proof has_one_outcome(@positions[index], move, bench, @positions[index + 1])
+    positions.push(bench)
+  }
+
+  positions
 }
 
 // `certain` means that the order will be filled in that many moves, whichever they are.

@@ -1,7 +1,7 @@
 // Advice for a player who's stuck.
-import ./bench { Bench, Move }
+import ./bench { Move }
 import ./game { Game }
-import ./solver { shortest_route }
+import ./solver { fills, shortest_route }
 
 // These keep a hint quick. They're enough for the opening position of every order.
 const effort = 2500
@@ -13,23 +13,26 @@ pub type Hint = make(move: Move, moves_left: Int) | go_back(moves: Int)
 
 // Gives none if the order has been filled.
 pub fn hint_for(game: Game) -> Hint? {
+  spec tickets = game.puzzle.order.wanted()
+  claim (result is none) == game.is_won()
+  claim if result is some(:make(move, moves_left)) {
+    any route: List<Move> {
+      route.first() == move and route.size == moves_left and fills(route, game.bench, tickets)
+    }
+  }
+
+  claim if result is some(:go_back(moves)) {
+    1 <= moves <= game.moves.size and any route: List<Move> {
+      fills(route, game.positions[game.moves.size - moves], tickets)
+    }
+  }
+
   wanted = game.puzzle.order.wanted()
-  for moves_made, bench in reverse positions_of(game) {
+  for moves_made, bench in reverse game.replay() {
     route = shortest_route(bench, wanted, longest_route, effort) else continue
     if moves_made < game.moves.size { return :go_back(game.moves.size - moves_made) }
     return :make(try route.first(), route.size)
   }
 
   panic("every order has a route from its opening position")
-}
-
-fn positions_of(game: Game) -> List<Bench> {
-  var bench = game.puzzle.order.opening_bench()
-  var positions: List<Bench> = [bench]
-  for move in game.moves {
-    _ = bench.play(move)
-    positions.push(bench)
-  }
-
-  positions
 }

@@ -82,6 +82,15 @@ pub spec fn Order.opens_with(self, bench: Bench) -> Bool {
     and are_fresh(bench.stems, plans_of(@flowers))
 }
 
+pub proof fn opens_one_way(order: Order, one: Bench, other: Bench) {
+  require order.opens_with(one) and order.opens_with(other)
+  claim one == other
+
+  prove one.vases == other.vases
+  prove every index, stem in one.stems { stem.segments == other.stems[index].segments }
+  prove one.stems == other.stems
+}
+
 pub fn Order.opening_bench(self) -> Bench {
   claim @opens_with(result) and result.measures == @stock()
 

@@ -2,7 +2,7 @@
 import ./bench { Bench, Move }
 import ./bloom { Rings, ring_count, rings_after, rings_begun }
 import ./dye { Dye }
-import ./order { is_filled }
+import ./order { is_filled, is_right_in }
 
 // Every move that can be made, with each swap only once.
 pub fn moves_on(bench: Bench) -> List<Move> {
@@ -17,6 +17,12 @@ pub fn moves_on(bench: Bench) -> List<Move> {
   swaps + pours
 }
 
+// Each of these moves can be made in turn, and every bloom is right after the last.
+pub spec fn fills(route: [Move], bench: Bench, wanted: [Rings]) -> Bool {
+  first = route.first() else return is_right_in(bench.stems, wanted, 0)
+  bench.after(first) is some(next) and fills(route[1..], next, wanted)
+}
+
 type Search {
   wanted: List<Rings>,
   // How many more positions may be explored.
@@ -27,6 +33,9 @@ type Search {
 // Gives none if there's no route of up to `max_moves`, or if it has explored `effort` positions
 // without finding one.
 pub fn shortest_route(bench: Bench, wanted: [Rings], max_moves: Size, effort: Int) -> List<Move>? {
+  claim if result is some(route) { fills(route, bench, wanted) and route.size <= max_moves }
+  claim if is_right_in(bench.stems, wanted, 0) { result is some(route) and route.is_empty() }
+
   var search = Search { wanted, effort }
   for moves in 0..=max_moves {
     if search.route_of(bench, moves) is some(route) { return route }
@@ -37,6 +46,10 @@ pub fn shortest_route(bench: Bench, wanted: [Rings], max_moves: Size, effort: In
 
 // Looks for a route of exactly this many moves.
 fn Search.route_of(edit self, bench: Bench, moves: Size) -> List<Move>? {
+  claim @wanted == old @wanted
+  claim if result is some(route) { fills(route, bench, @wanted) and route.size == moves }
+  claim if moves == 0 and is_right_in(bench.stems, @wanted, 0) { result is not none }
+
   if moves == 0 {
     return if is_filled(bench.stems, @wanted) { List<Move>() } else { none }
   }
@@ -46,8 +59,7 @@ fn Search.route_of(edit self, bench: Bench, moves: Size) -> List<Move>? {
 
   @effort -= 1
   for move in moves_on(bench) {
-    var next = copy bench
-    _ = next.play(move)
+    next = bench.after(move) else continue
     if @route_of(next, moves - 1) is some(rest) { return [move] + rest }
   }
 
