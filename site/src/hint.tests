@@ -1,4 +1,6 @@
+import random
 import ./catalog { Customer, order_book, puzzle_for }
+import ./model { Model }
 import ./solver { moves_on }
 
 fn follow_hints(edit game: Game) {
@@ -47,4 +49,23 @@ test "after any wandering, doing as the hints say fills the order" (
 
   follow_hints(edit game)
   expect game.is_won()
+}
+
+// The player follows most hints and strays from the rest, so that there's often still a route.
+test "a hint in the middle of a game counts the fewest moves that the plain model needs" (
+  seed: Int,
+) {
+  set_time_limit(120s)
+  var game = Game(puzzle_for(:walk_in(seed)) else panic("missing")), rng = random.new(seed)
+  var model = Model(game.puzzle.order)
+  while game.moves.size < 6 and hint_for(game) is some(:make(hinted, moves_left)) {
+    for moves in 0..=min(moves_left, 7) {
+      expect model.can_be_filled_in(moves) == (moves == moves_left)
+    }
+
+    moves = moves_on(game.bench)
+    move = if rng.chance(0.6) { hinted } else { moves[rng.below(moves.size)] }
+    expect game.play(move)
+    model = model.after(move) else panic("the model refused a move")
+  }
 }

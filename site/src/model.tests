@@ -1,0 +1,124 @@
+// A plain version of the game, written from the README's rules. It shares no code with the real one,
+// so that a slip there isn't made here too. Colors are letters, and air is a dot.
+import ./bench { Move }
+import ./order { Order }
+
+pub data Jar { color: Text, level: Int }
+
+// `drunk` has every sip that the stem has ever taken.
+pub data Straw { place: Int, length: Int, wanted: Text, drunk: Text = "" }
+
+pub data Model { jars: List<Jar>, straws: List<Straw>, moves: Int = 0 }
+
+pub fn Model.new(order: Order) -> Model {
+  var straws = List<Straw>()
+  for flower in order.flowers {
+    for part in flower.parts {
+      wanted = part.wanted.map(dye => dye.letter).join("")
+      straws.push(Straw { place: part.place, length: flower.length, wanted })
+    }
+  }
+
+  Model { jars: order.vases.map(((dye, level)) => Jar { color: dye.letter, level }), straws }
+}
+
+// A color's position here has one bit for each of red, yellow and blue.
+const by_pigments = "CRYOBVGM"
+
+fn mixed(one: Str, other: Str) -> Text {
+  at = (by_pigments.find(one[0]) else panic("no color")) | (by_pigments.find(other[0]) else panic("no color"))
+  by_pigments[at..at + 1]
+}
+
+// Gives none if the move can't be made.
+pub fn Model.after(self, move: Move) -> Model? {
+  (:swap(from, to) | :pour(from, to)) = move
+  if @is_filled() or from == to or from >= @jars.size or to >= @jars.size { return none }
+
+  var next = copy self
+  if move is :swap(_, _) {
+    next.jars.swap(from, to)
+  } else {
+    if @jars[from].level == 0 or @jars[to].level == 8 { return none }
+    color = @jars[from].color
+    next.jars[to].color = if @jars[to].level == 0 { color } else { mixed(color, @jars[to].color) }
+    while next.jars[from].level > 0 and next.jars[to].level < 8 {
+      next.jars[from].level -= 1
+      next.jars[to].level += 1
+    }
+  }
+
+  for edit straw in next.straws {
+    edit jar = next.jars[straw.place]
+    straw.drunk.add(if jar.level > 0 { jar.color } else { "." })
+    jar.level = max(0, jar.level - 1)
+  }
+
+  next.moves += 1
+  next
+}
+
+// Every move that there could be, whether or not it can be made.
+pub fn Model.candidates(self) -> List<Move> {
+  var moves = List<Move>()
+  for from in 0..@jars.size {
+    for to in 0..@jars.size { moves.extend([Move.swap(from, to), Move.pour(from, to)]) }
+  }
+
+  moves
+}
+
+// A sip arrives as many moves after it's drunk as the stem is long.
+pub fn Straw.petals(self, moves_from_now: Int = 0) -> Text {
+  @drunk[..max(0, @drunk.size + moves_from_now - @length)].replace(".", "")
+}
+
+pub fn Straw.rings(self, moves_from_now: Int = 0) -> Text {
+  padded = "CCC{@petals(moves_from_now)}"
+  padded[padded.size - 3..]
+}
+
+// What's in the stem, from its top down.
+pub fn Straw.segments(self) -> Text {
+  padded = ".".repeat(@length) + @drunk
+  padded[padded.size - @length..]
+}
+
+pub fn Model.is_filled(self) -> Bool { @straws.all(straw => straw.rings() == straw.wanted) }
+
+// How soon these stems are sure to be right together.
+pub fn ready_in(straws: [Straw]) -> Int? {
+  for moves in 0..=straws[0].length {
+    if straws.all(straw => moves <= straw.length and straw.rings(moves) == straw.wanted) {
+      return moves
+    }
+  }
+
+  none
+}
+
+// The measures in the vases, the stems and the petals.
+pub fn Model.tally(self) -> (Int, Int, Int) {
+  (
+    @jars.sum(jar => jar.level),
+    @straws.sum(straw => straw.segments().replace(".", "").size),
+    @straws.sum(straw => straw.petals().size),
+  )
+}
+
+// Tries every run of exactly this many more moves. It gives one up only when some stem has too few
+// sips left to spell out its ticket.
+pub fn Model.can_be_filled_in(self, moves: Int) -> Bool {
+  if @straws.any(straw => straw.is_out_of_time(moves)) { return false }
+  if @straws.all(straw => moves <= straw.length) { return true }
+  @candidates().any(move => @after(move) is some(next) and next.can_be_filled_in(moves - 1))
+}
+
+fn Straw.is_out_of_time(self, moves: Int) -> Bool {
+  coming = @rings(min(moves, @length))
+  for still_to_drink in 0..=(moves - @length).clamp(0, 3) {
+    if coming[still_to_drink..] == @wanted[..3 - still_to_drink] { return false }
+  }
+
+  true
+}
