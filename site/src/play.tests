@@ -1,0 +1,129 @@
+// These play long games on the page, and compare all that it shows with the plain model.
+import random
+import test_tabs { BrowserTab, css, open_tab }
+import ./catalog { Customer, puzzle_for }
+import ./model { Model, Straw, ready_in }
+import ./player { climbing, moves_made, press_all, rings, status, vases }
+
+with test_tabs
+
+table color_name(letter: Str) -> Str {
+  "C"  => "clear"
+  "R"  => "red"
+  "Y"  => "yellow"
+  "B"  => "blue"
+  "O"  => "orange"
+  "G"  => "green"
+  "V"  => "violet"
+  "M"  => "mud"
+  else => "air"
+}
+
+fn expect_bench(tab: BrowserTab, model: Model) {
+  labels = model.jars.map(jar => if jar.level == 0 {
+    "empty"
+  } else {
+    "{jar.level} {color_name(jar.color)}"
+  })
+
+  expect vases(tab) == labels.join(", ")
+  for index, straw in model.straws {
+    expect climbing(tab, index + 1).bytes.reversed() == straw.segments().bytes
+  }
+
+  (in_vases, in_stems, in_petals) = model.tally()
+  expect tab.texts(css(".tally li"))
+    == ["{in_vases} in vases", "{in_stems} in stems", "{in_petals} in petals"]
+  expect moves_made(tab) == model.moves.with_noun("move", "moves")
+}
+
+fn expect_flower(tab: BrowserTab, number: Int, straws: [Straw]) {
+  expect rings(tab, "#bloom-{number}", "left") == straws[0].rings()
+  expect rings(tab, "#bloom-{number}", "right") == straws[straws.size - 1].rings()
+  expect tab.count(css("#bloom-{number} .fleck")) == straws.sum(it => max(0, it.petals().size - 3))
+  expect tab.texts(css("#ticket-{number} .ticked")).join("") == straws.map(ticked).join("")
+  expect tab.texts(css("#ticket-{number} .caption")).join("") == match ready_in(straws) {
+    none => "Wanted"
+    some(0) => "Ready"
+    some(moves) => "Ready in {moves}"
+  }
+}
+
+fn ticked(straw: Straw) -> Text {
+  if ready_in([straw]) is not none { return straw.wanted }
+  coming = straw.rings(straw.length)
+  for count in [2, 1] {
+    if coming.ends_with(straw.wanted[..count]) { return straw.wanted[..count] }
+  }
+
+  ""
+}
+
+fn expect_page(tab: BrowserTab, model: Model, stem_counts: [Int]) {
+  expect_bench(tab, model)
+  var first = 0
+  for index, count in stem_counts {
+    expect_flower(tab, index + 1, model.straws[first..first + count])
+    first += count
+  }
+
+  (in_vases, in_stems, _) = model.tally()
+  expect status(tab).starts_with(match ready_in(model.straws) {
+    some(0) => "Filled in {model.moves} moves."
+    some(1) => "It's all on its way up. Any move will"
+    some(moves) => "It's all on its way up. Any {moves} moves will"
+    none => if in_vases + in_stems == 0 { "Every drop has been drunk." } else { "Pick up a vase." }
+  })
+}
+
+// Checks the preview too, if the move can be made.
+fn try_move(tab: BrowserTab, move: Move, outcome: Model?) {
+  (:swap(from, to) | :pour(from, to)) = move
+  is_swap = move is :swap(_, _)
+  press_all(tab, "{from + 1}")
+  if outcome is some(next) {
+    tab.focus("{if is_swap { "Swap with" } else { "Pour into" }} vase {to + 1}")
+    sips = next.straws.map(straw => straw.drunk[straw.drunk.size - 1..].replace(".", "air"))
+    expect tab.texts(css(".next-sip")) == sips
+  }
+
+  press_all(tab, "{if is_swap { "" } else { "p" }} {to + 1} escape")
+}
+
+// Order 6 has two stems in one vase, order 15 has split stems, and walk-in 37 has three in one
+// vase.
+test "the page agrees with the plain model through moves, Undo, Redo and Start over" {
+  set_time_limit(120s)
+  (customer, address) = each(
+    (Customer.booked(6), "/?order=6"),
+    (Customer.booked(15), "/?order=15"),
+    (Customer.walk_in(37), "/?walk-in=37"),
+  )
+  order = (puzzle_for(customer) else panic("missing")).order
+  tab = open_tab(address)
+  var rng = random.new(address.size), positions: List<Model> = [Model(order)], at = 0
+  for step in 1..=60 {
+    if step == 45 {
+      press_all(tab, "s")
+      at = 0
+    } else if rng.chance(0.1) {
+      press_all(tab, "u")
+      at = max(0, at - 1)
+    } else if rng.chance(if at + 1 < positions.size { 0.5 } else { 0.05 }) {
+      press_all(tab, "r")
+      at = min(at + 1, positions.size - 1)
+    } else {
+      move = rng.choice(positions[at].candidates()) else panic("there's always a move")
+      outcome = positions[at].after(move)
+      try_move(tab, move, outcome)
+      if outcome is some(next) {
+        at += 1
+        positions = positions[..at] + [next]
+      }
+    }
+
+    expect_page(tab, positions[at], order.flowers.map(flower => flower.parts.size))
+    expect tab.is_enabled("Undo") == (at > 0)
+      and tab.is_enabled("Redo") == (at + 1 < positions.size)
+  }
+}
