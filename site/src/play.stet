@@ -8,7 +8,9 @@ import ./playback
 import ./shop
 
 pub var game = Game(order_book[0])
-pub var history = undo.History<Game>.new()
+
+// Start over and a hint's way back both undo their way there, so no step may be forgotten.
+pub var history = undo.History<Game>.new(max_steps: Size.max_items())
 
 // The place of the vase that has been picked up.
 pub var held: Size? = none

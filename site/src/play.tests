@@ -127,3 +127,17 @@ test "the page agrees with the plain model through moves, Undo, Redo and Start o
       and tab.is_enabled("Redo") == (at + 1 < positions.size)
   }
 }
+
+// A History keeps only 1,000 steps unless it's told otherwise.
+test "Start over goes back to the opening, however long the game has been" {
+  set_time_limit(120s)
+  tab = open_tab("/?order=4")
+  for _ in 0..1001 {
+    tab.press("1")
+    tab.press("3")
+  }
+
+  expect moves_made(tab) == "1,001 moves"
+  press_all(tab, "s")
+  expect moves_made(tab) == "0 moves" and vases(tab) == "3 red, 3 yellow, 4 blue"
+}
