@@ -147,6 +147,40 @@ test "a hint lights up its move, and following the hints fills the last order in
   expect tab.is_visible("Next walk-in")
 }
 
+test "a hint to pour names the vase that gives, and then the one that takes" {
+  tab = open_tab("/?order=4")
+  press_all(tab, "1 3 h")
+  expect status(tab) == "Pour vase 3 into vase 2. The order is 4 moves away."
+  expect tab.attribute("Vase 3", "aria-pressed") == "true"
+  expect tab.name_of(css(".hinted")) == "Pour into vase 2"
+}
+
+test "doing just what the hints' words say fills an order in par" {
+  set_time_limit(120s)
+  (address, par) = each(("/?order=7", 7), ("/?order=14", 8), ("/?walk-in=37", 6))
+  tab = open_tab(address)
+  var pours = 0
+  for moves_left in reverse 2..=par {
+    press_all(tab, "h")
+    advice = status(tab)
+    press_all(tab, "escape")
+    expect advice.ends_with(". The order is {moves_left} moves away.")
+    match advice.replace(".", "").words().list() {
+      ["Swap", "vases", from, "and", to, ..] => press_all(tab, "{from} {to}")
+      ["Pour", "vase", from, "into", "vase", into, ..] => {
+        press_all(tab, "{from} p {into}")
+        pours += 1
+      }
+      else => panic("the hint names no move")
+    }
+  }
+
+  press_all(tab, "h")
+  expect status(tab) == "Any move will finish the order." and pours > 0
+  press_all(tab, "escape 1 2")
+  expect status(tab) == "Filled in {par} moves. It can't be done in fewer."
+}
+
 test "when the order is spoiled, a hint offers to go back to before that" {
   tab = open_tab("/?order=4")
   swap(tab, 2, 3)

@@ -59,6 +59,8 @@ table ordinal(number: Int) -> Text {
   else => "{number}th"
 }
 
+expect [1, 2, 3, 4].map(ordinal) == ["1st", "2nd", "3rd", "4th"]
+
 // `stems` is the flower's one stem, or the two halves of it.
 pub view BloomPicture(number: Int, stems: [Stem], center: Point) {
   left = stems[0].petals

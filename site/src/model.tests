@@ -1,5 +1,5 @@
-// A plain version of the game, written from the README's rules. It shares no code with the real one,
-// so that a slip there isn't made here too. Colors are letters, and air is a dot.
+// A plain version of the game, written from the README's rules. It shares no code with the real
+// one, so that a slip there isn't made here too. Colors are letters, and air is a dot.
 import ./bench { Move }
 import ./order { Order }
 
@@ -26,7 +26,8 @@ pub fn Model.new(order: Order) -> Model {
 const by_pigments = "CRYOBVGM"
 
 fn mixed(one: Str, other: Str) -> Text {
-  at = (by_pigments.find(one[0]) else panic("no color")) | (by_pigments.find(other[0]) else panic("no color"))
+  at = (by_pigments.find(one[0]) else panic("no color"))
+    | (by_pigments.find(other[0]) else panic("no color"))
   by_pigments[at..at + 1]
 }
 

@@ -1,6 +1,6 @@
 // These read the drawing back. Order 11 has two split stems, whose inner halves share vase 2.
 import test_tabs { BrowserTab, css, open_tab }
-import ./player { press_all, rings }
+import ./player { climbing, press_all, rings }
 
 with test_tabs
 
@@ -25,6 +25,28 @@ test "each stem stands in its own vase, with its turn and its next sip" {
   expect tab.texts(css(".turn")) == ["1st", "2nd"] and vases_under(tab, ".turn") == [2, 2]
   turns = middles(tab, css(".turn"))
   expect turns[0] < turns[1]
+}
+
+// In this walk-in, two whole stems and the left half of a third stand in vase 2.
+test "three stems in one vase are tagged from left to right, and go short in that order" {
+  tab = open_tab("/?walk-in=37")
+  expect tab.texts(css(".turn")) == ["1st", "2nd", "3rd"] and vases_under(tab, ".turn") == [2, 2, 2]
+  tags = tab.bounding_boxes(css(".turn rect"))
+  expect tags[0].x + tags[0].width <= tags[1].x and tags[1].x + tags[1].width <= tags[2].x
+
+  // Seven measures of yellow last for two moves, and leave one for the stem that's tagged 1st.
+  press_all(tab, "2 3 1 4 1")
+  tab.focus("Swap with vase 4")
+  expect tab.texts(css(".next-sip")) == ["Y", "air", "air", "B"]
+  sips = middles(tab, css(".next-sip .halo"))
+  for index, x in middles(tab, css(".turn rect")) { expect (sips[index] - x).abs() < 1.0 }
+
+  press_all(tab, "4")
+  expect [1, 2, 3].map(stem => climbing(tab, stem)) == ["Y", ".", ".Y"]
+}
+
+test "a stem that has a vase to itself has no tag" {
+  expect open_tab("/?order=15").count(css(".turn")) == 0
 }
 
 test "the left half is drawn on the left, in the bloom and on the ticket" {
