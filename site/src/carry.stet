@@ -17,6 +17,14 @@ live drag = dragging.drag<Size>(
   on.cancel: give_up(),
 )
 
+// The browser's Back can open another order in the middle of a drag, and the vase isn't on that
+// bench.
+task end_with_the_order {
+  restart on play.game.puzzle.customer
+
+  give_up()
+}
+
 pub fn begin(place: Size, event: PointerEvent) {
   @was_dragged = false
   if not play.is_won { @drag.begin(place, event.handle, on_handle: true) }

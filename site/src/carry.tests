@@ -1,5 +1,5 @@
 import test_tabs { BrowserTab, css, open_blank_tab, open_tab, wait }
-import ./player { moves_made, status, vases }
+import ./player { moves_made, status, swap, vases }
 
 with test_tabs
 
@@ -47,6 +47,34 @@ test "Escape gives up a drag" {
   tab.press("escape")
   release(tab)
   expect moves_made(tab) == "0 moves" and status(tab) == "Pick up a vase."
+}
+
+test "going back to a smaller bench in the middle of a drag leaves it ready to play" {
+  tab = open_tab("/?order=1")
+  tab.click("Order book")
+  tab.click(css(".title", text: "15. The Wedding"))
+  tab.point_at("Vase 5", 50.0, 70.0)
+  tab.pointer_down()
+  if each(false, true) { tab.point_at("Vase 4", 50.0, 70.0) }
+  tab.back()
+  tab.point_at("Vase 2", 50.0, 70.0)
+  tab.point_at("Vase 1", 50.0, 70.0)
+  expect status(tab) == "Pick up a vase."
+  release(tab)
+  expect moves_made(tab) == "0 moves" and status(tab) == "Pick up a vase."
+  swap(tab, 1, 2)
+  expect vases(tab) == "5 clear, 4 red, 5 clear"
+}
+
+test "a key that moves or undoes in the middle of a drag ends it, and letting go adds no move" {
+  tab = open_tab("/?order=4")
+  swap(tab, 1, 3)
+  (key, made) = each(("3", "2 moves"), ("u", "0 moves"))
+  carry(tab, 1, 2, 70.0)
+  tab.press(key)
+  tab.point_at("Vase 2", 60.0, 70.0)
+  release(tab)
+  expect moves_made(tab) == made and tab.count(css(".vase.held")) == 0
 }
 
 test "on a phone, taps and drags both work, and an interrupted drag costs no move" {
