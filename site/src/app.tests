@@ -192,6 +192,13 @@ test "when the order is spoiled, a hint offers to go back to before that" {
   expect vases(tab) == "3 red, 3 blue, 3 yellow" and status(tab) == "Pick up a vase."
 }
 
+test "going back undoes as many moves as its button says" {
+  tab = open_tab("/?order=4")
+  press_all(tab, "2 3 3 p 2 1 3 1 3 1 3 1 3 h")
+  tab.click("Go back 5 moves")
+  expect vases(tab) == "3 red, 3 blue, 3 yellow" and moves_made(tab) == "1 move"
+}
+
 test "a screen reader is told about each stem" {
   tab = open_tab("/?order=3")
   swap(tab, 2, 3)

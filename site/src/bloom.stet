@@ -35,7 +35,12 @@ pub fn rings_of(petals: [Dye]) -> Rings {
 }
 
 // The older measures, which have been pushed past the outer ring and show as flecks on its frill.
-pub fn flecks_of(petals: [Dye]) -> [Dye] { petals[..max(0, petals.size - ring_count)] }
+pub fn flecks_of(petals: [Dye]) -> [Dye] {
+  // Every measure in the petals is either a fleck or a ring.
+  claim if petals.size >= 3 { result + rings_of(petals) == petals } else { result.is_empty() }
+
+  petals[..max(0, petals.size - ring_count)]
+}
 
 // What a stem's bloom will show some moves from now. No move can change that, as long as there are
 // no more of them than the stem has segments.
@@ -53,12 +58,20 @@ pub fn rings_after(stem: Stem, moves: Size) -> Rings {
 
 // How many of the wanted rings, counting from the edge, are the last things that a stem has drunk.
 pub fn rings_begun(stem: Stem, wanted: Rings) -> Int {
+  spec drunk = stem.petals_after(stem.segments.size)
+  claim 0 <= result <= 3 and ends_as_begun(drunk, wanted, result)
+  claim every more in result + 1..=3 { not ends_as_begun(drunk, wanted, more) }
+
   coming = rings_after(stem, stem.segments.size)
   for count in reverse 1..=ring_count {
     if coming[ring_count - count..] == wanted[..count] { return count }
   }
 
   0
+}
+
+spec fn ends_as_begun(drunk: [Dye], wanted: Rings, count: Int) -> Bool {
+  every ring in 0..min(count, 3) { wanted[ring] == arrived(drunk, count - ring) }
 }
 
 expect rings_of([:red]) == [:clear, :clear, :red]

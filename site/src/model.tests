@@ -79,6 +79,11 @@ pub fn Straw.rings(self, moves_from_now: Int = 0) -> Text {
   padded[padded.size - 3..]
 }
 
+pub fn Straw.flecks(self) -> Text {
+  petals = @petals()
+  petals[..max(0, petals.size - 3)]
+}
+
 // What's in the stem, from its top down.
 pub fn Straw.segments(self) -> Text {
   padded = ".".repeat(@length) + @drunk

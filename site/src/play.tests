@@ -19,6 +19,15 @@ table color_name(letter: Str) -> Str {
   else => "air"
 }
 
+fn names(letters: Str) -> List<Text> {
+  List.filled_by(letters.size, at => Text(color_name(letters[at..at + 1])))
+}
+
+fn narrated(straw: Straw) -> Text {
+  "in vase {straw.place + 1}. Wanted from edge to heart: {names(straw.wanted).join(", ")}. "
+    + "Showing: {names(straw.rings()).join(", ")}. Arriving next: {names(straw.segments()).join(", ")}."
+}
+
 fn expect_bench(tab: BrowserTab, model: Model) {
   labels = model.jars.map(jar => if jar.level == 0 {
     "empty"
@@ -27,7 +36,9 @@ fn expect_bench(tab: BrowserTab, model: Model) {
   })
 
   expect vases(tab) == labels.join(", ")
+  narration = tab.texts(css(".narration li"))
   for index, straw in model.straws {
+    expect narration[index].ends_with(narrated(straw))
     expect climbing(tab, index + 1).bytes.reversed() == straw.segments().bytes
   }
 
@@ -40,7 +51,13 @@ fn expect_bench(tab: BrowserTab, model: Model) {
 fn expect_flower(tab: BrowserTab, number: Int, straws: [Straw]) {
   expect rings(tab, "#bloom-{number}", "left") == straws[0].rings()
   expect rings(tab, "#bloom-{number}", "right") == straws[straws.size - 1].rings()
-  expect tab.count(css("#bloom-{number} .fleck")) == straws.sum(it => max(0, it.petals().size - 3))
+  flecks = straws.map(straw => straw.flecks()).join("")
+  expect tab.count(css("#bloom-{number} .fleck")) == flecks.size
+  for name in Set.of(names(flecks)) {
+    expect tab.count(css("#bloom-{number} .fleck[data-dye={name}]"))
+      == names(flecks).count(it => it == name)
+  }
+
   expect tab.texts(css("#ticket-{number} .ticked")).join("") == straws.map(ticked).join("")
   expect tab.texts(css("#ticket-{number} .caption")).join("") == match ready_in(straws) {
     none => "Wanted"
@@ -83,8 +100,9 @@ fn try_move(tab: BrowserTab, move: Move, outcome: Model?) {
   press_all(tab, "{from + 1}")
   if outcome is some(next) {
     tab.focus("{if is_swap { "Swap with" } else { "Pour into" }} vase {to + 1}")
-    sips = next.straws.map(straw => straw.drunk[straw.drunk.size - 1..].replace(".", "air"))
-    expect tab.texts(css(".next-sip")) == sips
+    sips = next.straws.map(straw => Text(straw.drunk[straw.drunk.size - 1..])).join("")
+    expect tab.texts(css(".next-sip")).join("") == sips.replace(".", "air")
+    expect status(tab).replace(" and ", ", ").ends_with("will drink {names(sips).join(", ")}.")
   }
 
   press_all(tab, "{if is_swap { "" } else { "p" }} {to + 1} escape")

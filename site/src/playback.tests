@@ -1,5 +1,5 @@
 import test_tabs { css, open_tab, wait }
-import ./player { climbing, moves_made, vases }
+import ./player { climbing, moves_made, press_all, vases }
 
 with test_tabs
 
@@ -14,6 +14,17 @@ test "a pour is shown being poured, and only then do the stems drink" {
   wait(2s)
   expect vases(tab) == "empty, 5 orange, 4 blue" and climbing(tab, 1) == "O."
   expect tab.count(css(".stream")) == 0
+}
+
+test "the measure that slides into each bloom is the one from the top of its own stem" {
+  tab = open_tab("/?order=3")
+  press_all(tab, "2 3 2 3")
+  tab.press("1")
+  tab.press("4")
+  wait(500ms)
+  expect tab.texts(css(".measure[data-step=\"3\"] text")) == ["R", "B"]
+  wait(1s)
+  expect tab.count(css(".measure[data-step=\"3\"] text")) == 0
 }
 
 test "moves that are made without waiting all count" {

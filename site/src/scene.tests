@@ -49,6 +49,44 @@ test "a stem that has a vase to itself has no tag" {
   expect open_tab("/?order=15").count(css(".turn")) == 0
 }
 
+fn heights(tab: BrowserTab, selector: Str) -> List<F64> {
+  tab.bounding_boxes(css(selector)).map(box => -(box.y + box.height / 2.0))
+}
+
+test "each vase is drawn under its own button, wherever it has been moved" {
+  tab = open_tab("/?order=15")
+  tab.set_reduced_motion(true)
+  press_all(tab, "1 5 2 p 4 3 1")
+  for place in 0..5 {
+    expect vases_under(tab, ".vase[data-place=\"{place}\"] .label") == [place + 1]
+  }
+}
+
+test "the color that was drunk first is highest in the stem, as it is on the ticket" {
+  tab = open_tab("/?order=13")
+  tab.set_reduced_motion(true)
+
+  // The tallest stem stands in the third place, and drinks yellow, red and then clear.
+  press_all(tab, "1 3 1 3 2 3")
+  in_stem = ["yellow", "red", "clear"].flat_map(
+    dye => heights(tab, ".stem[data-stem=\"3\"] [data-dye={dye}]")
+  )
+  expect in_stem.size == 3 and in_stem[0] > in_stem[1] > in_stem[2]
+  on_ticket =
+    ["red", "orange", "yellow"].flat_map(dye => heights(tab, "#ticket-3 .wanted [data-dye={dye}]"))
+  expect on_ticket.size == 3 and on_ticket[0] > on_ticket[1] > on_ticket[2]
+}
+
+test "a bloom's first color is at its edge, and its last is at its heart" {
+  tab = open_tab("/?order=13")
+  reaches = ["red", "orange", "yellow"].map(dye => {
+    xs = middles(tab, css("#ticket-1 .petal[data-dye={dye}]"))
+    (xs.max() else 0.0) - (xs.min() else 0.0)
+  })
+
+  expect reaches[0] > reaches[1] > reaches[2]
+}
+
 test "the left half is drawn on the left, in the bloom and on the ticket" {
   tab = open_tab("/?order=3")
   press_all(tab, "2 3 1 4 1 4")

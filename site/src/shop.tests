@@ -93,6 +93,22 @@ test "a result is saved for the order that was filled, and for no other" {
   expect tab.texts(css(".book li:nth-child(14) small")) == ["★★★ 8 moves"]
 }
 
+test "a result far over par is saved as it is, and each order has stars by its own par" {
+  tab = open_tab("/?order=1")
+  tab.store(:local, "carnations.scores", `{"best":[[7,7],[13,10],[15,11]]}`)
+  press_all(tab, "2 3 ".repeat(20) + "1 2 1 3 1 3 1 3")
+  expect status(tab) == "Filled in 24 moves. It can be done in 4."
+  expect all_results(tab) == ["★☆☆ 24 moves", "★★★ 7 moves", "★★☆ 10 moves", "★☆☆ 11 moves"]
+}
+
+test "each order leads to the next, until the book ends" {
+  for number in 1..15 {
+    expect next_in_book(:booked(number)) == some(:booked(number + 1))
+  }
+
+  expect next_in_book(:booked(15)) is none and next_in_book(:walk_in(1)) is none
+}
+
 test "a walk-in's result isn't saved as the order with the same number" {
   set_time_limit(120s)
   tab = open_tab("/?walk-in=3")
