@@ -154,9 +154,6 @@ pub fn Bench.after(self, move: Move) -> Bench? {
 pub proof fn has_one_outcome(before: Bench, move: Move, one: Bench, other: Bench) {
   require one.is_one_move_on(before, move) and other.is_one_move_on(before, move)
   claim one == other
-
-  prove one.vases == other.vases
-  prove one.stems == other.stems
 }
 
 // A move swaps or pours, and is followed by just one round of drinking.
@@ -209,10 +206,6 @@ pub spec fn Bench.has_only_air(self) -> Bool {
 pub fn Bench.is_dry(self) -> Bool {
   claim result == @has_only_air()
 
-  prove @measures
-    == @vases.sum(vase => vase.level)
-      + @stems.sum(stem => stem.segments.count(sip => sip is not none))
-      + @stems.sum(stem => stem.petals.size)
   prove every stem in @stems {
     stem.has_only_air() == (stem.segments.count(sip => sip is not none) == 0)
   }
@@ -225,6 +218,4 @@ pub proof fn stays_dry(before: Bench, move: Move, after: Bench) {
   require after.is_one_move_on(before, move) and before.has_only_air()
   claim after.has_only_air()
   claim every index, stem in after.stems { stem.petals == before.stems[index].petals }
-
-  prove every vase in rearranged(before.vases, move) { vase.level == 0 }
 }

@@ -82,12 +82,6 @@ pub fn Game.outlook(self) -> Outlook {
       == (moves >= 1 and moves_until_right(@bench.stems, @puzzle.order.wanted()) == moves)
   }
 
-  prove every stem in @bench.stems {
-    every moves in 0..=stem.segments.size {
-      not stem.has_only_air() or stem.petals_after(moves) == stem.petals
-    }
-  }
-
   prove @is_won() == is_right_in(@bench.stems, @puzzle.order.wanted(), 0)
   match moves_until_right(@bench.stems, @puzzle.order.wanted()) {
     some(0) => :won

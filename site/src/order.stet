@@ -2,7 +2,7 @@
 import ./bench { Bench }
 import ./bloom { Rings, rings_after, rings_of, shows }
 import ./dye { Dye }
-import ./stem { Stem, arrives_one_move_sooner, have_each_drunk }
+import ./stem { Stem, have_each_drunk }
 import ./vase { Level, Vase }
 
 pub type Length = Size where it >= 1
@@ -52,14 +52,7 @@ pub spec fn plans_of(flowers: [Flower]) -> [Plan] { flowers.flat_map(flower => f
 proof fn one_plan_for_each_part(flowers: [Flower]) {
   claim plans_of(flowers).size == flowers.sum(flower => flower.parts.size)
 
-  if flowers.size > 0 {
-    one_plan_for_each_part(flowers[..flowers.size - 1])
-    plans_join(flowers[..flowers.size - 1], flowers[flowers.size - 1..])
-  }
-}
-
-proof fn plans_join(left: [Flower], right: [Flower]) {
-  claim plans_of(left + right) == plans_of(left) + plans_of(right)
+  if flowers.size > 0 { one_plan_for_each_part(flowers[..flowers.size - 1]) }
 }
 
 pub spec fn stand_as_planned(stems: [Stem], plans: [Plan]) -> Bool {
@@ -85,10 +78,6 @@ pub spec fn Order.opens_with(self, bench: Bench) -> Bool {
 pub proof fn opens_one_way(order: Order, one: Bench, other: Bench) {
   require order.opens_with(one) and order.opens_with(other)
   claim one == other
-
-  prove one.vases == other.vases
-  prove every index, stem in one.stems { stem.segments == other.stems[index].segments }
-  prove one.stems == other.stems
 }
 
 pub fn Order.opening_bench(self) -> Bench {
@@ -124,8 +113,6 @@ pub fn Order.stem_span(self, flower: Size) -> (Size, Size) {
   claim plans_of(@flowers)[result.0..result.1] == @flowers[flower].plans()
 
   proof one_plan_for_each_part(@flowers[..flower])
-  prove plans_of(@flowers) == plans_of(@flowers[..flower + 1]) + plans_of(@flowers[flower + 1..])
-  prove plans_of(@flowers[..flower + 1]) == plans_of(@flowers[..flower]) + @flowers[flower].plans()
   first = @flowers[..flower].sum(earlier => earlier.parts.size)
   (first, first + @flowers[flower].parts.size)
 }
@@ -183,9 +170,6 @@ pub proof fn counts_down(before: [Stem], after: [Stem], wanted: [Rings], moves: 
   claim moves_until_right(after, wanted) == moves
 
   one_move_nearer(before, after, wanted, moves)
-  if moves_until_right(after, wanted) is some(sooner) and sooner < moves {
-    one_move_nearer(before, after, wanted, sooner)
-  }
 }
 
 proof fn one_move_nearer(before: [Stem], after: [Stem], wanted: [Rings], moves: Size) {
@@ -194,8 +178,6 @@ proof fn one_move_nearer(before: [Stem], after: [Stem], wanted: [Rings], moves: 
 
   prove every index, stem in after {
     stem.petals_after(moves) == before[index].petals_after(moves + 1)
-  } by {
-    arrives_one_move_sooner(before[index], stem, moves)
   }
 }
 

@@ -65,14 +65,6 @@ pub spec fn Stem.petals_after(self, moves: Size) -> [Dye] {
   @petals + measures_in(@segments[..moves])
 }
 
-pub proof fn arrives_one_move_sooner(before: Stem, after: Stem, moves: Size) {
-  require after.is_one_sip_on(before, after.segments[after.segments.size - 1])
-  require moves < before.segments.size
-  claim after.petals_after(moves) == before.petals_after(moves + 1)
-
-  prove before.segments[..moves + 1] == before.segments[..1] + after.segments[..moves]
-}
-
 // The page drinks one sip at a time. This is here to prove what `drink` does over many moves.
 pub fn Stem.drink_all(edit self, sips: [Sip]) {
   // Picture one line, of what was in the stem and then what it drank. After n moves, the first n of
