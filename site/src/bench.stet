@@ -27,8 +27,9 @@ pub fn Bench.new(take vases: List<Vase>, take stems: List<Stem>) -> Bench {
 pub fn Bench.allows(self, move: Move) -> Bool {
   // Any two vases can be swapped, so the player is never left without a move.
   claim if move is :swap(from, to) { result == (from != to and max(from, to) < @vases.size) }
-  claim if move is :pour(from, into) and from != into and max(from, into) < @vases.size {
-    result == (@vases[from].level > 0 and @vases[into].level < capacity)
+  claim if move is :pour(from, into) {
+    is_between_two_vases = from != into and max(from, into) < @vases.size
+    result == (is_between_two_vases and @vases[from].level > 0 and @vases[into].level < 8)
   }
 
   is_possible(@vases, move)

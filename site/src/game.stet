@@ -1,5 +1,6 @@
 // One attempt at a puzzle.
 import ./bench { Bench, Move, has_one_outcome, stays_dry }
+import ./bloom { shows }
 import ./catalog { Puzzle }
 import ./order {
   counts_down, is_filled, is_right_in, moves_until_right, opens_one_way, plans_of, stand_as_planned,
@@ -29,7 +30,13 @@ pub fn Game.new(take puzzle: Puzzle) -> Game {
   Game { puzzle, moves: [], positions: proof_only([bench]), bench }
 }
 
-pub fn Game.is_won(self) -> Bool { is_filled(@bench.stems, @puzzle.order.wanted()) }
+pub fn Game.is_won(self) -> Bool {
+  claim result == every index, plan in plans_of(@puzzle.order.flowers) {
+    shows(plan.wanted, @bench.stems[index].petals)
+  }
+
+  is_filled(@bench.stems, @puzzle.order.wanted())
+}
 
 // The stems drink in the order that the bench lists them, which is from left to right.
 pub proof fn drinks_left_to_right(game: Game) {

@@ -49,6 +49,7 @@ pub spec fn Flower.plans(self) -> [Plan] {
 
 pub spec fn plans_of(flowers: [Flower]) -> [Plan] { flowers.flat_map(flower => flower.plans()) }
 
+// This is how `stem_span` can count parts, where its claim counts plans.
 proof fn one_plan_for_each_part(flowers: [Flower]) {
   claim plans_of(flowers).size == flowers.sum(flower => flower.parts.size)
 
@@ -75,6 +76,7 @@ pub spec fn Order.opens_with(self, bench: Bench) -> Bool {
     and are_fresh(bench.stems, plans_of(@flowers))
 }
 
+// An order always opens with the same bench, which is what lets a game be replayed.
 pub proof fn opens_one_way(order: Order, one: Bench, other: Bench) {
   require order.opens_with(one) and order.opens_with(other)
   claim one == other
