@@ -45,30 +45,54 @@ Where the brief is silent, the page decides:
 
 ## What's proved
 
-These hold for every bench and every move, in any call that returns.
+These hold for every order, bench and move, in any call that returns. They're about the game that
+the page keeps, and stop there: nothing is proved about what the page draws or says, or about which
+move a click or a key asks for.
 
-- The measures in the vases, stems and petals always add up to what the bench began with.
+- A game opens with the order's vases, empty stems and white blooms, and each stem is paired with its
+  own ticket. From then on, nothing happens to its bench but the moves that it counts, once each.
+- The measures in the vases, stems and petals always add up to what the order began with.
 - A move lifts everything in every stem by one segment, and puts the top one in the petals. Over any
   number of sips, a stem delivers its colors in the order that it drank them.
 - A stem gets a measure just when its vase holds more than there are stems ahead of it there, so none
-  jumps the queue. The preview's list of sips follows the same rule.
-- Any two vases can be swapped. A pour is allowed just when there's something to pour and room for
-  it. It spills nothing, and the mixture has exactly the pigments that went in.
-- A refused move changes nothing, one that's made counts once, and a filled order takes no more.
-- A bloom's rings are its last three measures, and the test for a filled order passes just when they
-  all match the rings that it's given.
-- Recording a result never loses another, or replaces a better one.
+  jumps the queue. The preview's list of sips follows the same rule, and the number behind a stem's
+  tag counts the same stems.
+- Any two vases can be swapped. A pour is allowed just when it's between two vases, with something to
+  pour and room for it. It spills nothing, and the mixture has exactly the pigments that went in.
+- A refused move changes nothing, and a filled order takes no more.
+- A bloom's rings are its last three measures, and its flecks are all the others. An order is filled
+  just when every bloom matches its ticket.
+- If an order is certain to be filled in N moves, it takes just N, whichever they are. The same goes
+  for one flower's countdown. A bench counts as dry just when its order is unfilled and every measure
+  is in the petals, and it then stays dry.
+- A hint's move begins a route that fills the order in as many moves as the hint counts. A hint to go
+  back leads to a position that has a route. That a route is found, and that it's the shortest, are
+  only tested.
+- Recording a result keeps the better of it and that order's earlier one, and touches no other order.
+  Stars follow par as described above, and the order to begin at is the first that has no result.
+  Which order and how many moves the page records are only tested.
+
+## What's checked as it runs
+
+A puzzle's stems have to be listed from left to right, and each has to stand at a vase. Given the
+first, it's proved that they drink from left to right. The first is checked when a puzzle is made and
+the second when a game opens, so an order that broke either wouldn't open.
 
 ## What's only tested
 
-- **Par and hints.** The solver is compared with trying every run of moves on small benches. It then
-  checks the par of each order in the book and of a sample of walk-ins, and that following the hints
-  fills them.
-- **Setting up an order,** including that its stems are listed from left to right and are paired with
-  the right tickets.
-- **Everything on the page:** the drawing, the tickets' ticks and countdowns, the messages, undo,
-  dragging, keys, addresses and saving. Page tests read these back. They check each step of a move's
-  playback, but not how the motion between the steps looks.
+Several tests use a plain model of the rules, in model.tests, which shares no code with the game.
+
+- **Par, and that a hint is a best move.** The model tries every run of moves that could be in time,
+  for each order in the book, a sample of walk-ins, and positions in the middle of a game. Following
+  the hints has to fill an order in par.
+- **That a walk-in's address keeps its bouquet.** The first 2,000 are pinned down, and a few are read
+  back from the page. A change to invent, to the solver or to Stet's random numbers can alter them.
+- **Everything on the page:** the drawing, the tags, the tickets' ticks, the messages, the narration,
+  undo, dragging, keys, addresses and saving. Long games are played on the page and compared with the
+  model after every step. Other tests measure where things are drawn, and check each step of a move's
+  playback.
+
+Nothing checks the shades that the style sheets give the dyes, or how the motion between steps looks.
 
 ## The code
 
