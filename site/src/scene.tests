@@ -45,6 +45,16 @@ test "three stems in one vase are tagged from left to right, and go short in tha
   expect [1, 2, 3].map(stem => climbing(tab, stem)) == ["Y", ".", ".Y"]
 }
 
+// In this walk-in, two short stems and then a tall one stand in the vase at the left edge.
+test "a tall stem that leans past a short flower hides none of its measures, or its neighbor's" {
+  tab = open_tab("/?walk-in=4631")
+  short = tab.bounding_box(css(".stem[data-stem=\"2\"] .segment"))
+  for segment in tab.bounding_boxes(css(".stem[data-stem=\"3\"] .segment")) {
+    expect not segment.overlaps(short)
+    expect not segment.overlaps(tab.bounding_box(css("#bloom-2 .calyx")))
+  }
+}
+
 test "a stem that has a vase to itself has no tag" {
   expect open_tab("/?order=15").count(css(".turn")) == 0
 }
