@@ -1,4 +1,5 @@
-import ./catalog { Customer, puzzle_for }
+import ./catalog { Customer, order_book, puzzle_for }
+import ./order { Flower, split, vases_of, whole }
 
 test "every ticket fits in the picture, beside its neighbors and in their order" {
   number = each(1..=15)
@@ -11,4 +12,51 @@ test "every ticket fits in the picture, beside its neighbors and in their order"
   }
 
   expect edge <= layout.width
+}
+
+// Each way to stand one more flower at or beside the last stem of a row, as a walk-in's are.
+fn rows_after(row: [Flower]) -> List<List<Flower>> {
+  last = row.last()?.parts.last()?.place else 0
+  var rows = List<List<Flower>>()
+  for place in last..=min(last + 1, 3) {
+    for length in 1..=3 {
+      rows.push(row + [whole(length, place, "RRR")])
+      rows.push(row + [split(length, place, "RRR", "BBB")])
+    }
+  }
+
+  rows
+}
+
+// The book's orders, and every shape that a walk-in's can have, however rare.
+fn every_shape() -> List<Order> {
+  pairs = rows_after([]).flat_map(row => rows_after(row))
+  var orders = order_book.map(puzzle => puzzle.order)
+  for flowers in pairs + pairs.flat_map(row => rows_after(row)) {
+    orders.push(Order { vases: vases_of("R5 R5 R5 R5 R5"), flowers })
+    if flowers.all(flower => flower.parts.all(part => part.place < 4)) {
+      orders.push(Order { vases: vases_of("R5 R5 R5 R5"), flowers })
+    }
+  }
+
+  orders
+}
+
+fn distance(one: Point, other: Point) -> F64 { (one.x - other.x).hypot(one.y - other.y) }
+
+test "on a bench of any shape, every segment is in plain view, and no two stems cross" {
+  radius = 14.0
+  for order in every_shape() {
+    layout = Layout(order)
+    for index, course in layout.courses {
+      for step in 1..=course.length {
+        at = course.at_step(step)
+        expect radius <= at.x <= layout.width - radius
+        expect layout.blooms.all(bloom => distance(at, bloom) >= bloom_radius + radius)
+        for earlier in layout.courses[..index] {
+          expect step > earlier.length or at.x - earlier.at_step(step).x >= 2.0 * radius
+        }
+      }
+    }
+  }
 }
