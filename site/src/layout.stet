@@ -14,8 +14,9 @@ const room_for_tickets = 156.0
 
 pub data Point { x: F64, y: F64 }
 
-// A stem rises straight out of its vase at `foot_x`, and then curves over to its bloom at `top`.
-pub data Course { foot_x: F64, top: Point, length: Size }
+// A stem rises straight out of its vase at `foot_x`, and then curves over to `knee`, and from there
+// to its bloom at `top`. The two are one point, unless the bench is crowded.
+pub data Course { foot_x: F64, knee: Point, top: Point, length: Size }
 
 pub data Layout { width: F64, height: F64, blooms: List<Point>, courses: List<Course> }
 
@@ -33,13 +34,25 @@ pub fn Layout.new(order: Order) -> Layout {
   width = F64(order.vases.size) * place_width
   feet = feet_of(order)
   centers = spread_out(centers_over(order, feet), width)
-  var blooms = List<Point>(), courses = List<Course>()
+  blooms = List.filled_by(centers.size, index => {
+    Point { x: centers[index], y: bloom_y(order.flowers[index].length) }
+  })
+
+  // If one stem has to bend early to clear a shorter flower, they all do, so that none crosses it.
+  is_crowded = passes_behind_a_bloom(order, feet, blooms)
+  shortest = order.flowers.map(flower => flower.length).min() else 1
+  var courses = List<Course>()
   for index, flower in order.flowers {
-    bloom = Point { x: centers[index], y: bloom_y(flower.length) }
-    blooms.push(bloom)
     for side in 0..flower.parts.size {
-      top = Point { x: bloom.x + fanned(side, flower.parts.size, 12.0), y: bloom.y + bloom_radius }
-      courses.push(Course { foot_x: feet[courses.size], top, length: flower.length })
+      across = fanned(side, flower.parts.size, 12.0)
+      top = Point { x: centers[index] + across, y: blooms[index].y + bloom_radius }
+      knee = if is_crowded and flower.length > shortest {
+        Point { x: centers[index] + 4.0 * across, y: bloom_y(shortest) + bloom_radius }
+      } else {
+        top
+      }
+
+      courses.push(Course { foot_x: feet[courses.size], knee, top, length: flower.length })
     }
   }
 
@@ -54,6 +67,20 @@ pub fn Layout.new(order: Order) -> Layout {
 
 fn bloom_y(length: Size) -> F64 {
   lowest_segment_y - F64(length) * segment_height - bloom_radius
+}
+
+// Whether a shorter flower's bloom lies between the foot of some stem and that stem's own bloom.
+fn passes_behind_a_bloom(order: Order, feet: [F64], blooms: [Point]) -> Bool {
+  for index, own in blooms {
+    (first, end) = order.stem_span(index)
+    for foot in feet[first..end] {
+      if blooms.any(it => it.y > own.y and min(foot, own.x) < it.x < max(foot, own.x)) {
+        return true
+      }
+    }
+  }
+
+  false
 }
 
 // How far from their middle one of `count` things is, when they're `gap` apart.
@@ -98,13 +125,22 @@ pub fn Course.at_step(self, step: Int) -> Point {
   if step > @length { return Point { x: @top.x, y: @top.y - bloom_radius / 2.0 } }
 
   y = lowest_segment_y - F64(step - 1) * segment_height
-  rise = (y + vase_height) / (@top.y + vase_height)
-  Point { x: @foot_x + (@top.x - @foot_x) * rise * rise * (3.0 - 2.0 * rise), y }
+  if y >= @knee.y { on_curve(@rim(), @knee, y) } else { on_curve(@knee, @top, y) }
 }
 
-// With its control points a third of the way from each end, the curve is the one in `at_step`.
 pub fn Course.path(self) -> Text {
-  third = (@top.y + vase_height) / 3.0
-  "M{@foot_x} -12V{-vase_height}"
-    + "C{@foot_x} {third - vase_height} {@top.x} {@top.y - third} {@top.x} {@top.y}v-20"
+  "M{@foot_x} -12V{-vase_height}{curve(@rim(), @knee)}{curve(@knee, @top)}v-20"
+}
+
+fn Course.rim(self) -> Point { Point { x: @foot_x, y: -vase_height } }
+
+fn on_curve(from: Point, to: Point, y: F64) -> Point {
+  rise = (y - from.y) / (to.y - from.y)
+  Point { x: from.x + (to.x - from.x) * rise * rise * (3.0 - 2.0 * rise), y }
+}
+
+// With its control points a third of the way from each end, this is the one in `on_curve`.
+fn curve(from: Point, to: Point) -> Text {
+  third = (to.y - from.y) / 3.0
+  "C{from.x} {from.y + third} {to.x} {to.y - third} {to.x} {to.y}"
 }
