@@ -1,4 +1,4 @@
-import test_tabs { open_tab }
+import test_tabs { open_tab, wait }
 import ./player { moves_made, press_all, status, vases }
 
 with test_tabs
@@ -13,6 +13,30 @@ test "an order can be filled from the keyboard, and Enter then opens the next" {
   expect moves_made(tab) == "5 moves"
   press_all(tab, "enter")
   expect tab.address() == "/?order=5"
+}
+
+test "P pours, however long the player then takes to choose a vase" {
+  tab = open_tab("/?order=4")
+  press_all(tab, "1 p")
+  wait(1m)
+  press_all(tab, "3")
+  expect vases(tab) == "empty, 2 yellow, 7 violet"
+}
+
+test "P pours when it's typed as the capital that the help shows" {
+  tab = open_tab("/?order=4")
+  press_all(tab, "1 shift+p 3")
+  expect vases(tab) == "empty, 2 yellow, 7 violet"
+}
+
+test "a number that's held down too long doesn't turn the next key into a swap" {
+  tab = open_tab("/?order=4")
+  tab.press("1")
+  tab.key_down("3")
+  tab.key_repeat("3")
+  tab.key_up("3")
+  press_all(tab, "2")
+  expect moves_made(tab) == "1 move" and status(tab).starts_with("Holding 2 yellow.")
 }
 
 test "each key in the help does what it says" {
