@@ -1,4 +1,7 @@
-import test_tabs { open_tab, wait }
+import test_tabs { BrowserTab, css, open_tab, wait }
+import ./bench { Move }
+import ./catalog { order_book }
+import ./model { Model }
 import ./player { moves_made, press_all, status, vases }
 
 with test_tabs
@@ -37,6 +40,44 @@ test "a number that's held down too long doesn't turn the next key into a swap" 
   tab.key_up("3")
   press_all(tab, "2")
   expect moves_made(tab) == "1 move" and status(tab).starts_with("Holding 2 yellow.")
+}
+
+type Place = Size where it < 4
+type Repeats = Int where 0 <= it <= 3
+
+// How one key is typed: the pause before it, and how often it repeats before it's let go.
+data Touch { pause_ms: u16, repeats: Repeats }
+
+fn type_key(tab: BrowserTab, key: Str, touch: Touch) {
+  wait(Duration.from_ms(touch.pause_ms))
+  tab.key_down(key)
+  for _ in 0..touch.repeats { tab.key_repeat(key) }
+
+  tab.key_up(key)
+}
+
+data TypedMove { from: Place, to: Place, is_pour: Bool, is_capital: Bool, touches: [Touch; 3] }
+
+test "the keys make the moves that they name, however they're typed" (typed: [TypedMove; 3]) {
+  set_time_limit(120s)
+  tab = open_tab("/?order=3")
+  var model = Model(order_book[2].order)
+  for it in typed {
+    move = if it.is_pour { Move.pour(it.from, it.to) } else { Move.swap(it.from, it.to) }
+    model = model.after(move) else continue
+    type_key(tab, "{it.from + 1}", it.touches[0])
+    if it.is_pour {
+      if it.is_capital { tab.key_down("shift") }
+      type_key(tab, "p", it.touches[1])
+      if it.is_capital { tab.key_up("shift") }
+    }
+
+    type_key(tab, "{it.to + 1}", it.touches[2])
+  }
+
+  wait(3s)
+  expect vases(tab) == model.labels() and moves_made(tab) == model.moves.with_noun("move", "moves")
+  expect tab.count(css(".vase.held")) == 0
 }
 
 test "each key in the help does what it says" {

@@ -31,6 +31,25 @@ fn mixed(one: Str, other: Str) -> Text {
   by_pigments[at..at + 1]
 }
 
+pub table color_name(letter: Str) -> Str {
+  "C"  => "clear"
+  "R"  => "red"
+  "Y"  => "yellow"
+  "B"  => "blue"
+  "O"  => "orange"
+  "G"  => "green"
+  "V"  => "violet"
+  "M"  => "mud"
+  else => "air"
+}
+
+// The vases' labels, from left to right.
+pub fn Model.labels(self) -> Text {
+  @jars
+    .map(jar => if jar.level == 0 { "empty" } else { "{jar.level} {color_name(jar.color)}" })
+    .join(", ")
+}
+
 // Gives none if the move can't be made.
 pub fn Model.after(self, move: Move) -> Model? {
   (:swap(from, to) | :pour(from, to)) = move

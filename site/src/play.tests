@@ -2,22 +2,10 @@
 import random
 import test_tabs { BrowserTab, css, open_tab }
 import ./catalog { Customer, puzzle_for }
-import ./model { Model, Straw, ready_in }
+import ./model { Model, Straw, color_name, ready_in }
 import ./player { climbing, moves_made, press_all, rings, status, vases }
 
 with test_tabs
-
-table color_name(letter: Str) -> Str {
-  "C"  => "clear"
-  "R"  => "red"
-  "Y"  => "yellow"
-  "B"  => "blue"
-  "O"  => "orange"
-  "G"  => "green"
-  "V"  => "violet"
-  "M"  => "mud"
-  else => "air"
-}
 
 fn names(letters: Str) -> List<Text> {
   List.filled_by(letters.size, at => Text(color_name(letters[at..at + 1])))
@@ -29,13 +17,7 @@ fn narrated(straw: Straw) -> Text {
 }
 
 fn expect_bench(tab: BrowserTab, model: Model) {
-  labels = model.jars.map(jar => if jar.level == 0 {
-    "empty"
-  } else {
-    "{jar.level} {color_name(jar.color)}"
-  })
-
-  expect vases(tab) == labels.join(", ")
+  expect vases(tab) == model.labels()
   narration = tab.texts(css(".narration li"))
   for index, straw in model.straws {
     expect narration[index].ends_with(narrated(straw))
