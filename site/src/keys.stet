@@ -3,14 +3,7 @@ import widgets/shortcuts { Command }
 import ./carry
 import ./play
 
-pub type Action =
-  | choose(place: Size)
-  | pour_into(place: Size)
-  | put_down
-  | undo
-  | redo
-  | start_over
-  | hint
+pub type Action = choose(place: Size) | pour_next | put_down | undo | redo | start_over | hint
 
 pub const general: List<Command<Action>> = [
   Command { id: :put_down, label: "Put the vase down", keys: "escape" },
@@ -20,30 +13,35 @@ pub const general: List<Command<Action>> = [
   Command { id: :hint, label: "Hint", keys: "h" },
 ]
 
+// P is a command of its own. As the start of a sequence, it would be forgotten after a short pause.
+const pouring: List<Command<Action>> = [
+  Command { id: :pour_next, label: "Pour", keys: "p" },
+  Command { id: :pour_next, label: "Pour", keys: "shift+p" },
+]
+
 // The help leaves these out, since people try them without being told.
 const customary: List<Command<Action>> = [
   Command { id: :undo, label: "Undo", keys: "mod+z" },
   Command { id: :redo, label: "Redo", keys: "mod+shift+z" },
 ]
 
-fn commands_for(place: Size) -> List<Command<Action>> {
-  number = place + 1
-  [
-    Command { id: :choose(place), label: "Vase {number}", keys: "{number}" },
-    Command { id: :pour_into(place), label: "Pour into vase {number}", keys: "p {number}" },
-  ]
+fn command_for(place: Size) -> Command<Action> {
+  Command { id: :choose(place), label: "Vase {place + 1}", keys: "{place + 1}" }
 }
 
 live commands =
-  general + customary + List.filled_by(play.game.bench.vases.size, commands_for).flat_map(it => it)
+  general + pouring + customary + List.filled_by(play.game.bench.vases.size, command_for)
 
 var listener = shortcuts.Listener()
 
 pub fn press(event: KeyEvent) {
   chosen = @listener.press(event, @commands) else return
+
+  // A number that repeated would pick up again the vase that it had just moved or put down.
+  if event.repeat and chosen is :choose(_) { return }
   match chosen {
-    :choose(place) => play.choose(place)
-    :pour_into(place) => if play.held is some(from) { play.make(:pour(from, place)) }
+    :choose(place) => if play.is_pour_next { play.pour_into(place) } else { play.choose(place) }
+    :pour_next => play.get_ready_to_pour()
     :put_down => carry.give_up()
     :undo => play.take_back()
     :redo => play.redo()

@@ -26,6 +26,26 @@ test "P pours, however long the player then takes to choose a vase" {
   expect vases(tab) == "empty, 2 yellow, 7 violet"
 }
 
+test "after P, a number that can't take the pour leaves the player to choose another" {
+  tab = open_tab("/?order=15")
+  press_all(tab, "2 p 5 2 9")
+  expect status(tab) == "Pouring 6 red. Press the number of a vase that has room."
+  press_all(tab, "4")
+  expect vases(tab) == "6 clear, 1 red, 5 red, 7 violet, 7 yellow"
+}
+
+test "P is forgotten once the vase is put down or moved, or if there's none to pour" {
+  tab = open_tab("/?order=4")
+  press_all(tab, "p")
+  expect status(tab) == "There's no vase in hand to pour."
+  press_all(tab, "2 1 p escape 1 2")
+  expect vases(tab) == "3 yellow, 2 red, 4 blue"
+  press_all(tab, "3 p 1 1 3")
+  expect vases(tab) == "empty, empty, 7 green"
+  press_all(tab, "1 p")
+  expect status(tab) == "This vase is empty. Press Escape to put it down."
+}
+
 test "P pours when it's typed as the capital that the help shows" {
   tab = open_tab("/?order=4")
   press_all(tab, "1 shift+p 3")

@@ -15,6 +15,9 @@ pub var history = undo.History<Game>.new(max_steps: Size.max_items())
 // The place of the vase that has been picked up.
 pub var held: Size? = none
 
+// P has been pressed, so the next number pours and doesn't swap.
+pub var is_pour_next = false
+
 // The move that the player is pointing at, and hasn't yet made.
 pub var aim: Move? = none
 
@@ -44,6 +47,17 @@ pub fn choose(place: Size) {
   }
 }
 
+pub fn get_ready_to_pour() {
+  if @is_won { return }
+  @is_pour_next = true
+  @aim = none
+}
+
+// If that vase can't take the pour, the player can choose another.
+pub fn pour_into(place: Size) {
+  if @held is some(from) { make(:pour(from, place)) } else { put_down() }
+}
+
 pub fn pick_up(place: Size) {
   put_down()
   @held = place
@@ -51,6 +65,7 @@ pub fn pick_up(place: Size) {
 
 pub fn put_down() {
   @held = none
+  @is_pour_next = false
   @aim = none
   @hint = none
 }

@@ -12,6 +12,12 @@ pub fn holding(vase: Vase) -> Text {
   "Holding {describe(vase)}. Swap it with another vase, or pour it in."
 }
 
+pub fn pouring(held: Vase?) -> Text {
+  vase = held else return "There's no vase in hand to pour."
+  if vase.level == 0 { return "This vase is empty. Press Escape to put it down." }
+  "Pouring {describe(vase)}. Press the number of a vase that has room."
+}
+
 pub fn preview(bench: Bench, move: Move) -> Text {
   sips = bench.sips_after(move).map(sip => Text(sip?.name else "air"))
   drinking = "{if sips.size == 1 { "stem" } else { "stems" }} will drink {listed(sips)}"
