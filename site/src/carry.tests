@@ -77,6 +77,16 @@ test "a key that moves or undoes in the middle of a drag ends it, and letting go
   expect moves_made(tab) == made and tab.count(css(".vase.held")) == 0
 }
 
+test "a hint in the middle of a drag ends it, and letting go doesn't move the hint's vase" {
+  tab = open_tab("/?order=4")
+  carry(tab, 2, 3, 70.0)
+  tab.press("h")
+  tab.point_at("Vase 2", 50.0, 70.0)
+  release(tab)
+  expect moves_made(tab) == "0 moves"
+  expect status(tab) == "Swap vases 1 and 3. The order is 5 moves away."
+}
+
 test "on a phone, taps and drags both work, and an interrupted drag costs no move" {
   tab = open_blank_tab()
   tab.add_touch_screen()
