@@ -1,5 +1,5 @@
 import test_tabs { BrowserTab, css, open_blank_tab, open_tab, wait }
-import ./player { moves_made, status, swap, vases }
+import ./player { moves_made, press_all, status, swap, vases }
 
 with test_tabs
 
@@ -85,6 +85,26 @@ test "a hint in the middle of a drag ends it, and letting go doesn't move the hi
   release(tab)
   expect moves_made(tab) == "0 moves"
   expect status(tab) == "Swap vases 1 and 3. The order is 5 moves away."
+}
+
+// Each of these changes what's in hand, so it's the end of the drag, whatever comes after it.
+const hand_keys = ["1", "2", "3", "u", "r", "s", "h", "escape"]
+
+test "once keys have taken over from a drag, the pointer does no more" {
+  set_time_limit(120s)
+  first = each(0..hand_keys.size)
+  tab = open_tab("/?order=4")
+  tab.set_reduced_motion(true)
+  for second in hand_keys {
+    press_all(tab, "s")
+    carry(tab, 2, 1, 70.0)
+    press_all(tab, "{hand_keys[first]} {second}")
+    left_by_keys = (vases(tab), moves_made(tab), tab.count(css(".vase.held")))
+    tab.point_at("Vase 2", 50.0, 70.0)
+    expect tab.count(css(".vase.carried")) == 0
+    release(tab)
+    expect (vases(tab), moves_made(tab), tab.count(css(".vase.held"))) == left_by_keys
+  }
 }
 
 test "on a phone, taps and drags both work, and an interrupted drag costs no move" {
