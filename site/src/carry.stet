@@ -1,19 +1,17 @@
 // Dragging a vase. Letting go on another vase swaps them, and letting go above one pours.
 import page
 import extra/sortable/dragging
-import ./layout { Point, move_toward, place_width }
+import ./layout { Point, place_width }
 import ./play
-
-// Where the pointer is in the picture, while it's dragging the vase that's held.
-pub var pointer: Point? = none
 
 // The browser follows a drag that ends where it began with a click, which should be ignored.
 pub var was_dragged = false
 
+// A key can end the drag while the button is still down, and the pointer then does no more.
 live drag = dragging.drag<Size>(
   on.lift: lift(value),
-  on.follow: follow(),
-  on.drop: let_go(),
+  on.follow: if play.pointer is not none { follow() },
+  on.drop: if play.pointer is not none { let_go() },
   on.cancel: give_up(),
 )
 
@@ -31,6 +29,7 @@ pub fn begin(place: Size, event: PointerEvent) {
 }
 
 fn lift(place: Size) {
+  if play.is_won { return }
   @was_dragged = true
   play.pick_up(place)
   follow()
@@ -40,13 +39,10 @@ fn follow() {
   box = page.rect("#picture") else return
   places = play.game.bench.vases.size
   scale = F64(places) * place_width / box.width
-  point = Point {
+  play.drag_to(Point {
     x: (@drag.pointer.x - box.x) * scale,
     y: (@drag.pointer.y - box.y - box.height) * scale,
-  }
-
-  @pointer = point
-  if play.held is some(from) { play.aim_at(move_toward(point, from)) }
+  })
 }
 
 fn let_go() {
@@ -56,6 +52,5 @@ fn let_go() {
 
 pub fn give_up() {
   @drag.stop()
-  @pointer = none
   play.put_down()
 }

@@ -84,6 +84,7 @@ test "a hint in the middle of a drag ends it, and letting go doesn't move the hi
   tab.point_at("Vase 2", 50.0, 70.0)
   release(tab)
   expect moves_made(tab) == "0 moves"
+  tab.hover("Hint")
   expect status(tab) == "Swap vases 1 and 3. The order is 5 moves away."
 }
 
@@ -96,15 +97,26 @@ test "once keys have taken over from a drag, the pointer does no more" {
   tab = open_tab("/?order=4")
   tab.set_reduced_motion(true)
   for second in hand_keys {
-    press_all(tab, "s")
+    tab.press("s")
     carry(tab, 2, 1, 70.0)
-    press_all(tab, "{hand_keys[first]} {second}")
+    tab.press(hand_keys[first])
+    tab.press(second)
     left_by_keys = (vases(tab), moves_made(tab), tab.count(css(".vase.held")))
     tab.point_at("Vase 2", 50.0, 70.0)
     expect tab.count(css(".vase.carried")) == 0
-    release(tab)
+    tab.pointer_up()
     expect (vases(tab), moves_made(tab), tab.count(css(".vase.held"))) == left_by_keys
   }
+}
+
+test "a vase that's pressed while keys fill the order can't then be dragged" {
+  tab = open_tab("/?order=1")
+  press_all(tab, "1 2 1 3 1 3")
+  tab.point_at("Vase 1", 50.0, 70.0)
+  tab.pointer_down()
+  press_all(tab, "1 3")
+  tab.point_at(css(".place:nth-child(2)"), 50.0, 70.0)
+  expect status(tab) == "Filled in 4 moves. It can't be done in fewer."
 }
 
 test "on a phone, taps and drags both work, and an interrupted drag costs no move" {

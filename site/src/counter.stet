@@ -12,7 +12,7 @@ pub view Counter(bench: Bench) {
 
 // A drag takes its own aim.
 fn point_at(move: Move?) {
-  if carry.pointer is none { play.aim_at(move) }
+  if play.pointer is none { play.aim_at(move) }
 }
 
 view Place(bench: Bench, place: Size) {
@@ -33,7 +33,7 @@ view Place(bench: Bench, place: Size) {
       on.pointerleave={point_at(none)}
     ></button>
     <div class="moves">
-      if play.held is some(from) and from != place and carry.pointer is none {
+      if play.held is some(from) and from != place and play.pointer is none {
         <MoveButton move={:swap(from, place)} label="Swap with vase {place + 1}" to={place}>
           "Swap"
         </MoveButton>

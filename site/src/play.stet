@@ -4,6 +4,7 @@ import ./bench { Move }
 import ./catalog { order_book }
 import ./game { Game }
 import ./hint { Hint, hint_for }
+import ./layout { Point, move_toward }
 import ./playback
 import ./shop
 
@@ -14,6 +15,10 @@ pub var history = undo.History<Game>.new(max_steps: Size.max_items())
 
 // The place of the vase that has been picked up.
 pub var held: Size? = none
+
+// Where the pointer is in the picture, while it's dragging the vase that's held. It's forgotten
+// with that vase, so a drag can't go on with another.
+pub var pointer: Point? = none
 
 // P has been pressed, so the next number pours and doesn't swap.
 pub var is_pour_next = false
@@ -63,8 +68,15 @@ pub fn pick_up(place: Size) {
   @held = place
 }
 
+pub fn drag_to(point: Point) {
+  from = @held else panic("only a vase that's held is dragged")
+  @pointer = point
+  aim_at(move_toward(point, from))
+}
+
 pub fn put_down() {
   @held = none
+  @pointer = none
   @is_pour_next = false
   @aim = none
   @hint = none

@@ -1,5 +1,4 @@
 // The shop's wall and counter, with the picture of the bench standing on it.
-import ./carry
 import ./counter { Counter }
 import ./decoration { Confetti }
 import ./finish { Finish }
@@ -14,7 +13,7 @@ live status = match (play.aim, play.hint, play.held) {
   (some(move), _, _) => wording.preview(play.game.bench, move)
   _ if play.is_pour_next => wording.pouring(play.held.map(place => play.game.bench.vases[place]))
   (_, some(hint), _) => wording.advice(hint)
-  (_, _, some(_)) if carry.pointer is not none => wording.carrying
+  (_, _, some(_)) if play.pointer is not none => wording.carrying
   (_, _, some(place)) => wording.holding(play.game.bench.vases[place])
   else => wording.outlook(play.shown)
 }

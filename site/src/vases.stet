@@ -1,5 +1,4 @@
 // Draws the row of vases, wherever a hand or a move has taken each of them.
-import ./carry
 import ./glass { Glass, surface_y }
 import ./layout { Point, place_x, vase_height }
 import ./play
@@ -17,7 +16,7 @@ fn direction(from: Size, into: Size) -> F64 {
 }
 
 fn pose_at(place: Size) -> Pose {
-  if carry.pointer is some(pointer) and play.held == place {
+  if play.pointer is some(pointer) and play.held == place {
     degrees = if play.aim is some(:pour(from, into)) { 30.0 * direction(from, into) } else { 0.0 }
     return Pose {
       base: Point { x: pointer.x - degrees * 2.0, y: min(pointer.y + vase_height / 2.0, 0.0) },
@@ -54,7 +53,7 @@ pub view Vases(vases: [Vase]) {
     <g
       class="vase"
       class.held={play.held == place}
-      class.carried={play.held == place and carry.pointer is not none}
+      class.carried={play.held == place and play.pointer is not none}
       data-place={place}
       style.translate="{pose.base.x}px {pose.base.y}px"
       style.rotate="{pose.degrees}deg"
