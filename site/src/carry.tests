@@ -119,11 +119,24 @@ test "a vase that's pressed while keys fill the order can't then be dragged" {
   expect status(tab) == "Filled in 4 moves. It can't be done in fewer."
 }
 
-test "on a phone, taps and drags both work, and an interrupted drag costs no move" {
+fn open_on_phone() -> BrowserTab {
   tab = open_blank_tab()
   tab.add_touch_screen()
   tab.resize(390, 800)
   tab.visit("/?order=4")
+  tab
+}
+
+test "a tap picks up a vase, even if the finger rolls a little" {
+  tab = open_on_phone()
+  tab.finger_down("Vase 1", 40.0, 50.0)
+  tab.finger_move("Vase 1", 45.0, 50.0)
+  tab.finger_up()
+  expect status(tab) == "Holding 3 red. Swap it with another vase, or pour it in."
+}
+
+test "on a phone, taps and drags both work, and an interrupted drag costs no move" {
+  tab = open_on_phone()
   tab.finger_down("Vase 1", 40.0, 50.0)
   tab.finger_move("Vase 3", 40.0, 50.0)
   tab.cancel_touch()
