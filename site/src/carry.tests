@@ -135,6 +135,36 @@ test "a tap picks up a vase, even if the finger rolls a little" {
   expect status(tab) == "Holding 3 red. Swap it with another vase, or pour it in."
 }
 
+fn click_unsteadily(tab: BrowserTab, vase: Int, slip: (F64, F64), is_finger: Bool) {
+  (target, x, y) = ("Vase {vase}", 40.0 + slip.0, 50.0 + slip.1)
+  if is_finger {
+    tab.finger_down(target, 40.0, 50.0)
+    tab.finger_move(target, x, y)
+    tab.finger_up()
+  } else {
+    tab.point_at(target, 40.0, 50.0)
+    tab.pointer_down()
+    tab.point_at(target, x, y)
+    tab.pointer_up()
+  }
+}
+
+test "a click or a tap that slips by under ten pixels does all that a steady one does" {
+  set_time_limit(120s)
+  is_finger = each(false, true)
+  tab = if is_finger { open_on_phone() } else { open_tab("/?order=4") }
+  tab.set_reduced_motion(true)
+  for slip in [(0.0, 0.0), (4.0, 0.0), (-9.0, 0.0), (0.0, 9.0), (0.0, -9.0), (6.0, -6.0)] {
+    for (vase, held) in [(1, 1), (1, 0), (1, 1), (3, 0)] {
+      click_unsteadily(tab, vase, slip, is_finger)
+      expect tab.count(css(".vase.held")) == held
+    }
+
+    expect vases(tab) == "4 blue, 2 yellow, 3 red"
+    tab.press("u")
+  }
+}
+
 test "on a phone, taps and drags both work, and an interrupted drag costs no move" {
   tab = open_on_phone()
   tab.finger_down("Vase 1", 40.0, 50.0)
