@@ -4,13 +4,26 @@ import extra/sortable/dragging
 import ./layout { Point, place_width }
 import ./play
 
+// A press that strays less than this many pixels is a click. `dragging` would lift after only a
+// few, and a finger often rolls further than that in a tap.
+const least_drag = 10.0
+
+// A press on a vase, and where in the window it began.
+data Press { place: Size, x: F64, y: F64 }
+
+// The press that has begun to move, until it has gone far enough to lift its vase.
+var slipping: Press? = none
+
 // The browser follows a drag that ends where it began with a click, which should be ignored.
 pub var was_dragged = false
 
 // A key can end the drag while the button is still down, and the pointer then does no more.
-live drag = dragging.drag<Size>(
-  on.lift: lift(value),
-  on.follow: if play.pointer is not none { follow() },
+live drag = dragging.drag<Press>(
+  on.lift: {
+    @slipping = value
+    follow()
+  },
+  on.follow: follow(),
   on.drop: if play.pointer is not none { let_go() },
   on.cancel: give_up(),
 )
@@ -25,17 +38,24 @@ task end_with_the_order {
 
 pub fn begin(place: Size, event: PointerEvent) {
   @was_dragged = false
-  if not play.is_won { @drag.begin(place, event.handle, on_handle: true) }
-}
-
-fn lift(place: Size) {
-  if play.is_won { return }
-  @was_dragged = true
-  play.pick_up(place)
-  follow()
+  press = Press { place, x: event.client_x, y: event.client_y }
+  if not play.is_won { @drag.begin(press, event.handle, on_handle: true) }
 }
 
 fn follow() {
+  if @slipping is some(press) {
+    strayed = (@drag.pointer.x - press.x).hypot(@drag.pointer.y - press.y)
+    if strayed < least_drag or play.is_won { return }
+    @slipping = none
+    @was_dragged = true
+    play.pick_up(press.place)
+    move_vase()
+  } else if play.pointer is not none {
+    move_vase()
+  }
+}
+
+fn move_vase() {
   box = page.rect("#picture") else return
   places = play.game.bench.vases.size
   scale = F64(places) * place_width / box.width
