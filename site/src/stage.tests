@@ -1,4 +1,5 @@
-import test_tabs { css, open_tab }
+import test_tabs { BrowserTab, css, open_tab }
+import ./player { press_all }
 
 with test_tabs
 
@@ -8,4 +9,43 @@ test "on a small laptop, the Pour buttons don't cover the preview" {
   tab.press("1")
   tab.focus("Pour into vase 4")
   expect not tab.bounding_box("Pour into vase 4").overlaps(tab.bounding_box(css(".counter p")))
+}
+
+// The sizes lie on both sides of each point at which the styles change.
+const widths = [320, 559, 560, 859, 860, 1024, 1280, 2560]
+const heights = [380, 640, 800, 1400]
+
+fn expect_room_for_all(tab: BrowserTab, selector: Str) {
+  for width in widths {
+    for height in heights {
+      tab.resize(width, height)
+      stage = tab.bounding_box(css(".stage"))
+      boxes = tab.bounding_boxes(css(selector))
+      for index, box in boxes {
+        expect not boxes[..index].any(other => other.overlaps(box))
+        expect stage.x <= box.x and box.x + box.width <= stage.x + stage.width
+        expect box.y + box.height <= stage.y + stage.height
+      }
+    }
+  }
+}
+
+// Order 15 has the smallest vases and the longest previews, and order 4 has the largest vases.
+test "in any window, the moves and the preview are all in plain view" {
+  set_time_limit(120s)
+  (address, move) = each(("/?order=15", "Pour into vase 4"), ("/?order=4", "Pour into vase 2"))
+  tab = open_tab(address)
+  tab.press("1")
+  tab.focus(move)
+  expect_room_for_all(tab, ".move, .number, .counter p")
+}
+
+test "in any window, the way back and the end of an order are in plain view" {
+  set_time_limit(120s)
+  (keys, shown) = each(("2 3 3 p 2 h", "Go back 1 move"), ("1 3 3 p 2 1 3 1 3 1 3", "Next order"))
+  tab = open_tab("/?order=4")
+  tab.set_reduced_motion(true)
+  press_all(tab, keys)
+  expect tab.is_visible(shown)
+  expect_room_for_all(tab, ".number, .rating, .counter button, .counter p")
 }
