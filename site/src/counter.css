@@ -56,7 +56,10 @@
   to { box-shadow: 0 0 0 12px transparent; }
 }
 
-@container (width < 100px) {
-  .moves { flex-direction: column; margin-top: 5px; }
-  .move { flex: none; }
+/* Only the narrow layout's counter is deep enough for two rows of moves. See stage.css. */
+@media (width < 860px) {
+  @container (width < 100px) {
+    .moves { flex-direction: column; margin-top: 5px; }
+    .move { flex: none; }
+  }
 }
