@@ -1,5 +1,5 @@
 import test_tabs { BrowserTab, css, open_tab }
-import ./player { press_all }
+import ./player { press_all, status }
 
 with test_tabs
 
@@ -48,4 +48,13 @@ test "in any window, the way back and the end of an order are in plain view" {
   press_all(tab, keys)
   expect tab.is_visible(shown)
   expect_room_for_all(tab, ".number, .rating, .counter button, .counter p")
+}
+
+test "a hint is shown, even if a move's button appears under the resting pointer" {
+  tab = open_tab("/?order=4")
+  tab.click("Vase 1")
+  tab.point_at("Pour into vase 2", 20.0, 20.0)
+  press_all(tab, "escape")
+  press_all(tab, "h")
+  expect status(tab) == "Swap vases 1 and 3. The order is 5 moves away."
 }
