@@ -47,13 +47,14 @@ view Place(bench: Bench, place: Size) {
   </div>
 }
 
+// It waits for the pointer to move, since it may have appeared under one that's only resting there.
 view MoveButton(move: Move, label: Str, to: Size, children: view()) {
   <button
     class="move"
     class.hinted={play.hint is some(:make(hinted, _)) and hinted == move}
     aria-label={label}
     disabled={not play.game.bench.allows(move)}
-    on.pointerenter={play.aim_at(move)}
+    on.pointermove={play.aim_at(move)}
     on.pointerleave={play.aim_at(none)}
     on.focus={play.aim_at(move)}
     on.blur={if play.aim == move { play.aim_at(none) }}
