@@ -1,4 +1,4 @@
-import test_tabs { BrowserTab, css, open_tab, wait }
+import test_tabs { BrowserTab, css, open_tab, role, wait }
 import ./bench { Move }
 import ./catalog { order_book }
 import ./model { Model }
@@ -124,4 +124,11 @@ test "keys don't reach the bench through the help" {
   press_all(tab, "1 2")
   tab.click("Back to the bench")
   expect moves_made(tab) == "0 moves"
+}
+
+test "the keyboard can find out what the chart's letters stand for" {
+  tab = open_tab("/")
+  tab.focus("Hint")
+  press_all(tab, "tab")
+  expect tab.texts(role(:tooltip)).any(tip => tip.contains("red"))
 }
