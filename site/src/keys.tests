@@ -132,3 +132,15 @@ test "the keyboard can find out what the chart's letters stand for" {
   press_all(tab, "tab")
   expect tab.texts(role(:tooltip)).any(tip => tip.contains("red"))
 }
+
+test "Tab reaches every tooltip on the page" {
+  tab = open_tab("/")
+  tab.focus("Order book")
+  var tips = Set<Text>()
+  for _ in 0..30 {
+    press_all(tab, "tab")
+    for tip in tab.texts(role(:tooltip)) { _ = tips.add(tip) }
+  }
+
+  expect tips.size == tab.count(css("[data-tip]")) and tips.size > 0
+}
