@@ -130,7 +130,7 @@ test "the keyboard can find out what the chart's letters stand for" {
   tab = open_tab("/")
   tab.focus("Hint")
   press_all(tab, "tab")
-  expect tab.texts(role(:tooltip)).any(tip => tip.contains("red"))
+  expect tab.texts(role(:tooltip)) == ["red + yellow = orange"]
 }
 
 test "Tab reaches every tooltip on the page" {

@@ -13,7 +13,7 @@ li { margin: 0; }
 .tally li { color: var(--part); }
 
 .mixtures ul { display: grid; grid-template-columns: 1fr 1fr; gap: 0.4rem; }
-.mixtures li { display: flex; align-items: center; gap: 0.3rem; }
+.mixtures li { display: flex; justify-self: start; align-items: center; gap: 0.3rem; }
 
 .swatch {
   display: grid;

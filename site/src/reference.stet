@@ -25,14 +25,17 @@ pub view Mixtures() {
     <h3>"Pouring mixes"</h3>
     <ul>
       for index, (one, other) in pairs key index {
-        <li><Swatch dye={one}/>"+"<Swatch dye={other}/>"="<Swatch dye={one.mixed_with(other)}/></li>
+        mixture = one.mixed_with(other)
+        <li tabindex="0" data-tip="{one.name} + {other.name} = {mixture.name}">
+          <Swatch dye={one}/>"+"<Swatch dye={other}/>"="<Swatch dye={mixture}/>
+        </li>
       }
     </ul>
   </section>
 }
 
 view Swatch(dye: Dye) {
-  <span class="swatch" data-dye={dye.name} role="img" aria-label={dye.name} data-tip={dye.name}>
+  <span class="swatch" data-dye={dye.name} role="img" aria-label={dye.name}>
     {dye.letter}
   </span>
 }
