@@ -13,6 +13,9 @@ const least_par = 5
 
 // Gives an order and the fewest moves that fill it. The same seed always gives the same order.
 pub fn invent_order(seed: Int) -> (Order, Size) {
+  // Stet promises the same numbers in every release for only some of Rng's methods (`stet doc random`).
+  claim random.Rng.chance never called and random.Rng.between never called
+
   var rng = random.new(seed)
   loop {
     var order = blank_order(edit rng)
