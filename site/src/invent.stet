@@ -13,7 +13,8 @@ const least_par = 5
 
 // Gives an order and the fewest moves that fill it. The same seed always gives the same order.
 pub fn invent_order(seed: Int) -> (Order, Size) {
-  // Stet promises the same numbers in every release for only some of Rng's methods (`stet doc random`).
+  // Stet promises the same numbers in every release for only some of Rng's methods
+  // (`stet doc random`).
   claim random.Rng.chance never called and random.Rng.between never called
 
   var rng = random.new(seed)
@@ -35,13 +36,13 @@ fn blank_order(edit rng: random.Rng) -> Order {
   for _ in 0..2 + rng.below(2) {
     if place > 3 { break }
     var parts: List<Part> = [Part { place, wanted: white }]
-    if rng.chance(0.55) {
+    if rng.float() < 0.55 {
       place += 1
       parts.push(Part { place, wanted: white })
     }
 
     flowers.push(Flower { length: 1 + rng.below(3), parts })
-    if rng.chance(0.6) { place += 1 }
+    if rng.float() < 0.6 { place += 1 }
   }
 
   Order { vases: stock_vases(max(4, min(place + 1, 5)), edit rng), flowers }
@@ -53,7 +54,7 @@ fn stock_vases(count: Size, edit rng: random.Rng) -> List<(Dye, Level)> {
   rng.shuffle(edit dyes)
 
   var vases = List<(Dye, Level)>()
-  for dye in dyes { vases.push((dye, Level(rng.between(3, 7)))) }
+  for dye in dyes { vases.push((dye, Level(3 + rng.below(5)))) }
 
   vases
 }
@@ -61,7 +62,7 @@ fn stock_vases(count: Size, edit rng: random.Rng) -> List<(Dye, Level)> {
 fn play_at_random(take bench: Bench, count: Int, edit rng: random.Rng) -> Bench {
   for _ in 0..count {
     // There are twice as many pours as swaps, and choosing evenly would turn everything to mud.
-    may_pour = rng.chance(0.4)
+    may_pour = rng.float() < 0.4
     moves = moves_on(bench).filter(move => may_pour or move is :swap(_, _))
     _ = bench.play(moves[rng.below(moves.size)])
   }
