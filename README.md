@@ -12,11 +12,28 @@ orders, each with a par, and walk-in customers whose orders are made from a numb
 
 It's written in Stet, whose pages are experimental. It has only been tried in Chromium.
 
+## Open questions
+
+The brief doesn't settle these, so they're for the owner.
+
+1. **Should a game in progress be kept?** A reload, the browser's Back or another order loses its
+   moves without asking, and a walk-in's result is never kept. The page could save each order's moves
+   and replay them, and an order that's opened again would then no longer start afresh.
+2. **Should a hint search further?** It stops at 10 moves or 2,500 positions, and then offers to go
+   back, as it does when there's no way. That happens in about one position in a hundred that can
+   still be filled, as in order 14 after pouring vase 4 into vase 1. The slowest hint that's known
+   already stops the page for a second, so a longer search would have to run in a worker.
+3. **Must a walk-in's address keep its bouquet for good?** The page says that it does. But an order
+   is passed over if the solver finds it too hard, so a better solver would change some of them. The
+   alternative is a version in the address, with the old solver kept for old links.
+
 ## Playing
 
 Click a vase, and choose Swap or Pour under another. Or drag it onto a vase to swap, and just above
 one to pour. Pointing at a move shows what each stem would drink. On a keyboard, `1` `3` swaps vases
-1 and 3, and `1` `P` `3` pours. "How to play" has the other keys.
+1 and 3, and `1` `P` `3` pours, however long you take between the keys. "How to play" has the other
+keys. A press that slips by under ten pixels is still a click, and a key that changes what's in hand
+ends a drag.
 
 Undo and hints are free. A hint names a best move, or offers to go back to where it can find one.
 Its search is limited, so it can miss a way that exists. Par earns three stars, and up to two moves
@@ -65,9 +82,9 @@ move a click or a key asks for.
 - If an order is certain to be filled in N moves, it takes just N, whichever they are. The same goes
   for one flower's countdown. A bench counts as dry just when its order is unfilled and every measure
   is in the petals, and it then stays dry.
-- A hint's move begins a route that fills the order in as many moves as the hint counts. A hint to go
-  back leads to a position that has a route. That a route is found, and that it's the shortest, are
-  only tested.
+- A hint's move begins a route that fills the order within as many moves as the hint counts. A hint
+  to go back leads to a position that has a route, though a later one may have had one too. That a
+  route is found, and that it's the shortest, are only tested.
 - Recording a result keeps the better of it and that order's earlier one, and touches no other order.
   Stars follow par as described above, and the order to begin at is the first that has no result.
   Which order and how many moves the page records are only tested.
@@ -86,13 +103,17 @@ Several tests use a plain model of the rules, in model.tests, which shares no co
   for each order in the book, a sample of walk-ins, and positions in the middle of a game. Following
   the hints has to fill an order in par.
 - **That a walk-in's address keeps its bouquet.** The first 2,000 are pinned down, and a few are read
-  back from the page. A change to invent, to the solver or to Stet's random numbers can alter them.
+  back from the page. A change to invent or to the solver can alter them. It uses only the random
+  numbers that Stet keeps the same between releases, and a claim rules out `chance` and `between`.
 - **Everything on the page:** the drawing, the tags, the tickets' ticks, the messages, the narration,
   undo, dragging, keys, addresses and saving. Long games are played on the page and compared with the
   model after every step. Other tests measure where things are drawn, and check each step of a move's
   playback.
+- **That nothing is hidden.** Every segment of every stem is in view on each shape of bench that an
+  order can have, and so is everything on the counter in 32 sizes of window. Each dye's shade is
+  nearer to its own color than to any other dye's.
 
-Nothing checks the shades that the style sheets give the dyes, or how the motion between steps looks.
+Nothing checks how the motion between steps looks.
 
 ## The code
 
