@@ -35,7 +35,5 @@ pub view Mixtures() {
 }
 
 view Swatch(dye: Dye) {
-  <span class="swatch" data-dye={dye.name} role="img" aria-label={dye.name}>
-    {dye.letter}
-  </span>
+  <span class="swatch" data-dye={dye.name} role="img" aria-label={dye.name}>{dye.letter}</span>
 }
