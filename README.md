@@ -12,21 +12,6 @@ orders, each with a par, and walk-in customers whose orders are made from a numb
 
 It's written in Stet, whose pages are experimental. It has only been tried in Chromium.
 
-## Open questions
-
-The brief doesn't settle these, so they're for the owner.
-
-1. **Should a game in progress be kept?** A reload, the browser's Back or another order loses its
-   moves without asking, and a walk-in's result is never kept. The page could save each order's moves
-   and replay them, and an order that's opened again would then no longer start afresh.
-2. **Should a hint search further?** It stops at 10 moves or 2,500 positions, and then offers to go
-   back, as it does when there's no way. That happens in about one position in a hundred that can
-   still be filled, as in order 14 after pouring vase 4 into vase 1. The slowest hint that's known
-   already stops the page for a second, so a longer search would have to run in a worker.
-3. **Must a walk-in's address keep its bouquet for good?** The page says that it does. But an order
-   is passed over if the solver finds it too hard, so a better solver would change some of them. The
-   alternative is a version in the address, with the old solver kept for old links.
-
 ## Playing
 
 Click a vase, and choose Swap or Pour under another. Or drag it onto a vase to swap, and just above
@@ -35,10 +20,30 @@ one to pour. Pointing at a move shows what each stem would drink. On a keyboard,
 keys. A press that slips by under ten pixels is still a click, and a key that changes what's in hand
 ends a drag.
 
-Undo and hints are free. A hint names a best move, or offers to go back to where it can find one.
-Its search is limited, so it can miss a way that exists. Par earns three stars, and up to two moves
-more earns two. The browser keeps your best result for each order in the book, but not a walk-in's
-result or a game in progress.
+Undo and hints are free. Par earns three stars, and up to two moves more earns two.
+
+### Hints
+
+- Whenever 10 more moves or fewer can fill the order, a hint names the first move of a shortest way.
+  Otherwise it says that there's no way in the next 10 moves, and offers to go back to the latest
+  position that has one.
+- Most hints come at once. If one takes over a tenth of a second, the status line says that the
+  florist is thinking, and every control still works. Pressing on a vase or picking one up, Undo,
+  Redo, Start over, Escape or another order drops it. Asking again doesn't start it over.
+
+### What the browser keeps
+
+- Your best result for each order in the book. A walk-in has none.
+- The moves of every unfinished order in the book, and of the 20 unfinished walk-ins that were played
+  last. A move, an Undo or a Redo counts as playing one, and just opening it doesn't. The game opens
+  where you left it, with nothing in hand. Undo can take back every move, but nothing is kept for
+  Redo. The order book says how many moves in each is.
+- An order opens afresh if it was left filled or with no moves, or if its saved game can't be read or
+  played. If a game can't be saved, play goes on without a notice, and the last one that was saved
+  stays.
+- If two tabs have the same order open, each keeps its own bench, and the latest change is saved.
+
+A walk-in's address keeps its bouquet and its par for good.
 
 ## The rules
 
