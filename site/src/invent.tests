@@ -30,6 +30,15 @@ test walk_in {
   9_223_372_036_854_775_807 => "R3 B5 Y4 Y5 / 1:YYY@0+BBY@1 3:YYG@2 / par 6"
 }
 
+// Two of these take the solver nearly all the effort that it's allowed, and two have an order
+// passed over that needs only a little more. So they notice if it counts its effort differently.
+test "the walk-ins that are nearest to the solver's limit keep their bouquets" {
+  expect walk_in(61_676) == "R4 B5 Y7 R6 Y3 / 1:YYY@1+YVV@2 2:RYR@3+YRY@4 / par 7"
+  expect walk_in(56_390) == "B7 R5 Y3 R6 / 1:VVV@0 1:BBR@1+YYR@2 / par 5"
+  expect walk_in(24_058) == "B5 Y6 Y6 B4 R5 / 1:GGG@1+YGR@2 1:BGG@3+RBB@4 / par 7"
+  expect walk_in(68_438) == "R7 R6 B6 Y4 / 1:YVV@0+RRR@1 2:RRR@1 3:RRR@2+YVY@3 / par 7"
+}
+
 test "the first 2,000 walk-ins are the ones that they've always been" {
   set_time_limit(120s)
   lines = List.filled_by(2000, index => walk_in(index + 1))
