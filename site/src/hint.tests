@@ -30,6 +30,13 @@ test "a hint goes back to just before the move that spoiled the order" {
   expect hint_for(played(4, [:swap(1, 2), :pour(2, 1), :swap(0, 2)])) == some(:go_back(2))
 }
 
+test "a hint doesn't send the player back from a game that nine more moves can win" {
+  var game = played(14, [:pour(3, 0)])
+  expect hint_for(game) is some(:make(_, 9))
+  follow_hints(edit game)
+  expect game.moves.size == 10
+}
+
 type EarlyOrder = Size where 1 <= it <= 9
 
 test "after any wandering, doing as the hints say fills the order" (
