@@ -1,7 +1,7 @@
 // Advice for a player who's stuck.
 import ./bench { Move }
 import ./game { Game }
-import ./solver { fills, shortest_route }
+import ./solver { fills, needs_more_than, shortest_route }
 
 // These keep a hint quick. They're enough for the opening position of every order.
 const effort = 2500
@@ -15,16 +15,29 @@ pub type Hint = make(move: Move, moves_left: Int) | go_back(moves: Int)
 pub fn hint_for(game: Game) -> Hint? {
   spec tickets = game.puzzle.order.wanted()
   claim (result is none) == game.is_won()
+
+  // The move begins a way of up to ten moves, and there's none shorter.
   claim if result is some(:make(move, moves_left)) {
-    any route: List<Move> {
-      route.first() == move and route.size == moves_left and fills(route, game.bench, tickets)
-    }
+    moves_left <= 10
+      and needs_more_than(moves_left - 1, game.bench, tickets)
+      and any route: List<Move> {
+        route.first() == move and route.size == moves_left and fills(route, game.bench, tickets)
+      }
   }
 
+  // The way back leads to a position that ten moves can fill, and passes over no other.
   claim if result is some(:go_back(moves)) {
-    1 <= moves <= game.moves.size and any route: List<Move> {
-      fills(route, game.positions[game.moves.size - moves], tickets)
-    }
+    latest = game.moves.size - moves
+    1 <= moves <= game.moves.size
+      and not needs_more_than(10, game.positions[latest], tickets)
+      and every later in latest + 1..=game.moves.size {
+        needs_more_than(10, game.positions[later], tickets)
+      }
+  }
+
+  // A player who is ten moves or fewer from filling the order is never sent back.
+  claim every route: List<Move> {
+    if route.size <= 10 and fills(route, game.bench, tickets) { result is not some(:go_back(_)) }
   }
 
   wanted = game.puzzle.order.wanted()

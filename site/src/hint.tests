@@ -37,6 +37,50 @@ test "a hint doesn't send the player back from a game that nine more moves can w
   expect game.moves.size == 10
 }
 
+test "a hint reaches just ten moves ahead, from the bench and from each earlier position" {
+  expect hint_for(played(14, [:swap(0, 1)])) is some(:make(_, 9))
+  expect hint_for(played(14, [:pour(2, 1)])) is some(:make(_, 10))
+  expect hint_for(played(12, [:swap(0, 3)])) is some(:make(_, 9))
+  expect hint_for(played(12, [:swap(0, 1)])) is some(:make(_, 10))
+
+  // The shortest way from here takes 11.
+  expect hint_for(played(14, [:pour(0, 2)])) == some(:go_back(1))
+  expect hint_for(played(14, [:pour(3, 0), :pour(0, 4)])) == some(:go_back(1))
+}
+
+// These have three vases, so the model can try everything that ten moves lead to.
+const small_orders = [1, 2, 4, 6]
+
+type Choices = List<u8> where it.size <= 6
+
+test "after any wandering, a hint says what trying every move in the plain model says" (
+  order: u8,
+  choices: Choices,
+) {
+  set_time_limit(120s)
+  var game = played(small_orders[order % 4], [])
+  var models: List<Model> = [Model(game.puzzle.order)]
+  for choice in choices {
+    moves = moves_on(game.bench)
+    move = moves[choice % moves.size]
+    models.push(models[game.moves.size].after(move) else break)
+    expect game.play(move)
+  }
+
+  now = models[game.moves.size]
+  match hint_for(game) {
+    none => expect now.is_filled()
+    some(:make(move, moves_left)) => {
+      expect moves_left <= 10 and now.fewest_moves(moves_left - 1) is none
+      expect now.after(move)?.fewest_moves(moves_left - 1) is not none
+    }
+    some(:go_back(moves)) => {
+      expect moves >= 1
+      expect models.find_last_where(it => it.fewest_moves(10) is not none) == now.moves - moves
+    }
+  }
+}
+
 type EarlyOrder = Size where 1 <= it <= 9
 
 test "after any wandering, doing as the hints say fills the order" (

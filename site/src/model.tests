@@ -147,3 +147,27 @@ fn Straw.is_out_of_time(self, moves: Int) -> Bool {
 
   true
 }
+
+// Tries every move from every position that's been reached, and gives nothing up.
+pub fn Model.fewest_moves(self, at_most: Int) -> Int? {
+  var reached: List<Model> = [self]
+  for moves in 0..=at_most {
+    if reached.any(model => model.is_filled()) { return moves }
+    if moves == at_most { break }
+    var next = Map<Text, Model>()
+    for model in reached {
+      for move in model.candidates() {
+        if model.after(move) is some(it) { next[it.in_view()] = it }
+      }
+    }
+
+    reached = next.values()
+  }
+
+  none
+}
+
+// All that a player can see, but for the flecks.
+fn Model.in_view(self) -> Text {
+  @labels() + @straws.map(straw => " {straw.rings()}{straw.segments()}").join("")
+}

@@ -23,6 +23,16 @@ pub spec fn fills(route: [Move], bench: Bench, wanted: [Rings]) -> Bool {
   bench.after(first) is some(next) and fills(route[1..], next, wanted)
 }
 
+// Some run of just this many moves fills the order.
+pub spec fn can_fill_in(moves: Int, bench: Bench, wanted: [Rings]) -> Bool {
+  any route: List<Move> { route.size == moves and fills(route, bench, wanted) }
+}
+
+// No run of this many moves or fewer fills the order.
+pub spec fn needs_more_than(moves: Int, bench: Bench, wanted: [Rings]) -> Bool {
+  every fewer in 0..=moves { not can_fill_in(fewer, bench, wanted) }
+}
+
 type Search {
   wanted: List<Rings>,
   // How many more positions may be explored.
