@@ -187,7 +187,7 @@ test "when the order is spoiled, a hint offers to go back to before that" {
   pour(tab, 3, 2)
   swap(tab, 1, 3)
   tab.click("Hint")
-  expect status(tab) == "The florist can't see a way from here."
+  expect status(tab) == "There's no way to fill this order in the next 10 moves."
   tab.click("Go back 2 moves")
   expect vases(tab) == "3 red, 3 blue, 3 yellow" and status(tab) == "Pick up a vase."
 }

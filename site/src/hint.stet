@@ -3,12 +3,11 @@ import ./bench { Move }
 import ./game { Game }
 import ./solver { fills, needs_more_than, shortest_route }
 
-// These keep a hint quick. They're enough for the opening position of every order.
-const effort = 2500
-const longest_route = 10
+// It's enough for the opening position of every order.
+pub const longest_route = 10
 
 // `make` is the first of the fewest moves that fill the order from here. `go_back` is how many
-// moves to undo, to reach the latest position from which a route was found.
+// moves to undo, to reach the latest position that has a route.
 pub type Hint = make(move: Move, moves_left: Int) | go_back(moves: Int)
 
 // Gives none if the order has been filled.
@@ -42,7 +41,7 @@ pub fn hint_for(game: Game) -> Hint? {
 
   wanted = game.puzzle.order.wanted()
   for moves_made, bench in reverse game.replay() {
-    route = shortest_route(bench, wanted, longest_route, effort) else continue
+    route = shortest_route(bench, wanted, longest_route, Int.max_value()) else continue
     if moves_made < game.moves.size { return :go_back(game.moves.size - moves_made) }
     return :make(try route.first(), route.size)
   }

@@ -2,7 +2,7 @@
 import ./bench { Bench, Move, rearranged }
 import ./game { Game }
 import ./glass { describe }
-import ./hint { Hint }
+import ./hint { Hint, longest_route }
 import ./vase { Vase }
 
 pub const carrying = "Let go on a vase to swap, or just above it to pour."
@@ -37,7 +37,7 @@ pub table advice(hint: Hint) -> Text {
   :make(_, 1)                    => "Any move will finish the order."
   :make(:swap(from, to), left)   => "Swap vases {from + 1} and {to + 1}. The order is {left} moves away."
   :make(:pour(from, into), left) => "Pour vase {from + 1} into vase {into + 1}. The order is {left} moves away."
-  :go_back(_)                    => "The florist can't see a way from here."
+  :go_back(_)                    => "There's no way to fill this order in the next {longest_route} moves."
 }
 
 pub fn outlook(game: Game) -> Text {
