@@ -35,7 +35,7 @@ pub fn Bench.allows(self, move: Move) -> Bool {
   is_possible(@vases, move)
 }
 
-fn is_possible(vases: [Vase], move: Move) -> Bool {
+pub fn is_possible(vases: [Vase], move: Move) -> Bool {
   match move {
     :swap(from, to) => from != to and from < vases.size and to < vases.size
     :pour(from, into) => from != into

@@ -56,8 +56,10 @@ pub fn rings_after(stem: Stem, moves: Size) -> Rings {
   rings
 }
 
+pub type Begun = Int where 0 <= it <= ring_count
+
 // How many of the wanted rings, counting from the edge, are the last things that a stem has drunk.
-pub fn rings_begun(stem: Stem, wanted: Rings) -> Int {
+pub fn rings_begun(stem: Stem, wanted: Rings) -> Begun {
   spec drunk = stem.petals_after(stem.segments.size)
   claim 0 <= result <= 3 and ends_as_begun(drunk, wanted, result)
   claim every more in result + 1..=3 { not ends_as_begun(drunk, wanted, more) }
@@ -68,6 +70,13 @@ pub fn rings_begun(stem: Stem, wanted: Rings) -> Int {
   }
 
   0
+}
+
+// What that count becomes when the stem drinks one more measure.
+pub fn begun_after(wanted: Rings, begun: Begun, dye: Dye) -> Begun {
+  if begun >= 2 and dye == wanted[2] and wanted[begun - 1] == wanted[1] and wanted[begun - 2] == wanted[0] { return 3 }
+  if begun >= 1 and dye == wanted[1] and wanted[begun - 1] == wanted[0] { return 2 }
+  if dye == wanted[0] { 1 } else { 0 }
 }
 
 spec fn ends_as_begun(drunk: [Dye], wanted: Rings, count: Int) -> Bool {

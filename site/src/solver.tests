@@ -1,5 +1,7 @@
 import ./bloom { rings_of, white }
-import ./order { Flower, Order, Part, vases_of, whole }
+import ./catalog { order_book }
+import ./dye { Dye }
+import ./order { Flower, Order, Part, is_filled, vases_of, whole }
 import ./vase { Level }
 
 fn route_for(order: Order, effort: Int = 10_000) -> List<Move>? {
@@ -14,6 +16,17 @@ test "a solid bloom takes three sips, and then the climb" {
 
 test "there's no route to a color that can't be mixed" {
   expect route_for(Order { vases: vases_of("R4 G4"), flowers: [whole(1, 0, "OOO")] }) is none
+}
+
+test "a search that's given a little effort at a time finds the same route in the end" {
+  order = order_book[each(0..order_book.size)].order
+  var search = Search(order.wanted())
+  loop {
+    search.effort = 20
+    route = search.shortest_route(order.opening_bench(), 10) catch OutOfEffort(_) { continue }
+    expect route is not none and route == route_for(order)
+    break
+  }
 }
 
 // Tries every run of moves, with nothing pruned and nothing remembered.
