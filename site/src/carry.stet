@@ -37,6 +37,8 @@ task end_with_the_order {
 }
 
 pub fn begin(place: Size, event: PointerEvent) {
+  // A hint that came before the press ended would pick up its own vase, and the click would swap.
+  play.stop_thinking()
   @was_dragged = false
   press = Press { place, x: event.client_x, y: event.client_y }
   if not play.is_won { @drag.begin(press, event.handle, on_handle: true) }

@@ -1,7 +1,7 @@
 // Advice for a player who's stuck.
 import ./bench { Move }
 import ./game { Game }
-import ./solver { fills, needs_more_than, shortest_route }
+import ./solver { Search, fills, needs_more_than }
 
 // It's enough for the opening position of every order.
 pub const longest_route = 10
@@ -10,13 +10,25 @@ pub const longest_route = 10
 // moves to undo, to reach the latest position that has a route.
 pub type Hint = make(move: Move, moves_left: Int) | go_back(moves: Int)
 
-// Gives none if the order has been filled.
-pub fn hint_for(game: Game) -> Hint? {
+// Works out the hint for one game, a little at a time.
+pub type Florist { pub readonly game: Game, search: Search }
+
+pub fn Florist.new(take game: Game) -> Florist {
+  claim result.game == game
+
+  Florist { search: Search(game.puzzle.order.wanted()), game }
+}
+
+// Gives none if the order has been filled. If it fails for lack of effort, the next call carries
+// on.
+pub fn Florist.advise(edit self, effort: Int) -> Hint? {
+  spec game = old @game
   spec tickets = game.puzzle.order.wanted()
-  claim (result is none) == game.is_won()
+  claim @game == game
+  claim if succeeds { (result is none) == game.is_won() }
 
   // The move begins a way of up to ten moves, and there's none shorter.
-  claim if result is some(:make(move, moves_left)) {
+  claim if succeeds and result is some(:make(move, moves_left)) {
     moves_left <= 10
       and needs_more_than(moves_left - 1, game.bench, tickets)
       and any route: List<Move> {
@@ -25,7 +37,7 @@ pub fn hint_for(game: Game) -> Hint? {
   }
 
   // The way back leads to a position that ten moves can fill, and passes over no other.
-  claim if result is some(:go_back(moves)) {
+  claim if succeeds and result is some(:go_back(moves)) {
     latest = game.moves.size - moves
     1 <= moves <= game.moves.size
       and not needs_more_than(10, game.positions[latest], tickets)
@@ -36,13 +48,15 @@ pub fn hint_for(game: Game) -> Hint? {
 
   // A player who is ten moves or fewer from filling the order is never sent back.
   claim every route: List<Move> {
-    if route.size <= 10 and fills(route, game.bench, tickets) { result is not some(:go_back(_)) }
+    if succeeds and route.size <= 10 and fills(route, game.bench, tickets) {
+      result is not some(:go_back(_))
+    }
   }
 
-  wanted = game.puzzle.order.wanted()
-  for moves_made, bench in reverse game.replay() {
-    route = shortest_route(bench, wanted, longest_route, Int.max_value()) else continue
-    if moves_made < game.moves.size { return :go_back(game.moves.size - moves_made) }
+  @search.effort = effort
+  for moves_made, bench in reverse @game.replay() {
+    route = @search.shortest_route(bench, longest_route) else continue
+    if moves_made < @game.moves.size { return :go_back(@game.moves.size - moves_made) }
     return :make(try route.first(), route.size)
   }
 

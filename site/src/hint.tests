@@ -1,7 +1,15 @@
 import random
 import ./catalog { Customer, order_book, puzzle_for }
 import ./model { Model }
-import ./solver { moves_on }
+import ./solver { OutOfEffort, moves_on }
+
+// It's asked for a little at a time, as on the page.
+fn hint_for(game: Game) -> Hint? {
+  var florist = Florist(game)
+  loop {
+    return florist.advise(200) catch OutOfEffort(_) { continue }
+  }
+}
 
 fn follow_hints(edit game: Game) {
   while hint_for(game) is some(hint) {

@@ -3,10 +3,19 @@ import extra/undo
 import ./bench { Move }
 import ./catalog { order_book }
 import ./game { Game }
-import ./hint { Hint, hint_for }
+import ./hint { Florist, Hint }
 import ./layout { Point, move_toward }
 import ./playback
 import ./shop
+import ./solver { OutOfEffort }
+
+// The florist explores this many positions at a time, which takes about 10 ms, and then pauses so
+// that the page can answer the player.
+const effort_between_pauses = 1000
+const pause = 4ms
+
+// A hint that comes sooner than this needs no apology.
+const moment = 100ms
 
 pub var game = Game(order_book[0])
 
@@ -27,6 +36,11 @@ pub var is_pour_next = false
 pub var aim: Move? = none
 
 pub var hint: Hint? = none
+
+// The hint that's being worked out has taken more than a moment.
+var is_hint_slow = false
+
+pub live is_thinking = think.running and @is_hint_slow
 
 pub live is_won = @game.is_won()
 
@@ -74,7 +88,13 @@ pub fn drag_to(point: Point) {
   aim_at(move_toward(point, from))
 }
 
+// Whatever changes the game or the hand comes through here, so no hint outlives its position.
 pub fn put_down() {
+  stop_thinking()
+  empty_hand()
+}
+
+fn empty_hand() {
   @held = none
   @pointer = none
   @is_pour_next = false
@@ -109,12 +129,32 @@ pub fn redo() {
 // Takes back every move, so that Redo can still replay them.
 pub fn start_over() { take_back(@game.moves.size) }
 
-// A hint that names a move also picks up its vase, so that one click makes it.
 pub fn ask_for_hint() {
-  settle()
-  found = hint_for(@game)
-  if found is some(:make(:swap(from, _) | :pour(from, _), _)) { pick_up(from) }
-  @hint = found
+  empty_hand()
+  playback.cut_short()
+  think()
+}
+
+pub fn stop_thinking() { think.stop() }
+
+action think() {
+  skip if running
+
+  var florist = Florist(@game)
+  asked_at = Clock.monotonic()
+  loop {
+    found = florist.advise(effort_between_pauses) catch OutOfEffort(_) {
+      @is_hint_slow = Clock.monotonic() - asked_at > moment
+      await sleep(pause)
+      continue
+    }
+
+    // A hint that names a move also picks up its vase, so that one click makes it.
+    empty_hand()
+    if found is some(:make(:swap(from, _) | :pour(from, _), _)) { @held = from }
+    @hint = found
+    return
+  }
 }
 
 // Forgets all that belonged to the position that has just been left.

@@ -12,6 +12,7 @@ import ./wording
 live status = match (play.aim, play.hint, play.held) {
   (some(move), _, _) => wording.preview(play.game.bench, move)
   _ if play.is_pour_next => wording.pouring(play.held.map(place => play.game.bench.vases[place]))
+  _ if play.is_thinking => wording.thinking
   (_, some(hint), _) => wording.advice(hint)
   (_, _, some(_)) if play.pointer is not none => wording.carrying
   (_, _, some(place)) => wording.holding(play.game.bench.vases[place])

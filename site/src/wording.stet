@@ -6,6 +6,7 @@ import ./hint { Hint, longest_route }
 import ./vase { Vase }
 
 pub const carrying = "Let go on a vase to swap, or just above it to pour."
+pub const thinking = "The florist is thinking…"
 
 pub fn holding(vase: Vase) -> Text {
   if vase.level == 0 { return "This vase is empty. Swap it with another." }
