@@ -151,6 +151,16 @@ pub fn Bench.after(self, move: Move) -> Bench? {
   if next.play(move) { next } else { none }
 }
 
+// The two have as many vases, and their stems are as long and stand in the same places.
+pub spec fn Bench.is_set_out_like(self, other: Bench) -> Bool {
+  @vases.size == other.vases.size
+    and @stems.size == other.stems.size
+    and every index, stem in @stems {
+      stem.place == other.stems[index].place
+        and stem.segments.size == other.stems[index].segments.size
+    }
+}
+
 // Nothing about a move is left to chance.
 pub proof fn has_one_outcome(before: Bench, move: Move, one: Bench, other: Bench) {
   require one.is_one_move_on(before, move) and other.is_one_move_on(before, move)

@@ -60,9 +60,7 @@ pub type Begun = Int where 0 <= it <= ring_count
 
 // How many of the wanted rings, counting from the edge, are the last things that a stem has drunk.
 pub fn rings_begun(stem: Stem, wanted: Rings) -> Begun {
-  spec drunk = stem.petals_after(stem.segments.size)
-  claim 0 <= result <= 3 and ends_as_begun(drunk, wanted, result)
-  claim every more in result + 1..=3 { not ends_as_begun(drunk, wanted, more) }
+  claim has_begun(stem.petals_after(stem.segments.size), wanted, result)
 
   coming = rings_after(stem, stem.segments.size)
   for count in reverse 1..=ring_count {
@@ -74,9 +72,37 @@ pub fn rings_begun(stem: Stem, wanted: Rings) -> Begun {
 
 // What that count becomes when the stem drinks one more measure.
 pub fn begun_after(wanted: Rings, begun: Begun, dye: Dye) -> Begun {
-  if begun >= 2 and dye == wanted[2] and wanted[begun - 1] == wanted[1] and wanted[begun - 2] == wanted[0] { return 3 }
+  if begun >= 2
+      and dye == wanted[2]
+      and wanted[begun - 1] == wanted[1]
+      and wanted[begun - 2] == wanted[0] {
+    return 3
+  }
+
   if begun >= 1 and dye == wanted[1] and wanted[begun - 1] == wanted[0] { return 2 }
   if dye == wanted[0] { 1 } else { 0 }
+}
+
+pub proof fn keeps_count(drunk: [Dye], wanted: Rings, begun: Begun, dye: Dye) {
+  require has_begun(drunk, wanted, begun)
+  claim has_begun(drunk + [dye], wanted, begun_after(wanted, begun, dye))
+
+  one_more(drunk, wanted, dye)
+}
+
+proof fn one_more(drunk: [Dye], wanted: Rings, dye: Dye) {
+  claim ends_as_begun(drunk, wanted, 1) == (arrived(drunk, 1) == wanted[0])
+  claim ends_as_begun(drunk + [dye], wanted, 1) == (dye == wanted[0])
+  claim ends_as_begun(drunk + [dye], wanted, 2)
+    == (arrived(drunk, 1) == wanted[0] and dye == wanted[1])
+  claim ends_as_begun(drunk + [dye], wanted, 3)
+    == (ends_as_begun(drunk, wanted, 2) and dye == wanted[2])
+}
+
+pub spec fn has_begun(drunk: [Dye], wanted: Rings, count: Int) -> Bool {
+  0 <= count <= 3
+    and ends_as_begun(drunk, wanted, count)
+    and every more in count + 1..=3 { not ends_as_begun(drunk, wanted, more) }
 }
 
 spec fn ends_as_begun(drunk: [Dye], wanted: Rings, count: Int) -> Bool {

@@ -16,6 +16,7 @@ pub type Game {
   // Every measure that the order began with is on the bench, and each stem has its ticket.
   claim @bench.measures == @puzzle.order.stock()
   claim stand_as_planned(@bench.stems, plans_of(@puzzle.order.flowers))
+  claim every position in @positions { position.is_set_out_like(@bench) }
   // Nothing happens to the bench but the moves that are counted, each of them once.
   claim @positions.size == @moves.size + 1 and @positions[@moves.size] == @bench
   claim @puzzle.order.opens_with(@positions[0])

@@ -1,7 +1,8 @@
 // Advice for a player who's stuck.
 import ./bench { Move }
 import ./game { Game }
-import ./solver { Search, fills, needs_more_than }
+import ./route { can_fill_in, fills, needs_more_than }
+import ./solver { Search }
 
 // It's enough for the opening position of every order.
 pub const longest_route = 10
@@ -12,11 +13,12 @@ pub type Hint = make(move: Move, moves_left: Int) | go_back(moves: Int)
 
 // Works out the hint for one game, a little at a time.
 pub type Florist { pub readonly game: Game, search: Search }
+  claim @search.wanted == @game.puzzle.order.wanted() and @search.is_for(@game.bench)
 
 pub fn Florist.new(take game: Game) -> Florist {
   claim result.game == game
 
-  Florist { search: Search(game.puzzle.order.wanted()), game }
+  Florist { search: Search(game.bench, game.puzzle.order.wanted()), game }
 }
 
 // Gives none if the order has been filled. If it fails for lack of effort, the next call carries
@@ -55,8 +57,22 @@ pub fn Florist.advise(edit self, effort: Int) -> Hint? {
 
   @search.effort = effort
   for moves_made, bench in reverse @game.replay() {
+    invariant @search.wanted == tickets and @search.is_for(game.bench)
+    invariant every later in moves_made + 1..=game.moves.size {
+      needs_more_than(10, game.positions[later], tickets)
+    }
+
     route = @search.shortest_route(bench, longest_route) else continue
-    if moves_made < @game.moves.size { return :go_back(@game.moves.size - moves_made) }
+    if moves_made < @game.moves.size {
+      prove can_fill_in(route.size, game.positions[moves_made], tickets)
+      prove needs_more_than(10, game.bench, tickets)
+      prove every way: List<Move> {
+        if way.size <= 10 { not can_fill_in(way.size, game.bench, tickets) }
+      }
+
+      return :go_back(@game.moves.size - moves_made)
+    }
+
     return :make(try route.first(), route.size)
   }
 

@@ -4,6 +4,7 @@ import ./bench { Bench }
 import ./bloom { rings_of, white }
 import ./dye { Dye }
 import ./order { Flower, Order, Part }
+import ./route { can_fill_in, needs_more_than }
 import ./solver { moves_on, shortest_route }
 import ./vase { Level }
 
@@ -16,6 +17,12 @@ pub fn invent_order(seed: Int) -> (Order, Size) {
   // Stet promises the same numbers in every release for only some of Rng's methods
   // (`stet doc random`).
   claim random.Rng.chance never called and random.Rng.between never called
+  claim any bench: Bench {
+    (order, par) = result
+    order.opens_with(bench)
+      and can_fill_in(par, bench, order.wanted())
+      and needs_more_than(par - 1, bench, order.wanted())
+  }
 
   var rng = random.new(seed)
   loop {

@@ -1,26 +1,42 @@
 // All that matters about a bench, to a search that has to fill its order in a set number of moves.
 // It's much quicker to make a move here than on the bench.
-import ./bench { Bench, Move, is_possible, rearranged }
-import ./bloom { Begun, Rings, begun_after, ring_count, rings_after, rings_begun }
+import ./bench { Bench, Move, is_possible, rearranged, sip_due }
+import ./bloom {
+  Begun, Rings, begun_after, has_begun, keeps_count, ring_count, rings_after, rings_begun, shows,
+}
 import ./dye { Dye }
-import ./stem { Stem }
+import ./order { is_right_in }
+import ./stem { Sip, Stem }
+import ./stock { drinking_adds_nothing, is_stocked, moving_adds_nothing, stocked_when_done }
 import ./vase { Vase }
 
 // How far a stem has got with its ticket. Once it's too late for a sip to arrive, it has either
 // drunk all of the ticket or it never will.
 pub data Progress { place: Size, length: Size, wanted: Rings, begun: Begun }
 
-pub data Position { moves: Size, vases: List<Vase>, stems: List<Progress> }
+pub fn Progress.after(self, dye: Dye) -> Progress {
+  Progress { ..self, begun: begun_after(@wanted, @begun, dye) }
+}
 
-pub fn Position.new(bench: Bench, wanted: [Rings], moves: Size) -> Position {
-  stems = List.filled_by(bench.stems.size, index => {
-    progress_of(bench.stems[index], wanted[index], moves)
-  })
+pub fn Progress.sips_needed(self) -> Int { ring_count - @begun }
 
-  Position { moves, vases: bench.vases, stems }
+pub fn Progress.needs(self, dye: Dye) -> Int { @wanted[@begun..].count(it => it == dye) }
+
+spec fn Progress.describes(self, stem: Stem, wanted: Rings, moves: Int) -> Bool {
+  @place == stem.place
+    and @length == stem.segments.size
+    and @wanted == wanted
+    and moves >= 0
+    and if moves >= @length {
+      has_begun(stem.petals_after(@length), wanted, @begun)
+    } else {
+      (@begun == 3) == shows(wanted, stem.petals_after(moves))
+    }
 }
 
 fn progress_of(stem: Stem, wanted: Rings, moves: Size) -> Progress {
+  claim result.describes(stem, wanted, moves)
+
   length = stem.segments.size
   begun = if moves >= length {
     rings_begun(stem, wanted)
@@ -33,51 +49,284 @@ fn progress_of(stem: Stem, wanted: Rings, moves: Size) -> Progress {
   Progress { place: stem.place, length, wanted, begun }
 }
 
+spec fn Progress.is_one_sip_on(self, before: Progress, sip: Sip, moves: Int) -> Bool {
+  self == if moves > before.length and sip is some(dye) { before.after(dye) } else { before }
+}
+
+proof fn follows_the_stem(
+  progress: Progress,
+  next: Progress,
+  stem: Stem,
+  later: Stem,
+  sip: Sip,
+  wanted: Rings,
+  moves: Size,
+) {
+  require moves > 0 and progress.describes(stem, wanted, moves)
+  require next.is_one_sip_on(progress, sip, moves) and later.is_one_sip_on(stem, sip)
+  claim next.describes(later, wanted, moves - 1)
+
+  drunk = stem.petals_after(progress.length)
+  if moves <= progress.length {
+    prove later.petals_after(moves - 1) == stem.petals_after(moves)
+  } else if sip is some(dye) {
+    prove later.petals_after(progress.length) == drunk + [dye]
+    keeps_count(drunk, wanted, progress.begun, dye)
+  } else {
+    prove later.petals_after(progress.length) == drunk
+  }
+}
+
+pub data Position { moves: Size, vases: List<Vase>, stems: List<Progress> }
+
+pub fn Position.new(bench: Bench, wanted: [Rings], moves: Size) -> Position {
+  claim result.describes(bench, wanted) and result.moves == moves
+
+  stems = List.filled_by(bench.stems.size, index => {
+    progress_of(bench.stems[index], wanted[index], moves)
+  })
+
+  Position { moves, vases: bench.vases, stems }
+}
+
+pub spec fn Position.describes(self, bench: Bench, wanted: [Rings]) -> Bool {
+  hold_the_same(@vases, bench.vases)
+    and @stems.size == bench.stems.size <= wanted.size
+    and every index, stem in @stems { stem.describes(bench.stems[index], wanted[index], @moves) }
+}
+
+pub spec fn hold_the_same(vases: [Vase], others: [Vase]) -> Bool {
+  vases.size == others.size and every place, vase in vases {
+    vase.level == others[place].level and (vase.level == 0 or vase.dye == others[place].dye)
+  }
+}
+
 pub fn Position.after(self, move: Move) -> Position {
+  require @moves > 0 and is_possible(@vases, move) and @stems.all(stem => stem.place < @vases.size)
+  claim result.is_one_move_on(self, move)
+  claim if is_stocked(result.vases, result.stems) { is_stocked(@vases, @stems) }
+
   var vases = rearranged(@vases, move), stems = copy @stems
-  for edit stem in stems {
-    sip = vases[stem.place].draw()
-    if @moves > stem.length and sip is some(dye) {
-      stem.begun = begun_after(stem.wanted, stem.begun, dye)
+  spec moved = vases
+  proof moving_adds_nothing(@vases, move, moved, @stems)
+  for index in 0..stems.size {
+    invariant stems.size == @stems.size and vases.size == moved.size
+    invariant every later in index..stems.size { stems[later] == @stems[later] }
+    invariant every earlier in 0..index {
+      stems[earlier].is_one_sip_on(@stems[earlier], @sip_due(moved, earlier), @moves)
     }
+
+    invariant every place in 0..vases.size {
+      vases[place].dye == moved[place].dye
+        and vases[place].level
+          == max(0, moved[place].level - @stems[..index].count(it => it.place == place))
+    }
+
+    invariant if is_stocked(vases, stems) { is_stocked(@vases, @stems) }
+
+    spec earlier_vases = vases
+    spec earlier_stems = stems
+    place = stems[index].place
+    sip = vases[place].draw()
+    if @moves > stems[index].length and sip is some(dye) { stems[index] = stems[index].after(dye) }
+    prove vases == earlier_vases.with_item_at(place, vases[place])
+    prove stems == earlier_stems.with_item_at(index, stems[index])
+    proof drinking_adds_nothing(
+      earlier_vases,
+      earlier_stems,
+      place,
+      index,
+      vases[place],
+      stems[index],
+    )
   }
 
   Position { moves: @moves - 1, vases, stems }
 }
 
-// False if some stem has too few sips left that would arrive in time.
-pub fn Position.has_time(self) -> Bool {
-  @stems.all(stem => ring_count - stem.begun <= max(0, @moves - stem.length))
+spec fn Position.sip_due(self, vases: [Vase], index: Int) -> Sip {
+  stem = try @stems.get(index)
+  vase = try vases.get(stem.place)
+  if vase.level > @stems[..index].count(it => it.place == stem.place) { vase.dye } else { none }
 }
 
-// False if the vases hold too little of what's needed.
-pub fn Position.has_stock(self) -> Bool {
-  @stems.sum(stem => ring_count - stem.begun) <= @vases.sum(vase => vase.level)
-    and Dye.all.all(dye => {
-      needed = @stems.sum(stem => stem.needs(dye))
-      needed == 0 or needed <= most_makeable(@vases, dye)
+pub spec fn Position.is_one_move_on(self, before: Position, move: Move) -> Bool {
+  if not is_possible(before.vases, move) { return false }
+  moved = rearranged(before.vases, move)
+  @moves == before.moves - 1
+    and @stems.size == before.stems.size
+    and @vases.size == moved.size
+    and (every index, stem in @stems {
+      stem.is_one_sip_on(before.stems[index], before.sip_due(moved, index), before.moves)
     })
+    and every place, vase in @vases {
+      vase.dye == moved[place].dye
+        and vase.level == max(0, moved[place].level - before.stems.count(it => it.place == place))
+    }
 }
 
-fn Progress.needs(self, dye: Dye) -> Int { @wanted[@begun..].count(it => it == dye) }
+// A move does to a position just what it does to the bench.
+pub proof fn follows_the_bench(
+  position: Position,
+  next: Position,
+  bench: Bench,
+  later: Bench,
+  move: Move,
+  wanted: [Rings],
+) {
+  require position.describes(bench, wanted)
+  require next.is_one_move_on(position, move) and later.is_one_move_on(bench, move)
+  claim next.describes(later, wanted)
 
-// How many measures of a dye there'd be, if everything that could go into it were poured together.
-fn most_makeable(vases: [Vase], dye: Dye) -> Int {
-  var mixture = Dye.clear, measures = 0
-  for vase in vases {
-    if vase.level == 0 or not vase.dye.can_become(dye) { continue }
-    mixture = mixture.mixed_with(vase.dye)
-    measures += vase.level
+  moved = rearranged(position.vases, move)
+  real = rearranged(bench.vases, move)
+  prove hold_the_same(moved, real)
+  prove every index, stem in position.stems { stem.place == bench.stems[index].place }
+  prove every place in 0..moved.size {
+    position.stems.count(it => it.place == place) == bench.stems.count(it => it.place == place)
+  } by {
+    stand_alike(position.stems, bench.stems, place)
   }
 
-  if mixture == dye { measures } else { 0 }
+  prove hold_the_same(next.vases, later.vases)
+  prove every index in 0..position.stems.size {
+    position.sip_due(moved, index) == sip_due(real, bench.stems, index)
+  } by {
+    stand_alike(position.stems[..index], bench.stems[..index], bench.stems[index].place)
+  }
+
+  prove every index, stem in next.stems {
+    stem.describes(later.stems[index], wanted[index], next.moves)
+  } by {
+    follows_the_stem(
+      position.stems[index],
+      stem,
+      bench.stems[index],
+      later.stems[index],
+      position.sip_due(moved, index),
+      wanted[index],
+      position.moves,
+    )
+  }
 }
 
-// Two positions of one order have the same routes if they have the same key.
+proof fn stand_alike(progress: [Progress], stems: [Stem], place: Int) {
+  require progress.size == stems.size
+    and every index, it in progress { it.place == stems[index].place }
+  claim progress.count(it => it.place == place) == stems.count(it => it.place == place)
+
+  if stems.size > 0 {
+    stand_alike(progress[..stems.size - 1], stems[..stems.size - 1], place)
+  }
+}
+
+// False if some stem has too few sips left that would arrive in time.
+pub fn Position.has_time(self) -> Bool {
+  @stems.all(stem => stem.sips_needed() <= max(0, @moves - stem.length))
+}
+
+pub proof fn time_only_runs_out(position: Position, next: Position, move: Move) {
+  require next.is_one_move_on(position, move) and next.has_time()
+  claim position.has_time()
+
+  prove every index, stem in position.stems {
+    stem.sips_needed() <= max(0, position.moves - stem.length)
+  } by {
+    prove next.stems[index].sips_needed() <= max(0, next.moves - stem.length)
+  }
+}
+
+// With no moves left, a position has time just if the order is filled.
+pub proof fn ends_as_the_bench_does(position: Position, bench: Bench, wanted: [Rings]) {
+  require position.moves == 0 and position.describes(bench, wanted)
+  claim position.has_time() == is_right_in(bench.stems, wanted, 0)
+  claim if position.has_time() { is_stocked(position.vases, position.stems) }
+
+  prove every index, stem in position.stems {
+    (stem.begun == 3) == shows(wanted[index], bench.stems[index].petals_after(0))
+  }
+
+  if position.has_time() { stocked_when_done(position.vases, position.stems) }
+}
+
 pub fn Position.key(self) -> Int {
+  claim result == @digits()
+
   var key: Int = @moves
-  for vase in @vases { key = 72 * key + if vase.level == 0 { 0 } else { 8 * vase.level + Int(vase.dye) } }
-  for stem in @stems { key = 4 * key + stem.begun }
+  for place, vase in @vases {
+    invariant key == with_vases(@moves, @vases[..place])
+
+    key = 72 * key + digit_of(vase)
+  }
+
+  for index, stem in @stems {
+    invariant key == with_stems(with_vases(@moves, @vases), @stems[..index])
+
+    key = 4 * key + stem.begun
+  }
 
   key
+}
+
+fn digit_of(vase: Vase) -> Int {
+  if vase.level == 0 { 0 } else { 8 * vase.level + Int(vase.dye) }
+}
+
+pub spec fn Position.digits(self) -> Int { with_stems(with_vases(@moves, @vases), @stems) }
+
+spec fn with_vases(start: Int, vases: [Vase]) -> Int {
+  last = vases.last() else return start
+  72 * with_vases(start, vases[..vases.size - 1]) + digit_of(last)
+}
+
+spec fn with_stems(start: Int, stems: [Progress]) -> Int {
+  last = stems.last() else return start
+  4 * with_stems(start, stems[..stems.size - 1]) + last.begun
+}
+
+pub spec fn Position.is_set_out_like(self, bench: Bench, wanted: [Rings]) -> Bool {
+  @vases.size == bench.vases.size
+    and @stems.size == bench.stems.size <= wanted.size
+    and every index, stem in @stems {
+      stem.place == bench.stems[index].place
+        and stem.length == bench.stems[index].segments.size
+        and stem.wanted == wanted[index]
+    }
+}
+
+// Within one order, two positions that have the same key differ in nothing that matters.
+pub proof fn key_tells_all(one: Position, other: Position, example: Bench, wanted: [Rings]) {
+  require one.is_set_out_like(example, wanted) and other.is_set_out_like(example, wanted)
+  require one.digits() == other.digits()
+  claim one.moves == other.moves
+    and one.stems == other.stems
+    and hold_the_same(one.vases, other.vases)
+
+  stems_read_back(
+    with_vases(one.moves, one.vases),
+    one.stems,
+    with_vases(other.moves, other.vases),
+    other.stems,
+  )
+  vases_read_back(one.moves, one.vases, other.moves, other.vases)
+}
+
+proof fn vases_read_back(start: Int, vases: [Vase], other_start: Int, others: [Vase]) {
+  require vases.size == others.size and with_vases(start, vases) == with_vases(other_start, others)
+  claim start == other_start and hold_the_same(vases, others)
+
+  if vases.size > 0 {
+    last = vases.size - 1
+    prove digit_of(vases[last]) == digit_of(others[last])
+    vases_read_back(start, vases[..last], other_start, others[..last])
+  }
+}
+
+proof fn stems_read_back(start: Int, stems: [Progress], other_start: Int, others: [Progress]) {
+  require stems.size == others.size and with_stems(start, stems) == with_stems(other_start, others)
+  claim start == other_start and every index, stem in stems { stem.begun == others[index].begun }
+
+  if stems.size > 0 {
+    stems_read_back(start, stems[..stems.size - 1], other_start, others[..stems.size - 1])
+  }
 }

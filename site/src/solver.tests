@@ -20,7 +20,7 @@ test "there's no route to a color that can't be mixed" {
 
 test "a search that's given a little effort at a time finds the same route in the end" {
   order = order_book[each(0..order_book.size)].order
-  var search = Search(order.wanted())
+  var search = Search(order.opening_bench(), order.wanted())
   loop {
     search.effort = 20
     route = search.shortest_route(order.opening_bench(), 10) catch OutOfEffort(_) { continue }

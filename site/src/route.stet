@@ -1,0 +1,170 @@
+// What it means to fill an order, and why the solver's short cuts lose no route. It's all for
+// proofs.
+import ./bench { Bench, Move, is_possible, rearranged }
+import ./bloom { Rings }
+import ./order { is_right_in }
+import ./position {
+  Position, ends_as_the_bench_does, follows_the_bench, key_tells_all, time_only_runs_out,
+}
+import ./stock { is_stocked }
+
+// Each of these moves can be made in turn, and every bloom is right after the last.
+pub spec fn fills(route: [Move], bench: Bench, wanted: [Rings]) -> Bool {
+  first = route.first() else return is_right_in(bench.stems, wanted, 0)
+  bench.after(first) is some(next) and fills(route[1..], next, wanted)
+}
+
+// Some run of just this many moves fills the order.
+pub spec fn can_fill_in(moves: Int, bench: Bench, wanted: [Rings]) -> Bool {
+  any route: List<Move> { route.size == moves and fills(route, bench, wanted) }
+}
+
+// No run of this many moves or fewer fills the order.
+pub spec fn needs_more_than(moves: Int, bench: Bench, wanted: [Rings]) -> Bool {
+  every fewer in 0..=moves { not can_fill_in(fewer, bench, wanted) }
+}
+
+pub spec fn is_dead_end(position: Position, wanted: [Rings]) -> Bool {
+  every bench: Bench {
+    if position.describes(bench, wanted) { not can_fill_in(position.moves, bench, wanted) }
+  }
+}
+
+// No route from this position begins with this move.
+pub spec fn leads_nowhere(position: Position, move: Move, wanted: [Rings]) -> Bool {
+  every bench: Bench {
+    every later: Bench {
+      if position.describes(bench, wanted) and later.is_one_move_on(bench, move) {
+        not can_fill_in(position.moves - 1, later, wanted)
+      }
+    }
+  }
+}
+
+pub proof fn shortage_is_dead_end(position: Position, wanted: [Rings]) {
+  claim (position.has_time() and is_stocked(position.vases, position.stems))
+    or is_dead_end(position, wanted)
+
+  prove every bench: Bench {
+    every route: List<Move> {
+      if position.describes(bench, wanted)
+          and route.size == position.moves
+          and fills(route, bench, wanted) {
+        position.has_time() and is_stocked(position.vases, position.stems)
+      }
+    }
+  } by {
+    route_rules_out_shortage(route, position, bench, wanted)
+  }
+}
+
+proof fn route_rules_out_shortage(
+  route: [Move],
+  position: Position,
+  bench: Bench,
+  wanted: [Rings],
+) {
+  require position.describes(bench, wanted)
+    and route.size == position.moves
+    and fills(route, bench, wanted)
+  claim position.has_time() and is_stocked(position.vases, position.stems)
+
+  if route.first() is some(move) and bench.after(move) is some(later) {
+    next = position.after(move)
+    follows_the_bench(position, next, bench, later, move, wanted)
+    route_rules_out_shortage(route[1..], next, later, wanted)
+    time_only_runs_out(position, next, move)
+  } else {
+    ends_as_the_bench_does(position, bench, wanted)
+  }
+}
+
+pub proof fn move_to_dead_end(position: Position, move: Move, next: Position, wanted: [Rings]) {
+  require next.is_one_move_on(position, move) and is_dead_end(next, wanted)
+  claim leads_nowhere(position, move, wanted)
+
+  prove every bench: Bench {
+    every later: Bench {
+      if position.describes(bench, wanted) and later.is_one_move_on(bench, move) {
+        next.describes(later, wanted)
+      }
+    }
+  } by {
+    follows_the_bench(position, next, bench, later, move, wanted)
+  }
+}
+
+// A swap is the same whichever vase is picked up.
+pub spec fn has_every_move(moves: [Move], bench: Bench) -> Bool {
+  every from in 0..bench.vases.size {
+    every to in 0..bench.vases.size {
+      (from >= to or moves.has(:swap(from, to)))
+        and (not bench.allows(:pour(from, to)) or moves.has(:pour(from, to)))
+    }
+  }
+}
+
+pub proof fn no_move_is_left(position: Position, tried_on: Bench, moves: [Move], wanted: [Rings]) {
+  require position.moves > 0
+    and position.describes(tried_on, wanted)
+    and has_every_move(moves, tried_on)
+  require every move in moves { leads_nowhere(position, move, wanted) }
+  claim is_dead_end(position, wanted)
+
+  prove every bench: Bench {
+    every route: List<Move> {
+      if position.describes(bench, wanted) and route.size == position.moves {
+        not fills(route, bench, wanted)
+      }
+    }
+  } by {
+    first_move_was_tried(route, position, bench, tried_on, moves, wanted)
+  }
+}
+
+proof fn first_move_was_tried(
+  route: List<Move>,
+  position: Position,
+  bench: Bench,
+  tried_on: Bench,
+  moves: [Move],
+  wanted: [Rings],
+) {
+  require position.moves > 0
+    and position.describes(tried_on, wanted)
+    and has_every_move(moves, tried_on)
+  require every move in moves { leads_nowhere(position, move, wanted) }
+  require position.describes(bench, wanted) and route.size == position.moves
+  claim not fills(route, bench, wanted)
+
+  if bench.after(route[0]) is some(later) {
+    tried = if route[0] is :swap(from, to) and from > to { Move.swap(to, from) } else { route[0] }
+    prove rearranged(bench.vases, tried) == rearranged(bench.vases, route[0])
+    prove later.is_one_move_on(bench, tried)
+    prove moves.has(tried)
+    prove not can_fill_in(position.moves - 1, later, wanted)
+    prove not fills(route[1..], later, wanted)
+  }
+}
+
+// Every position of the order that has this key is a dead end.
+pub spec fn is_dead_key(key: Int, example: Bench, wanted: [Rings]) -> Bool {
+  every position: Position {
+    if position.digits() == key and position.is_set_out_like(example, wanted) {
+      is_dead_end(position, wanted)
+    }
+  }
+}
+
+pub proof fn key_is_dead(dead_end: Position, example: Bench, wanted: [Rings]) {
+  require is_dead_end(dead_end, wanted) and dead_end.is_set_out_like(example, wanted)
+  claim is_dead_key(dead_end.digits(), example, wanted)
+
+  prove every position: Position {
+    if position.digits() == dead_end.digits() and position.is_set_out_like(example, wanted) {
+      is_dead_end(position, wanted)
+    }
+  } by {
+    key_tells_all(dead_end, position, example, wanted)
+  }
+}
