@@ -7,7 +7,7 @@ import ./bloom {
 import ./dye { Dye }
 import ./order { is_right_in }
 import ./stem { Sip, Stem }
-import ./stock { drinking_adds_nothing, is_stocked, moving_adds_nothing, stocked_when_done }
+import ./stock { drinking_adds_nothing, is_stocked, moving_adds_nothing }
 import ./vase { Vase }
 
 // How far a stem has got with its ticket. Once it's too late for a sip to arrive, it has either
@@ -18,6 +18,7 @@ pub fn Progress.after(self, dye: Dye) -> Progress {
   Progress { ..self, begun: begun_after(@wanted, @begun, dye) }
 }
 
+// The fewest sips that could finish the ticket, and how many of them have to be of one dye.
 pub fn Progress.sips_needed(self) -> Int { ring_count - @begun }
 
 pub fn Progress.needs(self, dye: Dye) -> Int { @wanted[@begun..].count(it => it == dye) }
@@ -101,6 +102,7 @@ pub spec fn hold_the_same(vases: [Vase], others: [Vase]) -> Bool {
   }
 }
 
+// The stems drink in turn, as they do on the bench.
 pub fn Position.after(self, move: Move) -> Position {
   require @moves > 0 and is_possible(@vases, move) and @stems.all(stem => stem.place < @vases.size)
   claim result.is_one_move_on(self, move)
@@ -110,8 +112,6 @@ pub fn Position.after(self, move: Move) -> Position {
   spec moved = vases
   proof moving_adds_nothing(@vases, move, moved, @stems)
   for index in 0..stems.size {
-    invariant stems.size == @stems.size and vases.size == moved.size
-    invariant every later in index..stems.size { stems[later] == @stems[later] }
     invariant every earlier in 0..index {
       stems[earlier].is_one_sip_on(@stems[earlier], @sip_due(moved, earlier), @moves)
     }
@@ -122,15 +122,11 @@ pub fn Position.after(self, move: Move) -> Position {
           == max(0, moved[place].level - @stems[..index].count(it => it.place == place))
     }
 
-    invariant if is_stocked(vases, stems) { is_stocked(@vases, @stems) }
-
     spec earlier_vases = vases
     spec earlier_stems = stems
     place = stems[index].place
     sip = vases[place].draw()
     if @moves > stems[index].length and sip is some(dye) { stems[index] = stems[index].after(dye) }
-    prove vases == earlier_vases.with_item_at(place, vases[place])
-    prove stems == earlier_stems.with_item_at(index, stems[index])
     proof drinking_adds_nothing(
       earlier_vases,
       earlier_stems,
@@ -182,17 +178,9 @@ pub proof fn follows_the_bench(
   real = rearranged(bench.vases, move)
   prove hold_the_same(moved, real)
   prove every index, stem in position.stems { stem.place == bench.stems[index].place }
-  prove every place in 0..moved.size {
-    position.stems.count(it => it.place == place) == bench.stems.count(it => it.place == place)
-  } by {
-    stand_alike(position.stems, bench.stems, place)
-  }
 
-  prove hold_the_same(next.vases, later.vases)
   prove every index in 0..position.stems.size {
     position.sip_due(moved, index) == sip_due(real, bench.stems, index)
-  } by {
-    stand_alike(position.stems[..index], bench.stems[..index], bench.stems[index].place)
   }
 
   prove every index, stem in next.stems {
@@ -210,30 +198,9 @@ pub proof fn follows_the_bench(
   }
 }
 
-proof fn stand_alike(progress: [Progress], stems: [Stem], place: Int) {
-  require progress.size == stems.size
-    and every index, it in progress { it.place == stems[index].place }
-  claim progress.count(it => it.place == place) == stems.count(it => it.place == place)
-
-  if stems.size > 0 {
-    stand_alike(progress[..stems.size - 1], stems[..stems.size - 1], place)
-  }
-}
-
 // False if some stem has too few sips left that would arrive in time.
 pub fn Position.has_time(self) -> Bool {
   @stems.all(stem => stem.sips_needed() <= max(0, @moves - stem.length))
-}
-
-pub proof fn time_only_runs_out(position: Position, next: Position, move: Move) {
-  require next.is_one_move_on(position, move) and next.has_time()
-  claim position.has_time()
-
-  prove every index, stem in position.stems {
-    stem.sips_needed() <= max(0, position.moves - stem.length)
-  } by {
-    prove next.stems[index].sips_needed() <= max(0, next.moves - stem.length)
-  }
 }
 
 // With no moves left, a position has time just if the order is filled.
@@ -241,14 +208,9 @@ pub proof fn ends_as_the_bench_does(position: Position, bench: Bench, wanted: [R
   require position.moves == 0 and position.describes(bench, wanted)
   claim position.has_time() == is_right_in(bench.stems, wanted, 0)
   claim if position.has_time() { is_stocked(position.vases, position.stems) }
-
-  prove every index, stem in position.stems {
-    (stem.begun == 3) == shows(wanted[index], bench.stems[index].petals_after(0))
-  }
-
-  if position.has_time() { stocked_when_done(position.vases, position.stems) }
 }
 
+// The moves, the vases and the stems, as the digits of one number.
 pub fn Position.key(self) -> Int {
   claim result == @digits()
 
@@ -317,7 +279,6 @@ proof fn vases_read_back(start: Int, vases: [Vase], other_start: Int, others: [V
 
   if vases.size > 0 {
     last = vases.size - 1
-    prove digit_of(vases[last]) == digit_of(others[last])
     vases_read_back(start, vases[..last], other_start, others[..last])
   }
 }

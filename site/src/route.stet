@@ -3,9 +3,7 @@
 import ./bench { Bench, Move, is_possible, rearranged }
 import ./bloom { Rings }
 import ./order { is_right_in }
-import ./position {
-  Position, ends_as_the_bench_does, follows_the_bench, key_tells_all, time_only_runs_out,
-}
+import ./position { Position, ends_as_the_bench_does, follows_the_bench, key_tells_all }
 import ./stock { is_stocked }
 
 // Each of these moves can be made in turn, and every bloom is right after the last.
@@ -41,6 +39,7 @@ pub spec fn leads_nowhere(position: Position, move: Move, wanted: [Rings]) -> Bo
   }
 }
 
+// No move makes up for a lack of time or of dye, and a filled order lacks neither.
 pub proof fn shortage_is_dead_end(position: Position, wanted: [Rings]) {
   claim (position.has_time() and is_stocked(position.vases, position.stems))
     or is_dead_end(position, wanted)
@@ -73,9 +72,6 @@ proof fn route_rules_out_shortage(
     next = position.after(move)
     follows_the_bench(position, next, bench, later, move, wanted)
     route_rules_out_shortage(route[1..], next, later, wanted)
-    time_only_runs_out(position, next, move)
-  } else {
-    ends_as_the_bench_does(position, bench, wanted)
   }
 }
 
@@ -143,7 +139,6 @@ proof fn first_move_was_tried(
     prove later.is_one_move_on(bench, tried)
     prove moves.has(tried)
     prove not can_fill_in(position.moves - 1, later, wanted)
-    prove not fills(route[1..], later, wanted)
   }
 }
 

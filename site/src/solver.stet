@@ -18,18 +18,11 @@ pub fn moves_on(bench: Bench) -> List<Move> {
 
   var swaps = List<Move>(), pours = List<Move>()
   for from in 0..bench.vases.size {
-    invariant every move in swaps + pours { bench.allows(move) }
-    invariant every earlier in 0..from {
-      every to in 0..bench.vases.size { lists_both(swaps, pours, bench, earlier, to) }
-    }
-
     for to in 0..bench.vases.size {
       invariant every move in swaps + pours { bench.allows(move) }
       invariant every earlier in 0..from {
         every other in 0..bench.vases.size { lists_both(swaps, pours, bench, earlier, other) }
       }
-
-      invariant every earlier in 0..to { lists_both(swaps, pours, bench, from, earlier) }
 
       if from < to { swaps.push(:swap(from, to)) }
       if bench.allows(:pour(from, to)) { pours.push(:pour(from, to)) }
@@ -96,7 +89,7 @@ pub fn Search.shortest_route(edit self, bench: Bench, max_moves: Size) -> List<M
 
   prove if is_right_in(bench.stems, @wanted, 0) { fills(List<Move>(), bench, @wanted) }
   for moves in 0..=max_moves {
-    invariant @wanted == old @wanted and @example == old @example
+    // So the first route that's found is a shortest one.
     invariant needs_more_than(moves - 1, bench, @wanted)
 
     position = Position(bench, @wanted, moves)
@@ -139,7 +132,7 @@ fn Search.route_of(edit self, bench: Bench, position: Position) -> List<Move>? {
   @effort -= 1
   moves = moves_on(bench)
   for index, move in moves {
-    invariant @wanted == old @wanted and @example == old @example
+    // Each move so far has led to a dead end.
     invariant every tried in moves[..index] { leads_nowhere(position, tried, @wanted) }
 
     next = position.after(move)

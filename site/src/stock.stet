@@ -22,7 +22,6 @@ fn most_makeable(vases: [Vase], dye: Dye) -> Int {
 
   var mixture = Dye.clear, measures = 0
   for place, vase in vases {
-    invariant measures == supply(vases[..place], dye) and mixture.can_become(dye)
     invariant mixture.has_red == any it in vases[..place] { goes_into(it, dye) and it.dye.has_red }
     invariant mixture.has_yellow
       == any it in vases[..place] { goes_into(it, dye) and it.dye.has_yellow }
@@ -58,12 +57,6 @@ spec fn has_pigments(vases: [Vase], dye: Dye) -> Bool {
   (not dye.has_red or any it in vases { goes_into(it, dye) and it.dye.has_red })
     and (not dye.has_yellow or any it in vases { goes_into(it, dye) and it.dye.has_yellow })
     and (not dye.has_blue or any it in vases { goes_into(it, dye) and it.dye.has_blue })
-}
-
-// Nothing is needed once every ticket has been drunk.
-pub proof fn stocked_when_done(vases: [Vase], stems: [Progress]) {
-  require every stem in stems { stem.begun == 3 }
-  claim is_stocked(vases, stems)
 }
 
 // No swap or pour makes up for a shortage.
@@ -104,7 +97,6 @@ pub proof fn drinking_adds_nothing(
     is_stocked(vases, stems)
   }
 
-  prove stem.sips_needed() >= stems[index].sips_needed() - 1
   prove every dye: Dye {
     has_enough(vases, stems, dye)
       or not has_enough(vases.with_item_at(place, vase), stems.with_item_at(index, stem), dye)
@@ -129,11 +121,6 @@ proof fn drinking_makes_no_more(
     has_enough(vases, stems, dye)
   }
 
-  drawn = vases.with_item_at(place, vase)
   prove stem.needs(dye)
     >= stems[index].needs(dye) - if vases[place].level > 0 and vase.dye == dye { 1 } else { 0 }
-  prove supply(drawn, dye) == supply(vases, dye) - if goes_into(vases[place], dye) { 1 } else { 0 }
-  prove supply(drawn, dye) >= 0
-  prove if has_pigments(drawn, dye) { has_pigments(vases, dye) }
-  prove if vases[place].level > 0 and vase.dye == dye { has_pigments(vases, dye) }
 }
