@@ -1,10 +1,12 @@
 // The florist's bench: a row of vases, the stems that stand in them, and what a move does.
+import json { Json }
 import ./dye { Dye }
 import ./stem { Sip, Stem }
 import ./vase { Vase, capacity }
 
 // A move names two places on the bench, counting from 0 at the left.
 pub type Move = swap(from: Size, to: Size) | pour(from: Size, into: Size)
+Move is Json
 
 pub type Bench {
   pub readonly vases: List<Vase>,

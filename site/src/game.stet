@@ -23,6 +23,10 @@ pub type Game {
   claim every index, move in @moves {
     @positions[index + 1].is_one_move_on(@positions[index], move)
   }
+  // No move comes after the order is filled.
+  claim every index in 0..@moves.size {
+    not is_right_in(@positions[index].stems, @puzzle.order.wanted(), 0)
+  }
 
 pub fn Game.new(take puzzle: Puzzle) -> Game {
   claim result.puzzle == puzzle and result.moves.is_empty()
@@ -58,6 +62,59 @@ pub fn Game.play(edit self, move: Move) -> Bool {
   @moves.push(move)
   @positions = proof_only(@positions + [@bench])
   true
+}
+
+// Gives none if one of the moves is refused.
+pub fn game_after(puzzle: Puzzle, moves: [Move]) -> Game? {
+  claim if result is some(game) { game.puzzle == puzzle and game.moves == moves }
+  claim every other: Game {
+    if other.puzzle == puzzle and other.moves == moves {
+      result is some(game) and game.bench == other.bench
+    }
+  }
+
+  var game = Game(puzzle)
+  for index, move in moves {
+    invariant game.puzzle == puzzle and game.moves == moves[..index]
+
+    prove every other: Game {
+      if other.puzzle == puzzle and other.moves == moves {
+        game.bench == other.positions[index] and not game.is_won() and game.bench.allows(move)
+      }
+    } by {
+      same_moves_same_bench(game, other, index)
+      prove other.positions[index + 1].is_one_move_on(other.positions[index], move)
+      prove game.is_won() == is_right_in(game.bench.stems, puzzle.order.wanted(), 0)
+    }
+
+    if not game.play(move) { return none }
+  }
+
+  prove every other: Game {
+    if other.puzzle == puzzle and other.moves == moves { game.bench == other.bench }
+  } by {
+    same_moves_same_bench(game, other, moves.size)
+  }
+
+  game
+}
+
+proof fn same_moves_same_bench(one: Game, other: Game, count: Size) {
+  require one.puzzle == other.puzzle and count <= min(one.moves.size, other.moves.size)
+  require every index in 0..count { one.moves[index] == other.moves[index] }
+  claim one.positions[count] == other.positions[count]
+
+  if count == 0 {
+    opens_one_way(one.puzzle.order, one.positions[0], other.positions[0])
+  } else {
+    same_moves_same_bench(one, other, count - 1)
+    has_one_outcome(
+      one.positions[count - 1],
+      one.moves[count - 1],
+      one.positions[count],
+      other.positions[count],
+    )
+  }
 }
 
 // Works out again every position that the game has been in.

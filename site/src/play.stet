@@ -6,6 +6,7 @@ import ./game { Game }
 import ./hint { Florist, Hint }
 import ./layout { Point, move_toward }
 import ./playback
+import ./shelf
 import ./shop
 import ./solver { OutOfEffort }
 
@@ -51,8 +52,14 @@ task follow_address {
   restart on shop.asked_for
 
   puzzle = shop.find_puzzle() else return
-  @game = Game(puzzle)
+  @game = shelf.take_down(puzzle)
   @history.clear()
+  var earlier = Game(puzzle)
+  for move in @game.moves {
+    @history.record(earlier)
+    _ = earlier.play(move)
+  }
+
   settle()
 }
 
@@ -110,19 +117,25 @@ pub fn make(move: Move) {
   before = copy @game
   if not @game.play(move) { return }
   @history.record(before)
+  shelf.keep(@game)
   playback.show(before, move)
   if @is_won { shop.record(@game.puzzle.customer, @game.moves.size) }
   put_down()
 }
 
+// A key that changes nothing saves nothing, since another tab may have played this order since.
 pub fn take_back(moves: Int = 1) {
-  for _ in 0..moves { @history.undo(edit @game) }
+  if @history.can_undo() {
+    for _ in 0..moves { @history.undo(edit @game) }
+
+    shelf.keep(@game)
+  }
 
   settle()
 }
 
 pub fn redo() {
-  @history.redo(edit @game)
+  if @history.redo(edit @game) { shelf.keep(@game) }
   settle()
 }
 

@@ -92,7 +92,7 @@ fn try_move(tab: BrowserTab, move: Move, outcome: Model?) {
 
 // Order 6 has two stems in one vase, order 15 has split stems, and walk-in 37 has three in one
 // vase.
-test "the page agrees with the plain model through moves, Undo, Redo and Start over" {
+test "the page agrees with the plain model through moves, Undo, Redo, Start over and reloads" {
   set_time_limit(120s)
   (customer, address) = each(
     (Customer.booked(6), "/?order=6"),
@@ -102,10 +102,14 @@ test "the page agrees with the plain model through moves, Undo, Redo and Start o
   order = (puzzle_for(customer) else panic("missing")).order
   tab = open_tab(address)
   var rng = random.new(address.size), positions: List<Model> = [Model(order)], at = 0
-  for step in 1..=60 {
+  for step in 1..=64 {
     if step == 45 {
       press_all(tab, "s")
       at = 0
+    } else if step % 14 == 0 {
+      tab.reload()
+      if positions[at].is_filled() { at = 0 }
+      positions.truncate(at + 1)
     } else if rng.chance(0.1) {
       press_all(tab, "u")
       at = max(0, at - 1)
@@ -137,6 +141,8 @@ test "Start over goes back to the opening, however long the game has been" {
     tab.press("3")
   }
 
+  expect moves_made(tab) == "1,001 moves"
+  if each(false, true) { tab.reload() }
   expect moves_made(tab) == "1,001 moves"
   press_all(tab, "s")
   expect moves_made(tab) == "0 moves" and vases(tab) == "3 red, 3 yellow, 4 blue"

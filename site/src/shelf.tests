@@ -1,0 +1,111 @@
+import test_tabs { BrowserTab, css, open_tab }
+import ./player { climbing, moves_made, press_all, status, vases }
+
+with test_tabs
+
+const marmalade = "carnations.game.order.4"
+
+fn turn_to(tab: BrowserTab, title: Str) {
+  tab.click("Order book")
+  tab.click(css(".title", text: title))
+}
+
+test "a reload brings back the game, and Undo takes it back, but nothing is kept for Redo" {
+  tab = open_tab("/?order=4")
+  press_all(tab, "1 3 3 p 2 1")
+  tab.reload()
+  expect moves_made(tab) == "2 moves" and vases(tab) == "4 blue, 4 orange, empty"
+  expect climbing(tab, 1) == "OY" and status(tab) == "Pick up a vase."
+  expect tab.texts(css(".tally li")) == ["8 in vases", "2 in stems", "0 in petals"]
+  tab.click("Undo")
+  expect vases(tab) == "4 blue, 2 yellow, 3 red"
+  tab.reload()
+  expect moves_made(tab) == "1 move" and vases(tab) == "4 blue, 2 yellow, 3 red"
+  expect tab.is_disabled("Redo")
+  press_all(tab, "u")
+  expect vases(tab) == "3 red, 3 yellow, 4 blue" and tab.is_disabled("Undo")
+}
+
+test "a game is still there after a look at another order, and after Back" {
+  tab = open_tab("/?order=4")
+  press_all(tab, "1 3 3 p 2")
+  turn_to(tab, "1. First Blush")
+  expect moves_made(tab) == "0 moves"
+  press_all(tab, "1 2")
+  tab.back()
+  expect moves_made(tab) == "2 moves" and vases(tab) == "4 blue, 4 orange, empty"
+  tab.forward()
+  expect moves_made(tab) == "1 move" and vases(tab) == "5 clear, 4 red, 5 clear"
+}
+
+test "an order opens afresh just if it was left filled or with no moves" {
+  (keys, left) = each(
+    ("1 2", "0 moves"),
+    ("s", "0 moves"),
+    ("1 2 u r", "0 moves"),
+    ("1 2 u", "4 moves"),
+    ("s r r", "2 moves"),
+  )
+  tab = open_tab("/?order=4")
+  press_all(tab, "1 3 3 p 2 1 3 1 2 {keys}")
+  expect (tab.stored(:local, marmalade) is none) == (left == "0 moves")
+  tab.reload()
+  expect moves_made(tab) == left
+}
+
+test "a saved game that can't be read or played opens afresh, and the results are unharmed" {
+  (swap, pour) = (`{"swap":[0,2]}`, `{"pour":[2,1]}`)
+  moves = each(
+    "nonsense",
+    `{"swap":[0,8]}`,
+    `{"swap":[-1,1]}`,
+    "{swap},{pour},{pour}",
+    "{swap},{pour},{swap},{swap},{swap}",
+    "{swap},{pour},{swap},{swap},{swap},{swap}",
+  )
+  tab = open_tab("/?order=1")
+  tab.store(:local, "carnations.scores", `{"best":[[1,4],[4,6]]}`)
+  tab.store(:local, marmalade, "\{\"moves\":[{moves}]}")
+  tab.visit("/?order=4")
+  expect moves_made(tab) == "0 moves" and vases(tab) == "3 red, 3 yellow, 4 blue"
+  press_all(tab, "1 3 3 p 2")
+  expect tab.stored(:local, marmalade) == "\{\"moves\":[{swap},{pour}],\"turn\":0}"
+  expect tab.stored(:local, "carnations.scores") == `{"best":[[1,4],[4,6]]}`
+}
+
+test "play goes on when nothing can be saved, and the next save that works has every move" {
+  tab = open_tab("/?order=4")
+  tab.set_storage_full(true)
+  press_all(tab, "1 3 3 p 2 u r")
+  expect moves_made(tab) == "2 moves" and status(tab) == "Pick up a vase."
+  expect tab.stored(:local, marmalade) is none
+  tab.set_storage_full(false)
+  press_all(tab, "1 3")
+  tab.reload()
+  expect moves_made(tab) == "3 moves"
+}
+
+test "two tabs on different orders both keep their games" {
+  (one, other) = (open_tab("/?order=4"), open_tab("/?order=1"))
+  press_all(one, "1 3")
+  press_all(other, "1 2")
+  press_all(one, "3 p 2")
+  one.reload()
+  other.reload()
+  expect moves_made(one) == "2 moves" and moves_made(other) == "1 move"
+}
+
+test "two tabs on one order keep their own benches, and the latest change is saved" {
+  (one, other) = (open_tab("/?order=4"), open_tab("/?order=4"))
+  press_all(one, "1 3 3 p 2")
+
+  // None of these changes the other tab's game.
+  press_all(other, "u r s h escape 1 escape")
+  expect moves_made(other) == "0 moves" and moves_made(open_tab("/?order=4")) == "2 moves"
+  press_all(other, "1 2")
+  expect vases(one) == "4 blue, 4 orange, empty"
+  expect vases(open_tab("/?order=4")) == "3 yellow, 2 red, 4 blue"
+  press_all(one, "u")
+  expect vases(other) == "3 yellow, 2 red, 4 blue"
+  expect vases(open_tab("/?order=4")) == "4 blue, 2 yellow, 3 red"
+}
