@@ -4,6 +4,8 @@ import ./bench { Move }
 import ./catalog { Puzzle }
 import ./game { Game, game_after }
 
+const most_walk_ins = 20
+
 // Of two walk-ins, the one with the higher turn was played later.
 pub data KeptGame { moves: List<Move>, turn: Int = 0 }
 KeptGame is Json { is_saved = true }
@@ -34,4 +36,17 @@ pub fn resumed(puzzle: Puzzle, kept: KeptGame?) -> Game {
   }
 
   Game(puzzle)
+}
+
+// These take the turns of all the walk-ins that are kept.
+
+// A turn that was damaged so that none can follow it is passed over.
+pub fn next_turn(turns: [Int]) -> Int {
+  claim every turn in turns { turn < result or turn == Int.max_value() }
+
+  turns.filter_map(turn => turn.checked_add(1)).max() else 0
+}
+
+pub fn is_crowded_out(turn: Int, turns: [Int]) -> Bool {
+  turns.count(other => other > turn) >= most_walk_ins
 }

@@ -3,13 +3,14 @@
 import json
 import ./catalog { Customer, Puzzle }
 import ./game { Game }
-import ./kept { KeptGame, resumed, to_keep }
+import ./kept { KeptGame, is_crowded_out, next_turn, resumed, to_keep }
 
 const prefix = "carnations.game."
+const walk_in_prefix = "{prefix}walk-in."
 
 table key_of(customer: Customer) -> Text {
   :booked(number)  => "{prefix}order.{number}"
-  :walk_in(number) => "{prefix}walk-in.{number}"
+  :walk_in(number) => "{walk_in_prefix}{number}"
 }
 
 fn read(key: Str) -> KeptGame? { json.try_decode<KeptGame>(try Storage.get(:local, key)) }
@@ -18,6 +19,25 @@ pub fn take_down(puzzle: Puzzle) -> Game { resumed(puzzle, read(key_of(puzzle.cu
 
 // If the browser won't save it, play goes on.
 pub fn keep(game: Game) {
-  text = to_keep(game, 0).map(kept => json.encode(kept))
-  _ = Storage.set(:local, key_of(game.puzzle.customer), text)
+  customer = game.puzzle.customer
+  turn = if customer is :walk_in(_) { next_turn(walk_in_turns().values()) } else { 0 }
+  _ = Storage.set(:local, key_of(customer), to_keep(game, turn).map(kept => json.encode(kept)))
+  if customer is :walk_in(_) { forget_old_walk_ins() }
+}
+
+// A game that can't be read counts as older than any other.
+fn walk_in_turns() -> Map<Text, Int> {
+  var turns = Map<Text, Int>()
+  for key in Storage.keys(:local) {
+    if key.starts_with(walk_in_prefix) { turns[key] = read(key)?.turn else Int.min_value() }
+  }
+
+  turns
+}
+
+fn forget_old_walk_ins() {
+  turns = walk_in_turns()
+  for key, turn in turns {
+    if is_crowded_out(turn, turns.values()) { _ = Storage.set(:local, key, none) }
+  }
 }

@@ -109,3 +109,49 @@ test "two tabs on one order keep their own benches, and the latest change is sav
   expect vases(other) == "3 yellow, 2 red, 4 blue"
   expect vases(open_tab("/?order=4")) == "4 blue, 2 yellow, 3 red"
 }
+
+fn open_walk_in(tab: BrowserTab, number: Int) -> Text {
+  tab.visit("/?walk-in={number}")
+  moves_made(tab)
+}
+
+fn play_walk_ins(tab: BrowserTab, first: Int, last: Int) {
+  for number in first..=last {
+    _ = open_walk_in(tab, number)
+    tab.press("1")
+    tab.press("2")
+  }
+}
+
+test "the 21st walk-in takes the place of the first, and of no order in the book" {
+  set_time_limit(120s)
+  tab = open_tab("/?order=1")
+  press_all(tab, "1 2")
+  play_walk_ins(tab, 1, 21)
+  expect [1, 2, 21].map(number => open_walk_in(tab, number)) == ["0 moves", "1 move", "1 move"]
+  tab.visit("/?order=1")
+  expect moves_made(tab) == "1 move"
+}
+
+test "the walk-in that goes is the one that was played longest ago, of those that are unfinished" {
+  set_time_limit(120s)
+  tab = open_tab("/?order=1")
+  tab.store(:local, "carnations.game.walk-in.99", "nonsense")
+  play_walk_ins(tab, 1, 20)
+
+  // The first is played again, the second is only looked at, and the fifth leaves its place.
+  play_walk_ins(open_tab("/"), 1, 1)
+  expect open_walk_in(tab, 2) == "1 move" and open_walk_in(tab, 5) == "1 move"
+  press_all(tab, "s")
+  play_walk_ins(tab, 21, 22)
+  expect [1, 2, 3, 22].map(number => open_walk_in(tab, number))
+    == ["2 moves", "0 moves", "1 move", "1 move"]
+  expect tab.stored_keys(:local).size == 20
+}
+
+test "a damaged turn doesn't stop other walk-ins from being played and kept" {
+  tab = open_tab("/")
+  tab.store(:local, "carnations.game.walk-in.9", `{"moves":[],"turn":9223372036854775807}`)
+  play_walk_ins(tab, 1, 1)
+  expect open_walk_in(tab, 1) == "1 move"
+}
