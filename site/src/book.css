@@ -34,3 +34,4 @@ svg { width: 100%; height: auto; }
 .title { color: var(--paper); font: 600 0.92rem var(--font-heading); }
 small { color: #a9c4b6; }
 .stars { color: var(--gold); letter-spacing: 0.08em; }
+.unfinished { padding: 0.05rem 0.55rem; border-radius: 1rem; background: var(--gold); color: var(--ink); font-size: 0.78rem; font-weight: 600; }

@@ -1,13 +1,21 @@
-// The order book, in which the player chooses an order and sees their stars.
+// The order book, in which the player chooses an order and sees their stars and unfinished games.
 import icons { Icon }
+import storage
 import widgets/dialog
 import ./carnation { Carnation }
 import ./catalog { Puzzle, order_book }
 import ./play
 import ./scores { most_stars, stars_for }
+import ./shelf
 import ./shop
 
+// How many moves in each order would open.
+fn kept_moves() -> List<Int> { order_book.map(puzzle => shelf.take_down(puzzle).moves.size) }
+
 pub view OrderBook(on.close) {
+  var moves_in = kept_moves()
+  live other_tabs = storage.watch(shelf.prefix, on.outside_change: @moves_in = kept_moves())
+
   <dialog.Dialog class="book dark" aria-label="Order book" on.close={on.close()}>
     <header>
       <h2>"Order book"</h2>
@@ -17,7 +25,7 @@ pub view OrderBook(on.close) {
     </header>
     <ul>
       for index, puzzle in order_book key index {
-        <li><Entry number={index + 1} puzzle={puzzle} on.choose={on.close()}/></li>
+        <li><Entry number={index + 1} puzzle={puzzle} moves_in={@moves_in[index]} on.choose={on.close()}/></li>
       }
     </ul>
     <footer>
@@ -34,7 +42,7 @@ pub view OrderBook(on.close) {
   </dialog.Dialog>
 }
 
-view Entry(number: Int, puzzle: Puzzle, on.choose) {
+view Entry(number: Int, puzzle: Puzzle, moves_in: Int, on.choose) {
   flowers = puzzle.order.flowers
   is_open = play.game.puzzle.customer == puzzle.customer
 
@@ -62,6 +70,7 @@ view Entry(number: Int, puzzle: Puzzle, on.choose) {
     } else {
       <small>"Par {puzzle.par}"</small>
     }
+    if moves_in > 0 { <span class="unfinished">"{moves_in.with_noun("move", "moves")} in"</span> }
   </button>
 }
 

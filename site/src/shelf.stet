@@ -5,7 +5,7 @@ import ./catalog { Customer, Puzzle }
 import ./game { Game }
 import ./kept { KeptGame, is_crowded_out, next_turn, resumed, to_keep }
 
-const prefix = "carnations.game."
+pub const prefix = "carnations.game."
 const walk_in_prefix = "{prefix}walk-in."
 
 table key_of(customer: Customer) -> Text {

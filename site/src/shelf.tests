@@ -10,6 +10,14 @@ fn turn_to(tab: BrowserTab, title: Str) {
   tab.click(css(".title", text: title))
 }
 
+// What the book says under one order's title.
+fn entry(tab: BrowserTab, number: Int) -> List<Text> {
+  tab.click("Order book")
+  lines = tab.texts(css(".book li:nth-child({number}) :is(small, .unfinished)"))
+  tab.click("Close")
+  lines
+}
+
 test "a reload brings back the game, and Undo takes it back, but nothing is kept for Redo" {
   tab = open_tab("/?order=4")
   press_all(tab, "1 3 3 p 2 1")
@@ -36,6 +44,34 @@ test "a game is still there after a look at another order, and after Back" {
   expect moves_made(tab) == "2 moves" and vases(tab) == "4 blue, 4 orange, empty"
   tab.forward()
   expect moves_made(tab) == "1 move" and vases(tab) == "5 clear, 4 red, 5 clear"
+}
+
+test "the book marks each unfinished order until it's filled, in one tab or in two" {
+  set_time_limit(120s)
+  has_two_tabs = each(false, true)
+  tab = open_tab("/?order=4")
+  press_all(tab, "1 3 3 p 2")
+  other = if has_two_tabs { open_tab("/?order=4") } else { tab }
+  turn_to(other, "1. First Blush")
+  press_all(other, "1 2")
+  expect entry(tab, 4) == ["Par 5", "2 moves in"] and entry(tab, 1) == ["Par 4", "1 move in"]
+  expect entry(tab, 2) == ["Par 5"]
+  turn_to(tab, "4. Marmalade")
+  press_all(tab, "1 3 1 2 1 2")
+  expect moves_made(tab) == "5 moves" and tab.texts(css(".rating")) == ["★★★"]
+  tab.reload()
+  expect moves_made(tab) == "0 moves" and entry(tab, 4) == ["★★★ 5 moves"]
+  turn_to(tab, "1. First Blush")
+  expect moves_made(tab) == "1 move"
+}
+
+test "a book that's open follows another tab's game" {
+  (reader, player) = (open_tab("/?order=1"), open_tab("/?order=4"))
+  reader.click("Order book")
+  press_all(player, "1 3")
+  expect reader.texts(css(".unfinished")) == ["1 move in"]
+  press_all(player, "u")
+  expect reader.count(css(".unfinished")) == 0
 }
 
 test "an order opens afresh just if it was left filled or with no moves" {
@@ -68,7 +104,9 @@ test "a saved game that can't be read or played opens afresh, and the results ar
   tab.store(:local, marmalade, "\{\"moves\":[{moves}]}")
   tab.visit("/?order=4")
   expect moves_made(tab) == "0 moves" and vases(tab) == "3 red, 3 yellow, 4 blue"
+  expect entry(tab, 4) == ["★★☆ 6 moves"]
   press_all(tab, "1 3 3 p 2")
+  expect entry(tab, 4) == ["★★☆ 6 moves", "2 moves in"]
   expect tab.stored(:local, marmalade) == "\{\"moves\":[{swap},{pour}],\"turn\":0}"
   expect tab.stored(:local, "carnations.scores") == `{"best":[[1,4],[4,6]]}`
 }
