@@ -75,3 +75,13 @@ test "wherever the pointer has been left, the status line answers the keys" {
     }
   }
 }
+
+const needed_to_play = ".paper, .glass, .label, .move, .counter p"
+
+test "on a phone on its side, the tickets, vases, moves and status line are in view together" {
+  tab = open_tab("/?order=15")
+  tab.resize(844, 390)
+  press_all(tab, "1")
+  expect tab.bounding_boxes(css(needed_to_play))
+    .all(box => box.y >= 0.0 and box.y + box.height <= 390.0)
+}
