@@ -13,7 +13,7 @@ test "on a small laptop, the Pour buttons don't cover the preview" {
 
 // The sizes lie on both sides of each point at which the styles change.
 const widths = [320, 559, 560, 859, 860, 1024, 1280, 2560]
-const heights = [380, 640, 800, 1400]
+const heights = [380, 559, 560, 640, 800, 1400]
 
 fn expect_room_for_all(tab: BrowserTab, selector: Str) {
   for width in widths {
@@ -84,4 +84,32 @@ test "on a phone on its side, the tickets, vases, moves and status line are in v
   press_all(tab, "1")
   expect tab.bounding_boxes(css(needed_to_play))
     .all(box => box.y >= 0.0 and box.y + box.height <= 390.0)
+}
+
+// Phones held each way, and then larger windows, down to the shortest that each layout has.
+const screens = [
+  (568, 320), (667, 375), (844, 390), (932, 430), (360, 740), (390, 800), (560, 559), (768, 1024),
+  (860, 560), (1280, 559), (1280, 800), (1920, 1080),
+]
+
+// Order 15 has the most vases and the tallest flower, and order 4 has the fewest and the shortest.
+fn on_every_screen(check: fn(BrowserTab, F64, F64)) {
+  tab = open_tab(each("/?order=15", "/?order=4"))
+  press_all(tab, "1 3 1 3 1")
+  tab.focus("Pour into vase 2")
+  for (width, height) in screens {
+    tab.resize(width, height)
+    tab.scroll_by(css("h1"), 0.0, -2000.0)
+    check(tab, F64(width), F64(height))
+  }
+}
+
+test "on any screen, all that a move needs is in view without scrolling" {
+  set_time_limit(120s)
+  on_every_screen((tab, width, height) => {
+    for box in tab.bounding_boxes(css(needed_to_play)) {
+      expect box.x >= 0.0 and box.x + box.width <= width
+      expect box.y >= 0.0 and box.y + box.height <= height
+    }
+  })
 }
