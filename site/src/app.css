@@ -2,7 +2,7 @@
   display: grid;
   grid-template: auto minmax(0, 1fr) / minmax(0, 1fr);
   max-width: 84rem;
-  height: max(100dvh, 38rem);
+  height: 100dvh;
   margin: 0 auto;
   padding: 0 1.25rem 1.25rem;
 }
@@ -25,4 +25,19 @@ aside { grid-area: aside; display: flex; flex-direction: column; gap: 1.1rem; }
   h1 { font-size: 1.1rem; }
   main { grid-template: "brief" "stage" "aside" / minmax(0, 1fr); gap: 0.7rem; }
   aside { padding: 0 1rem; }
+}
+
+/* In a short window, as on a phone on its side, the stage has the whole height, and the rest scrolls beside it. */
+@media (width >= 560px) and (height < 560px) {
+  .shop {
+    grid-template: "stage header" auto "stage brief" auto "stage aside" 1fr / minmax(0, 1fr) clamp(13.5rem, 33vw, 19rem);
+    height: auto;
+    padding: 0;
+  }
+
+  main { display: contents; }
+  header { grid-area: header; gap: 0; padding: 0.2rem 0.2rem 0.2rem 1rem; }
+  h1 { font-size: 1rem; line-height: 1.1; }
+  .wide-only { display: none; }
+  aside { padding: 0.5rem 1rem 1rem; }
 }

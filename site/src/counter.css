@@ -56,10 +56,14 @@
   to { box-shadow: 0 0 0 12px transparent; }
 }
 
-/* Only the narrow layout's counter is deep enough for two rows of moves. See stage.css. */
-@media (width < 860px) {
+/* Only the narrow and short layouts have room on the counter for two rows of moves. See stage.css. */
+@media (width < 860px), (height < 560px) {
   @container (width < 100px) {
     .moves { flex-direction: column; margin-top: 5px; }
     .move { flex: none; }
   }
+}
+
+@media (width >= 560px) and (height < 560px) {
+  .move { min-height: 1.6rem; font-size: 0.8rem; }
 }

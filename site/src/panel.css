@@ -19,7 +19,7 @@ blockquote {
 .par { color: var(--gold); font-weight: 600; }
 .buttons { display: grid; grid-template-columns: 1fr 1fr; gap: 0.4rem; }
 
-@media (width < 860px) {
+@media (width < 860px), (height < 560px) {
   .brief { padding: 0 1rem; }
   h2 { font-size: 1.35rem; }
   blockquote { display: none; }

@@ -36,3 +36,11 @@ p { margin: 0; color: var(--paper); text-align: center; text-wrap: balance; line
   .picture { width: min(100cqw - 0.5rem, max(58dvh, 22rem) * var(--shape)); }
   .counter { height: 10.2rem; padding-top: 6.5rem; font-size: 0.9rem; }
 }
+
+@media (width >= 560px) and (height < 560px) {
+  .stage { position: sticky; top: 0; height: 100dvh; border-radius: 0; }
+  .wall { container-type: size; }
+  .picture { width: min(100cqw - 0.5rem, 100cqh * var(--shape)); }
+  .counter { height: 7rem; padding: 4.7rem 0.5rem 0; font-size: 0.8rem; }
+  p { line-height: 1.15; }
+}
