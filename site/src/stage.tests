@@ -113,3 +113,11 @@ test "on any screen, all that a move needs is in view without scrolling" {
     }
   })
 }
+
+test "on a laptop, a vase's Pour is much nearer to its own Swap than to its neighbor's" {
+  tab = open_tab("/?order=15")
+  press_all(tab, "1")
+  (swap, pour) = (tab.bounding_box("Swap with vase 2"), tab.bounding_box("Pour into vase 2"))
+  expect tab.bounding_box("Swap with vase 3").x - (pour.x + pour.width)
+    >= 16.0 + pour.x - (swap.x + swap.width)
+}
