@@ -1,4 +1,4 @@
-import test_tabs { BrowserTab, css, open_tab }
+import test_tabs { BoundingBox, BrowserTab, css, open_tab }
 import ./player { press_all, status }
 
 with test_tabs
@@ -120,4 +120,23 @@ test "on a laptop, a vase's Pour is much nearer to its own Swap than to its neig
   (swap, pour) = (tab.bounding_box("Swap with vase 2"), tab.bounding_box("Pour into vase 2"))
   expect tab.bounding_box("Swap with vase 3").x - (pour.x + pour.width)
     >= 16.0 + pour.x - (swap.x + swap.width)
+}
+
+fn gap(one: BoundingBox, next: BoundingBox) -> F64 {
+  max(next.x - (one.x + one.width), next.y - (one.y + one.height))
+}
+
+test "on any screen, each vase's two moves are joined under it, and apart from the next pair" {
+  set_time_limit(120s)
+  on_every_screen((tab, _, _) => {
+    moves = tab.bounding_boxes(css(".move"))
+    for pair, vase in tab.bounding_boxes(css(".grip[aria-pressed=false]")) {
+      (swap, pour) = (moves[2 * pair], moves[2 * pair + 1])
+      expect gap(swap, pour) <= 1.5
+      expect swap.x >= vase.x - 1.0 and pour.x + pour.width <= vase.x + vase.width + 1.0
+      if moves.get(2 * pair + 2) is some(next) { expect gap(pour, next) >= vase.width / 8.0 }
+    }
+
+    expect not tab.overflows_horizontally(css(".move"))
+  })
 }
