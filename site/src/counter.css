@@ -18,12 +18,13 @@
 
 .grip:disabled { cursor: default; }
 
+/* A vase's two moves are the halves of one button, which is no wider than the vase's grip. */
 .moves {
   position: absolute;
-  inset: 124% 4px auto;
+  inset: 124% 10% auto;
   display: flex;
   justify-content: center;
-  gap: 4px;
+  gap: 1px;
 }
 
 .number {
@@ -41,11 +42,14 @@
   min-height: 2.2rem;
   padding: 0;
   border: 0;
-  border-radius: 0.55rem;
   background: var(--paper);
   color: var(--ink);
+  font-size: min(0.875rem, 13cqw);
   font-weight: 600;
 }
+
+.move:first-child { border-radius: 0.7rem 0 0 0.7rem; }
+.move:last-child { border-radius: 0 0.7rem 0.7rem 0; }
 
 .move:hover:enabled { background: var(--gold); }
 .move.hinted { background: var(--gold); animation: beckon 1.2s ease-out infinite; }
@@ -60,10 +64,12 @@
 @media (width < 860px), (height < 560px) {
   @container (width < 100px) {
     .moves { flex-direction: column; margin-top: 5px; }
-    .move { flex: none; }
+    .move { flex: none; font-size: min(0.875rem, 23cqw); }
+    .move:first-child { border-radius: 0.55rem 0.55rem 0 0; }
+    .move:last-child { border-radius: 0 0 0.55rem 0.55rem; }
   }
 }
 
 @media (width >= 560px) and (height < 560px) {
-  .move { min-height: 1.6rem; font-size: 0.8rem; }
+  .move { min-height: 1.7rem; }
 }
