@@ -140,3 +140,14 @@ test "on any screen, each vase's two moves are joined under it, and apart from t
     expect not tab.overflows_horizontally(css(".move"))
   })
 }
+
+// The edge is five pixels thick.
+fn is_below_the_edge(tab: BrowserTab, label: BoundingBox) -> Bool {
+  label.y >= tab.bounding_box(css(".counter")).y + 5.0
+}
+
+test "a lifted vase's label doesn't lie across the counter's edge" {
+  tab = open_tab("/?order=15")
+  press_all(tab, "1")
+  expect is_below_the_edge(tab, tab.bounding_box(css(".vase.held .label")))
+}
