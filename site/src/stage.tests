@@ -151,3 +151,26 @@ test "a lifted vase's label doesn't lie across the counter's edge" {
   press_all(tab, "1")
   expect is_below_the_edge(tab, tab.bounding_box(css(".vase.held .label")))
 }
+
+fn expect_clear_labels(tab: BrowserTab) {
+  boxes = tab.bounding_boxes(css(".label, .move, .number"))
+  for index, box in boxes {
+    expect is_below_the_edge(tab, box) and not boxes[..index].any(other => other.overlaps(box))
+  }
+}
+
+test "on any screen, every label is on the front of the counter, with nothing over it" {
+  set_time_limit(120s)
+  on_every_screen((tab, _, _) => expect_clear_labels(tab))
+}
+
+test "the labels stay clear wherever a vase is dragged" {
+  tab = open_tab("/?order=15")
+  tab.point_at("Vase 1", 50.0, 70.0)
+  tab.pointer_down()
+  for y in -10..=120 by 10 {
+    tab.point_at("Vase 2", 50.0, F64(y))
+    expect tab.count(css(".carried")) == 1
+    expect_clear_labels(tab)
+  }
+}
