@@ -10,10 +10,3 @@
 .water[data-dye="clear"] { --dye: #cfe9ee; opacity: 0.42; }
 .water.gone { opacity: 0; }
 .water .surface { fill: rgb(255 255 255 / 0.45); }
-
-.label { fill: var(--paper); font-size: 16px; font-weight: 600; transition: fill-opacity 0.2s; }
-.label.faded { fill-opacity: 0; }
-
-@media (width < 560px) {
-  .label { font-size: 22px; }
-}

@@ -36,7 +36,6 @@ pub view Glass(vase: Vase, degrees: F64) {
   <path class="shine" d="M-38-84C-44-66-44-48-39-32"/>
   <path class="edge" d={outline}/>
   <path class="edge" d="M-47 {-vase_height}H47"/>
-  <text class="label" class.faded={degrees != 0.0} y="18">{describe(vase)}</text>
 }
 
 // The page draws this once, inside the <defs> of an <svg>.

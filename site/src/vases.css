@@ -1,6 +1,13 @@
-.vase { transition: translate 0.38s ease-in-out, rotate 0.38s ease-in-out; }
+.pose { transition: translate 0.38s ease-in-out, rotate 0.38s ease-in-out; }
 .vase.held { --rim: var(--gold); }
-.vase.carried { transition: translate 0.08s, rotate 0.38s ease-in-out; }
+.vase.carried .pose { transition: translate 0.08s, rotate 0.38s ease-in-out; }
+
+.label { fill: var(--paper); font-size: 16px; font-weight: 600; transition: translate 0.38s ease-in-out, fill-opacity 0.2s; }
+.label.faded { fill-opacity: 0; }
+
+@media (width < 560px), (height < 700px) {
+  .label { font-size: 25px; }
+}
 
 .stream {
   fill: none;

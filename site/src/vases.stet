@@ -1,5 +1,5 @@
 // Draws the row of vases, wherever a hand or a move has taken each of them.
-import ./glass { Glass, surface_y }
+import ./glass { Glass, describe, surface_y }
 import ./layout { Point, place_x, vase_height }
 import ./play
 import ./playback
@@ -55,10 +55,14 @@ pub view Vases(vases: [Vase]) {
       class.held={play.held == place}
       class.carried={play.held == place and play.pointer is not none}
       data-place={place}
-      style.translate="{pose.base.x}px {pose.base.y}px"
-      style.rotate="{pose.degrees}deg"
     >
-      <Glass vase={vases[place]} degrees={pose.degrees}/>
+      <g class="pose" style.translate="{pose.base.x}px {pose.base.y}px" style.rotate="{pose.degrees}deg">
+        <Glass vase={vases[place]} degrees={pose.degrees}/>
+      </g>
+      // The label stays on the front of the counter, wherever the vase is taken.
+      <text class="label" class.faded={pose.degrees != 0.0} style.translate="{place_x(place)}px 0px" y="1.2em">
+        {describe(vases[place])}
+      </text>
     </g>
   }
 }
