@@ -174,3 +174,10 @@ test "the labels stay clear wherever a vase is dragged" {
     expect_clear_labels(tab)
   }
 }
+
+test "on a phone, the letters on the tickets and stems are large enough to read" {
+  tab = open_tab("/?order=15")
+  tab.resize(390, 800)
+  press_all(tab, "1 2 1")
+  expect tab.bounding_boxes(css(".wanted text, .measure text")).all(letter => letter.height >= 13.0)
+}
