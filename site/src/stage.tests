@@ -181,3 +181,17 @@ test "on a phone, the letters on the tickets and stems are large enough to read"
   press_all(tab, "1 2 1")
   expect tab.bounding_boxes(css(".wanted text, .measure text")).all(letter => letter.height >= 13.0)
 }
+
+test "on any screen, all the picture's writing can be read, and each letter fits its own bead" {
+  set_time_limit(120s)
+  on_every_screen((tab, _, height) => {
+    least = if height < 375.0 { 7.0 } else { 9.0 }
+    for writing in tab.bounding_boxes(css("#picture text")) { expect writing.height >= least }
+
+    beads = tab.bounding_boxes(css(".wanted .bead circle"))
+    for index, letter in tab.bounding_boxes(css(".wanted text")) {
+      expect letter.height >= least + 1.0 and letter.width < beads[index].width
+      expect not beads[..index].any(other => other.overlaps(beads[index]))
+    }
+  })
+}
