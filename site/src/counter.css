@@ -51,6 +51,9 @@
 .move:first-child { border-radius: 0.7rem 0 0 0.7rem; }
 .move:last-child { border-radius: 0 0.7rem 0.7rem 0; }
 
+/* Its ring or its glow goes over the other half. */
+.move:focus-visible, .move.hinted { z-index: 1; }
+
 .move:hover:enabled { background: var(--gold); }
 .move.hinted { background: var(--gold); animation: beckon 1.2s ease-out infinite; }
 .move:disabled { opacity: 0.3; }

@@ -41,6 +41,7 @@ p { margin: 0; color: var(--paper); text-align: center; text-wrap: balance; line
   .stage { position: sticky; top: 0; height: 100dvh; border-radius: 0; }
   .wall { container-type: size; }
   .picture { width: min(100cqw - 0.5rem, 100cqh * var(--shape)); }
-  .counter { height: 7rem; padding: 4.7rem 0.5rem 0; font-size: 0.8rem; }
+  .counter { --depth: clamp(7.2rem, 28dvh, 8.2rem); height: var(--depth); padding: calc(var(--depth) - 2.5rem) 0.5rem 0; font-size: 0.8rem; }
+  button { min-height: 2rem; }
   p { line-height: 1.15; }
 }

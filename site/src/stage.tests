@@ -1,4 +1,4 @@
-import test_tabs { BoundingBox, BrowserTab, css, open_tab }
+import test_tabs { BoundingBox, BrowserTab, css, open_blank_tab, open_tab }
 import ./player { press_all, status }
 
 with test_tabs
@@ -13,7 +13,7 @@ test "on a small laptop, the Pour buttons don't cover the preview" {
 
 // The sizes lie on both sides of each point at which the styles change.
 const widths = [320, 559, 560, 859, 860, 1024, 1280, 2560]
-const heights = [380, 559, 560, 640, 800, 1400]
+const heights = [380, 520, 559, 560, 640, 699, 700, 800, 1400]
 
 fn expect_room_for_all(tab: BrowserTab, selector: Str) {
   for width in widths {
@@ -47,7 +47,7 @@ test "in any window, the way back and the end of an order are in plain view" {
   tab.set_reduced_motion(true)
   press_all(tab, keys)
   expect tab.is_visible(shown)
-  expect_room_for_all(tab, ".number, .rating, .counter button, .counter p")
+  expect_room_for_all(tab, ".label, .number, .rating, .counter button, .counter p")
 }
 
 test "a hint is shown, even if a move's button appears under the resting pointer" {
@@ -194,4 +194,21 @@ test "on any screen, all the picture's writing can be read, and each letter fits
       expect not beads[..index].any(other => other.overlaps(beads[index]))
     }
   })
+}
+
+test "a touch screen's larger buttons fit on the counter of a phone on its side" {
+  (keys, shown) = each(
+    ("1", ".move"),
+    ("2 3 3 p 2 h", ".counter button"),
+    ("1 3 3 p 2 1 3 1 3 1 3", ".counter button"),
+  )
+  tab = open_blank_tab()
+  tab.add_touch_screen()
+  tab.resize(844, 390)
+  tab.visit("/?order=4")
+  press_all(tab, keys)
+  for button in tab.bounding_boxes(css(shown)) {
+    expect button.y + button.height <= 390.0
+      and not button.overlaps(tab.bounding_box(css(".counter p")))
+  }
 }
