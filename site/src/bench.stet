@@ -1,6 +1,5 @@
 // The florist's bench: a row of vases, the stems that stand in them, and what a move does.
 import json { Json }
-import ./dye { Dye }
 import ./stem { Sip, Stem }
 import ./vase { Vase, capacity }
 

@@ -25,7 +25,14 @@ pub view OrderBook(on.close) {
     </header>
     <ul>
       for index, puzzle in order_book key index {
-        <li><Entry number={index + 1} puzzle={puzzle} moves_in={@moves_in[index]} on.choose={on.close()}/></li>
+        <li>
+          <Entry
+            number={index + 1}
+            puzzle={puzzle}
+            moves_in={@moves_in[index]}
+            on.choose={on.close()}
+          />
+        </li>
       }
     </ul>
     <footer>
@@ -70,7 +77,9 @@ view Entry(number: Int, puzzle: Puzzle, moves_in: Int, on.choose) {
     } else {
       <small>"Par {puzzle.par}"</small>
     }
-    if moves_in > 0 { <span class="unfinished">"{moves_in.with_noun("move", "moves")} in"</span> }
+    if moves_in > 0 {
+      <span class="unfinished">"{moves_in.with_noun("move", "moves")} in"</span>
+    }
   </button>
 }
 

@@ -56,11 +56,20 @@ pub view Vases(vases: [Vase]) {
       class.carried={play.held == place and play.pointer is not none}
       data-place={place}
     >
-      <g class="pose" style.translate="{pose.base.x}px {pose.base.y}px" style.rotate="{pose.degrees}deg">
+      <g
+        class="pose"
+        style.translate="{pose.base.x}px {pose.base.y}px"
+        style.rotate="{pose.degrees}deg"
+      >
         <Glass vase={vases[place]} degrees={pose.degrees}/>
       </g>
       // The label stays on the front of the counter, wherever the vase is taken.
-      <text class="label" class.faded={pose.degrees != 0.0} style.translate="{place_x(place)}px 0px" y="1.2em">
+      <text
+        class="label"
+        class.faded={pose.degrees != 0.0}
+        style.translate="{place_x(place)}px 0px"
+        y="1.2em"
+      >
         {describe(vases[place])}
       </text>
     </g>
