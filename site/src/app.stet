@@ -1,4 +1,5 @@
 import icons { Icon }
+import site
 import widgets/tooltips
 import ./book { OrderBook }
 import ./help { Help }
@@ -7,6 +8,9 @@ import ./panel { Brief, Controls }
 import ./play
 import ./reference { Mixtures, Tally }
 import ./stage { Stage }
+
+// A hint's search is about four times as fast as Wasm.
+const config = site.Config { wasm: ["site/src/hint"] }
 
 view Page() {
   var is_book_open = false

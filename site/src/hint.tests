@@ -5,7 +5,7 @@ import ./solver { OutOfEffort, moves_on }
 
 // It's asked for a little at a time, as on the page.
 fn hint_for(game: Game) -> Hint? {
-  var florist = Florist(game)
+  var florist = Florist(game.puzzle, game.moves)
   loop {
     return florist.advise(200) catch OutOfEffort(_) { continue }
   }

@@ -10,7 +10,7 @@ import ./shelf
 import ./shop
 import ./solver { OutOfEffort }
 
-// The florist explores this many positions at a time, which takes about 10 ms, and then pauses so
+// The florist explores this many positions at a time, which takes about 5 ms, and then pauses so
 // that the page can answer the player.
 const effort_between_pauses = 1000
 const pause = 4ms
@@ -153,7 +153,7 @@ pub fn stop_thinking() { think.stop() }
 action think() {
   skip if running
 
-  var florist = Florist(@game)
+  var florist = Florist(@game.puzzle, @game.moves)
   asked_at = Clock.monotonic()
   loop {
     found = florist.advise(effort_between_pauses) catch OutOfEffort(_) {
