@@ -1,3 +1,4 @@
+import ./dye { Dye }
 import ./vase { Level }
 
 fn bench_of(contents: [(Dye, Level)], places: [Size]) -> Bench {
