@@ -10,7 +10,8 @@ orders, each with a par, and walk-in customers whose orders are made from a numb
     stet prove
     stet release        # writes the site to site/dist
 
-It's written in Stet, whose pages are experimental. It has only been tried in Chromium.
+It's written in Stet, whose pages are experimental. It needs WebAssembly, and has only been tried in
+Chromium.
 
 ## Playing
 
@@ -29,7 +30,8 @@ Undo and hints are free. Par earns three stars, and up to two moves more earns t
   position that has one.
 - Most hints come at once. If one takes over a tenth of a second, the status line says that the
   florist is thinking, and every control still works. Pressing on a vase or picking one up, Undo,
-  Redo, Start over, Escape or another order drops it. Asking again doesn't start it over.
+  Redo, Start over, Escape or another order drops it. Asking again doesn't start it over. The slowest
+  that's known takes about five seconds, on walk-in 87823 after `5 P 2`, `4 5`, `5 P 3`, `2 5`.
 
 ### What the browser keeps
 
@@ -87,9 +89,15 @@ move a click or a key asks for.
 - If an order is certain to be filled in N moves, it takes just N, whichever they are. The same goes
   for one flower's countdown. A bench counts as dry just when its order is unfilled and every measure
   is in the petals, and it then stays dry.
-- A hint's move begins a route that fills the order within as many moves as the hint counts. A hint
-  to go back leads to a position that has a route, though a later one may have had one too. That a
-  route is found, and that it's the shortest, are only tested.
+- A hint's move begins a way that fills the order in as many moves as the hint counts, ten at most,
+  and there's no shorter way. A hint never says to go back when ten moves can fill the order. When it
+  does say so, it leads to the latest position that ten moves can fill. That a hint comes at all, how
+  soon, and that the page drops it when the position changes, are only tested.
+- A walk-in's order can be filled in the par that's worked out for it, and in no fewer.
+- A game has something to keep just when it has moves and is unfilled. Given those moves back, it
+  opens with the same moves and the same bench. Whatever else it's given, an order opens afresh or as
+  an unfinished game of just the moves that were given. Writing them to the browser and reading them
+  back, when that's done, and which walk-ins are forgotten, are only tested.
 - Recording a result keeps the better of it and that order's earlier one, and touches no other order.
   Stars follow par as described above, and the order to begin at is the first that has no result.
   Which order and how many moves the page records are only tested.
@@ -104,21 +112,27 @@ the second when a game opens, so an order that broke either wouldn't open.
 
 Several tests use a plain model of the rules, in model.tests, which shares no code with the game.
 
-- **Par, and that a hint is a best move.** The model tries every run of moves that could be in time,
-  for each order in the book, a sample of walk-ins, and positions in the middle of a game. Following
-  the hints has to fill an order in par.
-- **That a walk-in's address keeps its bouquet.** The first 2,000 are pinned down, and a few are read
-  back from the page. A change to invent or to the solver can alter them. It uses only the random
-  numbers that Stet keeps the same between releases, and a claim rules out `chance` and `between`.
+- **Par in the book.** The model tries every run of moves that could be in time, for each order.
+  Following the hints has to fill an order in par. The model also checks walk-ins' pars and hints,
+  beside their proofs.
+- **That a walk-in's address keeps its bouquet.** The first 2,000 are pinned down, with four that are
+  near the solver's limit, and a few are read back from the page. An order is passed over if the
+  solver explores too many positions, so to give hints a new short cut, keep this search for invent.
+  It uses only the random numbers that Stet keeps the same between releases, and a claim rules out
+  `chance` and `between`.
 - **Everything on the page:** the drawing, the tags, the tickets' ticks, the messages, the narration,
-  undo, dragging, keys, addresses and saving. Long games are played on the page and compared with the
-  model after every step. Other tests measure where things are drawn, and check each step of a move's
-  playback.
+  undo, dragging, keys, addresses and saving, in one tab and in two. Long games are played on the
+  page, with reloads, and compared with the model after every step. Other tests measure where things
+  are drawn, and check each step of a move's playback.
 - **That nothing is hidden.** Every segment of every stem is in view on each shape of bench that an
-  order can have, and so is everything on the counter in 32 sizes of window. Each dye's shade is
+  order can have, and so is everything on the counter in 72 sizes of window. Each dye's shade is
   nearer to its own color than to any other dye's.
+- **That it fits the screen.** On twelve screens from 568x320 up, orders 4 and 15 have their tickets,
+  vases, moves and status line in view together. The labels are clear of the counter's edge, each
+  vase's two moves are apart from the next pair, and the writing has a least size.
 
-Nothing checks how the motion between steps looks.
+Nothing checks how the motion between steps looks. A page test's clock is simulated, so how long a
+hint really takes was measured by hand.
 
 ## The code
 
@@ -126,9 +140,11 @@ It's all in site/src.
 
 | Files | What they have |
 |-|-|
-| dye, vase, stem, bench, bloom, order, game, scores | The rules and their claims, with no vars or views |
-| solver, hint, invent, catalog | The search, and the orders |
-| play, playback, carry, keys, shop | The page's state, and the ways to change it |
+| dye, vase, stem, bench, bloom, order, game, kept, scores | The rules and their claims, with no vars or views |
+| solver, position, stock, hint | The search, which runs as Wasm for a hint |
+| route | What it means to fill an order, and the proof that the search loses no route |
+| invent, catalog | The orders |
+| play, playback, carry, keys, shop, shelf | The page's state, and the ways to change it |
 | layout, scene, flowers, carnation, vases, glass, ticket, decoration | The SVG picture |
 | app, stage, counter, finish, panel, reference, book, help, narration, wording | The HTML around it |
 
@@ -136,3 +152,7 @@ It uses Stet's look, icons, dialog, tooltips, shortcuts, extra/undo, and extra/s
 It leaves out extra/sortable's lists, which shift the other rows along where a swap mustn't, and have
 no way to pour. It leaves out toasts, since each message is about the position on the bench and
 should stay for as long as that does.
+
+A hint is searched for a little at a time and not in a worker, which would have to be fetched and
+started first. Games are kept with `Storage`, since a slot has one key for all orders, and `records`
+aren't there at once when the page opens.
