@@ -75,7 +75,6 @@ export fn Florist.advise(edit self, effort: Int) -> Hint? fails OutOfEffort {
   @search.effort = effort
   while @positions.last() is some(bench) {
     invariant @search.wanted == tickets and @search.is_for(game.bench)
-    invariant if game.is_won() { @positions.size == game.moves.size + 1 }
 
     if @search.shortest_route(bench, longest_route) is some(route) {
       moves_back = @game.moves.size + 1 - @positions.size

@@ -123,6 +123,7 @@ fn Search.route_of(edit self, bench: Bench, position: Position) -> List<Move>? {
   claim if position.moves == 0 { succeeds }
 
   if position.moves == 0 {
+    // It has time, so the bench is filled.
     proof ends_as_the_bench_does(position, bench, @wanted)
     return List<Move>()
   }
