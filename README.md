@@ -33,8 +33,38 @@ Undo and hints are free. Par earns three stars, and up to two moves more earns t
   Redo, Start over, Escape or another order drops it. Asking again doesn't start it over. The slowest
   that's known takes about five seconds, on walk-in 87823 after `5 P 2`, `4 5`, `5 P 3`, `2 5`.
 
+### The work sheet
+
+The sheet has a row for each stem and a column for each move up to the finish, which is the move
+that's meant to fill the order. The stems are numbered from the left, in the picture too. "Work
+sheet", or `W`, hides or shows it.
+
+- **Past columns** show what each stem drank, or air. Choosing one goes back to just after that move,
+  as Undo would, and choosing the latest takes nothing back. They're one stop for Tab, and the arrow
+  keys move among them. Pointing at a move previews its sips in the next column, which a long sheet
+  scrolls to keep in view.
+- **The finish.** Opening an order chooses par, Earlier and Later choose one move either side of the
+  finish that's shown, and a hint that names a move chooses the end of its way. Nothing else changes
+  the choice, not even Start over. The finish that's shown is the nearest to it from 1 to 10 moves
+  ahead. While the order is certain or filled, it's the move that fills it, and can't be changed.
+- **Marks.** A stem of L segments drinks too late in the last L columns, which are shaded even once
+  they're past. Its other coming columns are open. An ending of its ticket, of 0 to 3 colors, works if
+  drinking just that in the open columns, and otherwise air, makes its petals right at the finish.
+  The longest that works is marked in the last open columns, after air if it's under three colors.
+  The stem needs the shortest, and the other colors are faint. Air can replace all the faint ones
+  together, but not always one alone. If no ending works, the row says "Too late".
+- **The verdict** uses no search, and is the first of these that applies. Some stems are too late.
+  The stems need more of a color than the vases could make, trying clear, red, yellow, blue, orange,
+  green and violet in turn. They need more measures than the vases hold. The finish isn't ruled out,
+  which doesn't mean that it can be made. The vases could make as much of a color as they have
+  measures with no pigment foreign to it, or none if those lack one of its pigments.
+- **An unfilled order is spoiled** when that rules out every finish from 1 to 10 moves ahead. In place
+  of "Pick up a vase.", the status line then gives the farthest finish's shortage, whether or not the
+  sheet is shown. Play goes on, and hints and a dry bench keep their words.
+
 ### What the browser keeps
 
+- Whether the work sheet is shown, for all tabs alike. It is at first. The finish isn't kept.
 - Your best result for each order in the book. A walk-in has none.
 - The moves of every unfinished order in the book, and of the 20 unfinished walk-ins that were played
   last. A move, an Undo or a Redo counts as playing one, and just opening it doesn't. The game opens
@@ -66,6 +96,13 @@ Where the brief is silent, the page decides:
   makes a white ring, and older measures stay as flecks. Each half of a split stem dyes its own side.
 - An order is filled when every bloom matches its ticket on the same move. There's no move that just
   waits.
+
+The work sheet must always keep to these:
+
+- It never rules out a finish that some moves could make, and an order that's called spoiled can
+  never be filled.
+- A stem that drinks just what its row marks is right at the finish.
+- Past columns show exactly what was drunk, also after Undo, Redo and a reload.
 
 ## What's proved
 
