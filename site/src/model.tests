@@ -171,3 +171,24 @@ pub fn Model.fewest_moves(self, at_most: Int) -> Int? {
 fn Model.in_view(self) -> Text {
   @labels() + @straws.map(straw => " {straw.rings()}{straw.segments()}").join("")
 }
+
+// The rest is the work sheet, for a finish that's `ahead` moves from now.
+
+fn Straw.open_columns(self, ahead: Int) -> Int { max(0, ahead - @length) }
+
+// The endings of the ticket that work, shortest first. Each is tried by drinking it.
+fn Straw.endings(self, ahead: Int) -> List<Text> {
+  open = @open_columns(ahead)
+  List.filled_by(min(open, 3) + 1, count => Text(@wanted[3 - count..])).filter(ending => {
+    sips = ending.pad_start(open, fill: '.').pad_end(ahead, fill: '.')
+    Straw { ..self, drunk: @drunk + sips }.rings() == @wanted
+  })
+}
+
+// A letter for each open column. It's small if it's faint, and a dash if there's no mark.
+pub fn Straw.marks(self, ahead: Int) -> Text? {
+  endings = @endings(ahead)
+  (needed, marked) = (try endings.first(), try endings.last())
+  letters = marked[..marked.size - needed.size].lower_ascii() + needed
+  letters.pad_start(@open_columns(ahead), fill: if marked.size < 3 { '.' } else { '-' })
+}
