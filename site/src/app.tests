@@ -232,7 +232,7 @@ test "the page says when every drop has been drunk" {
   // Three of the ten measures have been drunk, and the last has two segments to climb.
   for _ in 0..8 { swap(tab, 1, 3) }
 
-  expect status(tab) == "Pick up a vase."
+  expect status(tab) == "This order is spoiled. Too little yellow: 1 needed, 0 at most."
   swap(tab, 1, 3)
   expect status(tab) == "Every drop has been drunk. Undo some moves, or start over."
   expect tab.texts(css(".tally li")) == ["0 in vases", "0 in stems", "10 in petals"]

@@ -192,3 +192,54 @@ pub fn Straw.marks(self, ahead: Int) -> Text? {
   letters = marked[..marked.size - needed.size].lower_ascii() + needed
   letters.pad_start(@open_columns(ahead), fill: if marked.size < 3 { '.' } else { '-' })
 }
+
+fn pigments(color: Str) -> Int { by_pigments.find(color[0]) else panic("no color") }
+
+fn Model.supply(self, color: Str) -> Int {
+  jars = @jars.filter(jar => jar.level > 0 and mixed(jar.color, color) == color)
+  var found = 0
+  for jar in jars { found = found | pigments(jar.color) }
+
+  if found == pigments(color) { jars.sum(jar => jar.level) } else { 0 }
+}
+
+// What's short, and the figures for it.
+fn Model.shortage(self, ahead: Int) -> (Text, Text)? {
+  needs = @straws.filter_map(straw => straw.endings(ahead).first()).join("")
+  for color in ["C", "R", "Y", "B", "O", "G", "V"] {
+    needed = needs.bytes.count(it => it == color[0])
+    if needed > @supply(color) {
+      return (color_name(color), "{needed} needed, {@supply(color)} at most.")
+    }
+  }
+
+  (in_vases, _, _) = @tally()
+  if needs.size > in_vases { ("dye", "{needs.size} needed, {in_vases} at most.") } else { none }
+}
+
+pub fn Model.verdict(self, ahead: Int) -> Text {
+  finish = @moves + ahead
+  var late = List<Text>()
+  for index, straw in @straws {
+    if straw.marks(ahead) is none { late.push("{index + 1}") }
+  }
+
+  if late.pop() is some(last) {
+    if late.is_empty() { return "Too late for move {finish}: stem {last}." }
+    return "Too late for move {finish}: stems {late.join(", ")} and {last}."
+  }
+
+  (what, figures) = @shortage(ahead) else return "Move {finish} isn't ruled out."
+  "Too little {what} for move {finish}: {figures}"
+}
+
+// What the status line says, if the order is spoiled.
+pub fn Model.spoiled(self) -> Text? {
+  if @is_filled() { return none }
+  for ahead in 1..=10 {
+    if @verdict(ahead).ends_with("isn't ruled out.") { return none }
+  }
+
+  (what, figures) = @shortage(10) else panic("no stem is so long that ten moves are too few")
+  "This order is spoiled. Too little {what}: {figures}"
+}

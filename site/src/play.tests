@@ -71,7 +71,8 @@ fn expect_page(tab: BrowserTab, model: Model, stem_counts: [Int]) {
     some(0) => "Filled in {model.moves} moves."
     some(1) => "It's all on its way up. Any move will"
     some(moves) => "It's all on its way up. Any {moves} moves will"
-    none => if in_vases + in_stems == 0 { "Every drop has been drunk." } else { "Pick up a vase." }
+    none if in_vases + in_stems == 0 => "Every drop has been drunk."
+    none => model.spoiled() else "Pick up a vase."
   })
 }
 

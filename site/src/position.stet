@@ -23,6 +23,9 @@ pub fn Progress.sips_needed(self) -> Int { ring_count - @begun }
 
 pub fn Progress.needs(self, dye: Dye) -> Int { @wanted[@begun..].count(it => it == dye) }
 
+// False if it has too few sips left that would arrive in that many moves.
+pub fn Progress.has_time(self, moves: Size) -> Bool { @sips_needed() <= max(0, moves - @length) }
+
 spec fn Progress.describes(self, stem: Stem, wanted: Rings, moves: Int) -> Bool {
   @place == stem.place
     and @length == stem.segments.size
@@ -198,10 +201,7 @@ pub proof fn follows_the_bench(
   }
 }
 
-// False if some stem has too few sips left that would arrive in time.
-pub fn Position.has_time(self) -> Bool {
-  @stems.all(stem => stem.sips_needed() <= max(0, @moves - stem.length))
-}
+pub fn Position.has_time(self) -> Bool { @stems.all(stem => stem.has_time(@moves)) }
 
 // With no moves left, a position has time just if the order is filled.
 pub proof fn ends_as_the_bench_does(position: Position, bench: Bench, wanted: [Rings]) {

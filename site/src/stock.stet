@@ -16,6 +16,22 @@ pub fn has_stock(vases: [Vase], stems: [Progress]) -> Bool {
   true
 }
 
+// With no `dye`, it's a shortage of measures of any color.
+pub data Shortage { dye: Dye?, needed: Int, at_most: Int }
+
+// Says why `has_stock` is false. That's in the search's inner loop, and tries the quick sum first.
+pub fn first_shortage(vases: [Vase], stems: [Progress]) -> Shortage? {
+  claim (result is none) == is_stocked(vases, stems)
+
+  for dye in Dye.all {
+    (needed, at_most) = (stems.sum(stem => stem.needs(dye)), most_makeable(vases, dye))
+    if needed > at_most { return Shortage { dye, needed, at_most } }
+  }
+
+  (needed, at_most) = (stems.sum(stem => stem.sips_needed()), vases.sum(vase => vase.level))
+  if needed > at_most { Shortage { dye: none, needed, at_most } } else { none }
+}
+
 // How many measures of a dye there'd be, if everything that could go into it were poured together.
 fn most_makeable(vases: [Vase], dye: Dye) -> Int {
   claim result == if has_pigments(vases, dye) { supply(vases, dye) } else { 0 }

@@ -3,7 +3,9 @@ import ./bench { Bench, Move, rearranged }
 import ./game { Game }
 import ./glass { describe }
 import ./hint { Hint, longest_route }
+import ./stock { Shortage }
 import ./vase { Vase }
+import ./verdict { Verdict, spoiled_by }
 
 pub const carrying = "Let go on a vase to swap, or just above it to pour."
 pub const thinking = "The florist is thinking…"
@@ -49,6 +51,24 @@ pub fn outlook(game: Game) -> Text {
     :certain(1) => "It's all on its way up. Any move will finish the order."
     :certain(moves) => "It's all on its way up. Any {moves} moves will finish the order."
     :dry => "Every drop has been drunk. Undo some moves, or start over."
-    :open => "Pick up a vase."
+    :open => match spoiled_by(game.bench, game.puzzle.order.wanted()) {
+      some(shortage) => "This order is spoiled. {too_little(shortage)}: {figures(shortage)}."
+      none => "Pick up a vase."
+    }
   }
 }
+
+pub fn ruling(verdict: Verdict, finish: Int) -> Text {
+  match verdict {
+    :too_late(stems) => {
+      numbers = listed(stems.map(index => "{index + 1}"))
+      "Too late for move {finish}: {if stems.size == 1 { "stem" } else { "stems" }} {numbers}."
+    }
+    :too_little(shortage) => "{too_little(shortage)} for move {finish}: {figures(shortage)}."
+    :not_ruled_out => "Move {finish} isn't ruled out."
+  }
+}
+
+fn too_little(shortage: Shortage) -> Text { "Too little {shortage.dye?.name else "dye"}" }
+
+fn figures(shortage: Shortage) -> Text { "{shortage.needed} needed, {shortage.at_most} at most" }
