@@ -193,6 +193,18 @@ pub fn Straw.marks(self, ahead: Int) -> Text? {
   letters.pad_start(@open_columns(ahead), fill: if marked.size < 3 { '.' } else { '-' })
 }
 
+// The finish that's shown for a choice.
+pub fn Model.finish(self, choice: Int) -> Int {
+  if ready_in(@straws) is some(moves) { return @moves + moves }
+  List.filled_by(10, index => @moves + 1 + index).min_by(it => (it - choice).abs()) else panic("none")
+}
+
+// Its past sips, a bar, and its coming columns, with a hash for each that's shaded.
+pub fn Straw.row(self, ahead: Int) -> Text {
+  marks = @marks(ahead) else "-".repeat(@open_columns(ahead))
+  "{if @marks(ahead) is none { "Too late " } else { "" }}{@drunk}|{marks.pad_end(ahead, fill: '#')}"
+}
+
 fn pigments(color: Str) -> Int { by_pigments.find(color[0]) else panic("no color") }
 
 fn Model.supply(self, color: Str) -> Int {

@@ -1,33 +1,14 @@
-import random
 import test_tabs { css, open_tab }
-import ./catalog { Customer, puzzle_for }
-import ./game { Game }
-import ./model { Model }
+import ./catalog { Customer }
 import ./player { moves_made, press_all, status }
-import ./solver { moves_on }
+import ./random_games { in_random_games }
 import ./wording
-
-// Calls `check` at each unfilled position of some random games.
-fn in_random_games(customer: Customer, games: Int, check: fn(Game, Model)) {
-  puzzle = puzzle_for(customer) else panic("missing")
-  var rng = random.new(1)
-  for _ in 0..games {
-    var game = Game(puzzle), model = Model(puzzle.order)
-    while game.outlook() is not (:won | :dry) and game.moves.size < 14 {
-      check(game, model)
-      may_pour = rng.chance(0.3)
-      moves = moves_on(game.bench).filter(it => may_pour or it is :swap(_, _))
-      move = rng.choice(moves) else panic("there's always a swap")
-      expect game.play(move)
-      model = model.after(move) else panic("the model refuses a move")
-    }
-  }
-}
 
 test "every finish's verdict is the plain model's, and so is whether the order is spoiled" {
   set_time_limit(120s)
   number = each(1..=15)
   in_random_games(each(Customer.booked(number), Customer.walk_in(number)), 12, (game, model) => {
+    if game.is_won() { return }
     for ahead in 1..=10 {
       verdict = verdict_on(game.bench, game.puzzle.order.wanted(), ahead)
       expect wording.ruling(verdict, model.moves + ahead) == model.verdict(ahead)
