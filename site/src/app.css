@@ -13,18 +13,28 @@ h1 em { color: #ff8fa3; font-weight: 400; }
 
 main {
   display: grid;
-  grid-template: "stage brief" auto "stage aside" minmax(0, 1fr) / minmax(0, 1fr) 19rem;
+  grid-template: "stage brief" auto "stage aside" minmax(0, 1fr) / minmax(0, 1fr) clamp(19rem, 30vw, 24rem);
   gap: 1.1rem 1.5rem;
 }
 
-aside { grid-area: aside; display: flex; flex-direction: column; gap: 1.1rem; }
+/* It scrolls by itself if it must, so that the bench stays in view. The padding is for focus rings. */
+aside {
+  grid-area: aside;
+  display: grid;
+  grid-template-columns: minmax(0, 1fr);
+  align-content: start;
+  gap: 0.8rem;
+  margin: -0.25rem;
+  padding: 0.25rem;
+  overflow-y: auto;
+}
 
 @media (width < 860px) {
   .shop { height: auto; padding: 0 0 1.5rem; }
   header { padding: 0.4rem 0.5rem 0.4rem 1rem; }
   h1 { font-size: 1.1rem; }
   main { grid-template: "brief" "stage" "aside" / minmax(0, 1fr); gap: 0.7rem; }
-  aside { padding: 0 1rem; }
+  aside { margin: 0; padding: 0 1rem; overflow: visible; }
 }
 
 /* In a short window, as on a phone on its side, the stage has the whole height, and the rest scrolls beside it. */
@@ -39,5 +49,5 @@ aside { grid-area: aside; display: flex; flex-direction: column; gap: 1.1rem; }
   header { grid-area: header; gap: 0; padding: 0.2rem 0.2rem 0.2rem 1rem; }
   h1 { font-size: 1rem; line-height: 1.1; }
   .wide-only { display: none; }
-  aside { padding: 0.5rem 1rem 1rem; }
+  aside { margin: 0; padding: 0.5rem 1rem 1rem; overflow: visible; }
 }

@@ -8,6 +8,7 @@ import ./panel { Brief, Controls }
 import ./play
 import ./reference { Mixtures, Tally }
 import ./stage { Stage }
+import ./worksheet { WorkSheet }
 
 // A hint's search is about four times as fast as Wasm.
 const config = site.Config { wasm: ["site/src/hint"] }
@@ -29,7 +30,7 @@ view Page() {
     <main>
       <Brief puzzle={play.game.puzzle}/>
       <Stage key={play.game.puzzle.customer}/>
-      <aside><Controls/><Tally bench={play.shown.bench}/><Mixtures/></aside>
+      <aside><Controls/><WorkSheet/><Tally bench={play.shown.bench}/><Mixtures/></aside>
     </main>
     if @is_book_open { <OrderBook on.close={@is_book_open = false}/> }
     if @is_help_open { <Help on.close={@is_help_open = false}/> }

@@ -128,7 +128,7 @@ test "keys don't reach the bench through the help" {
 
 test "the keyboard can find out what the chart's letters stand for" {
   tab = open_tab("/")
-  tab.focus("Hint")
+  tab.focus(css("#sheet"))
   press_all(tab, "tab")
   expect tab.texts(role(:tooltip)) == ["red + yellow = orange"]
 }

@@ -196,7 +196,8 @@ pub fn Straw.marks(self, ahead: Int) -> Text? {
 // The finish that's shown for a choice.
 pub fn Model.finish(self, choice: Int) -> Int {
   if ready_in(@straws) is some(moves) { return @moves + moves }
-  List.filled_by(10, index => @moves + 1 + index).min_by(it => (it - choice).abs()) else panic("none")
+  List.filled_by(10, index => @moves + 1 + index).min_by(it => (it - choice).abs())
+    else panic("none")
 }
 
 // Its past sips, a bar, and its coming columns, with a hash for each that's shaded.

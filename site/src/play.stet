@@ -38,6 +38,9 @@ pub var aim: Move? = none
 
 pub var hint: Hint? = none
 
+// The move that the player means to fill the order with. The sheet shows the nearest that it can.
+pub var chosen_finish: Int = order_book[0].par
+
 // The hint that's being worked out has taken more than a moment.
 var is_hint_slow = false
 
@@ -53,6 +56,7 @@ task follow_address {
 
   puzzle = shop.find_puzzle() else return
   @game = shelf.take_down(puzzle)
+  @chosen_finish = puzzle.par
   @history.clear()
   var earlier = Game(puzzle)
   for move in @game.moves {
@@ -142,6 +146,8 @@ pub fn redo() {
 // Takes back every move, so that Redo can still replay them.
 pub fn start_over() { take_back(@game.moves.size) }
 
+pub fn choose_finish(move: Int) { @chosen_finish = move }
+
 pub fn ask_for_hint() {
   empty_hand()
   playback.cut_short()
@@ -164,7 +170,11 @@ action think() {
 
     // A hint that names a move also picks up its vase, so that one click makes it.
     empty_hand()
-    if found is some(:make(:swap(from, _) | :pour(from, _), _)) { @held = from }
+    if found is some(:make(:swap(from, _) | :pour(from, _), moves_left)) {
+      @held = from
+      @chosen_finish = @game.moves.size + moves_left
+    }
+
     @hint = found
     return
   }

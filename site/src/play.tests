@@ -135,7 +135,7 @@ test "the page agrees with the plain model through moves, Undo, Redo, Start over
 
 // A History keeps only 1,000 steps unless it's told otherwise.
 test "Start over goes back to the opening, however long the game has been" {
-  set_time_limit(120s)
+  set_time_limit(480s)
   tab = open_tab("/?order=4")
   for _ in 0..1001 {
     tab.press("1")

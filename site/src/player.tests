@@ -55,6 +55,38 @@ pub fn rings(tab: BrowserTab, inside: Str, side: Str) -> Text {
     .join("")
 }
 
+pub fn finish(tab: BrowserTab) -> Int {
+  tab.texts(css(".aim b")).join("").to_int() else panic("the sheet has no finish")
+}
+
+pub fn verdict(tab: BrowserTab) -> Text { tab.texts(css(".verdict")).join("") }
+
+// Each row of the work sheet, written as `Straw.row` in the model writes it.
+pub fn sheet_rows(tab: BrowserTab) -> List<Text> {
+  List.filled_by(tab.count(css("[data-row]")), index => {
+    row = "[data-row=\"{index + 1}\"]"
+    past = tab.texts(css("{row} [data-kind=drunk]"))
+    coming = tab.texts(css("{row} td"))[past.size..].map(mark_in)
+    is_late = tab.count(css("{row} .late")) > 0
+    "{if is_late { "Too late " } else { "" }}{past.join("").replace("air", ".")}|{coming.join("")}"
+  })
+}
+
+// A cell's text is its mark's letter, and then the words for a screen reader.
+fn mark_in(cell: Str) -> Text {
+  for dye in Dye.all {
+    if cell == "{dye.letter} needs {dye.name}" { return dye.letter }
+    if cell == "{dye.letter} faint {dye.name}" { return dye.letter.lower_ascii() }
+  }
+
+  match cell {
+    "air needs air" => "."
+    "no mark" => "-"
+    "too late to arrive" => "#"
+    else => panic("a coming column says {cell}")
+  }
+}
+
 // Fills the first order, after wasting some moves.
 pub fn fill_first_order(tab: BrowserTab, wasted: Int = 0) {
   for _ in 0..wasted { swap(tab, 2, 3) }

@@ -3,6 +3,7 @@ import ./bench { Bench, Move, rearranged }
 import ./game { Game }
 import ./glass { describe }
 import ./hint { Hint, longest_route }
+import ./sheet { Cell }
 import ./stock { Shortage }
 import ./vase { Vase }
 import ./verdict { Verdict, spoiled_by }
@@ -55,6 +56,18 @@ pub fn outlook(game: Game) -> Text {
       some(shortage) => "This order is spoiled. {too_little(shortage)}: {figures(shortage)}."
       none => "Pick up a vase."
     }
+  }
+}
+
+// One cell of the work sheet, for a screen reader.
+pub fn entry(cell: Cell, is_shaded: Bool) -> Text {
+  match cell {
+    :drunk(sip) =>
+      "drank {sip?.name else "air"}{if is_shaded { ", too late to arrive" } else { "" }}"
+    :marked(:needed(dye)) => "needs {dye.name}"
+    :marked(:faint(dye)) => "faint {dye.name}"
+    :marked(_) => "needs air"
+    :blank => if is_shaded { "too late to arrive" } else { "no mark" }
   }
 }
 

@@ -1,0 +1,51 @@
+.work-sheet { display: grid; grid-template-columns: minmax(0, 1fr); gap: 0.4rem; }
+p { margin: 0; }
+.chooser { display: flex; align-items: center; gap: 0.4rem; }
+.aim { margin-right: auto; font-size: 0.9rem; }
+.aim b { color: var(--gold); }
+.verdict { color: var(--paper); font-size: 0.9rem; }
+
+#sheet { position: relative; margin: 0; padding: 0; border: 1px solid #27443b; border-radius: 0.5rem; }
+
+#sheet :is(th, td) {
+  min-width: var(--column);
+  height: 29px;
+  padding: 0;
+  border: 0 solid #27443b;
+  border-width: 1px 0 0 1px;
+  background: #132b25;
+  font-size: 0.8rem;
+  text-align: center;
+  vertical-align: middle;
+}
+
+#sheet th[scope="col"] { height: 26px; border-top: 0; color: #a9c4b6; }
+#sheet th:first-child { width: 78px; min-width: 78px; padding-left: 0.35rem; border-left: 0; text-align: left; }
+#sheet th[aria-current="step"] { background: var(--gold); color: var(--ink); font-weight: 700; }
+#sheet td.shaded { background: repeating-linear-gradient(135deg, #06100e 0 4px, #1b3129 4px 6px); }
+
+.late { color: #ff8fa3; font-size: 0.75rem; }
+
+.token {
+  box-sizing: border-box;
+  display: inline-grid;
+  place-items: center;
+  width: 24px;
+  height: 24px;
+  font-size: 0.8rem;
+  font-weight: 700;
+  line-height: 1;
+  vertical-align: middle;
+}
+
+.token[data-dye="air"] { --dye: #3a5a50; --on-dye: var(--paper); font-size: 0.7rem; font-weight: 400; }
+.token[data-kind="drunk"] { border-radius: 50%; background: var(--dye); color: var(--on-dye); }
+
+.token[data-kind="needed"], .token[data-kind="faint"] {
+  border: 3px solid var(--dye);
+  border-radius: 3px;
+  background: color-mix(in srgb, var(--dye) 22%, transparent);
+  color: #fff;
+}
+
+.token[data-kind="faint"] { border: 1.5px dashed var(--dye); background: none; font-weight: 400; opacity: 0.7; }

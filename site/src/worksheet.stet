@@ -1,0 +1,151 @@
+// Draws the work sheet, with its finish above it and its verdict below.
+import fields
+import extra/data_table
+import ./play
+import ./sheet { Cell, Row, Sheet, finish_range }
+import ./stem { Sip }
+import ./wording
+
+live sheet = Sheet(play.game, play.chosen_finish)
+
+pub view WorkSheet() {
+  <section class="work-sheet" aria-label="Work sheet">
+    <FinishChooser/>
+    <Grid/>
+    <p class="verdict" aria-live="polite">
+      if @sheet.verdict is some(verdict) { {wording.ruling(verdict, @sheet.finish)} }
+    </p>
+  </section>
+}
+
+view FinishChooser() {
+  (soonest, latest) = finish_range(play.game)
+  finish = @sheet.finish
+
+  <div class="chooser" role="group" aria-label="The finish">
+    <p class="aim">"Finish at move " <b>{finish}</b></p>
+    <button class="small" disabled={finish == soonest} on.click={play.choose_finish(finish - 1)}>
+      "Earlier"
+    </button>
+    <button class="small" disabled={finish == latest} on.click={play.choose_finish(finish + 1)}>
+      "Later"
+    </button>
+  </div>
+}
+
+// The table's rows are only the stems' indexes, since every cell is drawn here.
+data Line { stem: Size }
+Line is fields.Fields
+
+fn id_of(line: Line) -> Text { "{line.stem}" }
+
+fn column(name: Str) -> data_table.Column {
+  data_table.column(name, name, sortable: false, has_data: false)
+}
+
+// In pixels, whenever there are enough columns to scroll.
+const column_width = 32
+
+// A long game has only the columns drawn that are this near to the sheet's left edge. That's more
+// than the widest sheet has in view.
+const reach = 30
+
+view Grid() {
+  // How many columns have been scrolled out of view.
+  var passed = 0
+
+  live first = max(1, min(@passed, @sheet.finish) - reach)
+  live last = min(@passed + reach, @sheet.finish)
+  live lines = List.filled_by(@sheet.rows.size, stem => Line { stem })
+  live columns = [column("Stem"), column("before")]
+    + List.filled_by(@last - @first + 1, index => column("{@first + index}"))
+    + [column("after")]
+  live table = data_table.table(@lines, id_of, @columns)
+
+  // The next move comes after the two latest.
+  task follow_next_move {
+    restart on (@sheet.moves_made, @sheet.finish)
+
+    loop {
+      @passed = max(0, @sheet.moves_made - 2)
+      Window.scroll("sheet", @passed * column_width, 0)
+
+      // A phone's height changes as its page scrolls, which is no reason to move the sheet.
+      width = Window.size().0
+      while Window.size().0 == width { await Window.wait_for(["resize"]) }
+    }
+  }
+
+  <data_table.Table
+    id="sheet"
+    class="pin-first"
+    style.--column="{column_width}px"
+    table={@table}
+    label="What each stem drinks, by move"
+    cards={false}
+    on.scroll={@passed = (event.left / F64(column_width)).to_int_clamped(0, @sheet.finish)}
+  >
+    view header(_, it) {
+      match (it.field, it.field.to_int()) {
+        (_, some(move)) => <MoveHeader move={move}/>
+        ("before", _) => <Gap columns={@first - 1}/>
+        ("after", _) => <Gap columns={@sheet.finish - @last}/>
+        else => <th scope="col">{it.label}</th>
+      }
+    }
+    view row(stem, _) {
+      if @sheet.rows.get(stem) is some(row) {
+        <StemRow stem={stem} row={row} first={@first} last={@last}/>
+      }
+    }
+  </data_table.Table>
+}
+
+// Takes the room of columns that aren't drawn.
+view Gap(columns: Int) {
+  if columns > 0 {
+    <td aria-hidden="true" style.min-width="{columns * column_width}px"></td>
+  }
+}
+
+view MoveHeader(move: Int) {
+  <th scope="col" aria-current={if move == @sheet.moves_made + 1 { "step" } else { "false" }}>
+    <span class="sr-only">"Move "</span>{move}
+  </th>
+}
+
+view StemRow(stem: Size, row: Row, first: Int, last: Int) {
+  <tr data-row={stem + 1}>
+    <th scope="row">
+      <span class="stem-number">{stem + 1}</span>
+      if row.marks is none { <span class="late">"Too late"</span> }
+    </th>
+    <Gap columns={first - 1}/>
+    for move in first..=last key move {
+      <Entry cell={row.cell(move)} is_shaded={row.is_shaded(move, @sheet.finish)}/>
+    }
+    <Gap columns={@sheet.finish - last}/>
+  </tr>
+}
+
+view Entry(cell: Cell, is_shaded: Bool) {
+  <td class.shaded={is_shaded}>
+    match cell {
+      :drunk(sip) => <Token kind={:drunk} sip={sip}/>
+      :marked(:needed(dye)) => <Token kind={:needed} sip={dye}/>
+      :marked(:faint(dye)) => <Token kind={:faint} sip={dye}/>
+      :marked(_) => <Token kind={:needed} sip={none}/>
+      :blank => {}
+    }
+    <span class="sr-only">{wording.entry(cell, is_shaded)}</span>
+  </td>
+}
+
+pub type Kind = drunk | needed | faint
+
+// A sip is round, like the beads in the stems, and a mark is square.
+pub view Token(kind: Kind, sip: Sip) {
+  <span class="token" data-kind={kind.name} data-dye={sip?.name else "air"} aria-hidden="true">
+    {sip?.letter else "air"}
+  </span>
+}

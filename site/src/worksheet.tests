@@ -1,0 +1,132 @@
+// A row is written with its past sips before a bar. After it, a capital is a needed mark, a small
+// letter is a faint one, a dot is air, a dash has no mark, and a hash is shaded.
+import test_tabs { BrowserTab, css, open_tab }
+import ./player { finish, moves_made, press_all, sheet_rows, status, verdict }
+
+with test_tabs
+
+test "order 15 opens with its marks laid out for par" {
+  tab = open_tab("/?order=15")
+  expect finish(tab) == 8 and verdict(tab) == "Move 8 isn't ruled out."
+  expect sheet_rows(tab) == ["|---cRR##", "|---cVV##", "|-YYO####", "|---VVC##", "|---RRC##"]
+  expect tab.texts(css("[data-kind=faint]")) == ["C", "C"] and tab.count(css("td.shaded")) == 12
+}
+
+test "a hint moves the finish, Undo leaves it, and a reload goes back to par" {
+  tab = open_tab("/?order=4")
+  press_all(tab, "1 2")
+  expect sheet_rows(tab) == ["Too late R|--##"] and verdict(tab) == "Too late for move 5: stem 1."
+  expect status(tab) == "Pick up a vase."
+  tab.click("Hint")
+  expect status(tab).ends_with("The order is 5 moves away.")
+  expect finish(tab) == 6 and sheet_rows(tab) == ["R|YOO##"]
+  tab.click("Undo")
+  expect finish(tab) == 6
+  tab.click("Redo")
+  tab.reload()
+  expect finish(tab) == 5 and sheet_rows(tab) == ["Too late R|--##"]
+}
+
+test "a later finish has room for the whole ticket" {
+  tab = open_tab("/?order=6")
+  press_all(tab, "1 3")
+  expect sheet_rows(tab) == ["Y|YR##", "Y|.R##"]
+  tab.click("Later")
+  expect sheet_rows(tab) == ["Y|yYR##", "Y|cyR##"]
+}
+
+test "the finish goes up to ten moves ahead, and is fixed once the order is certain" {
+  tab = open_tab("/?order=5")
+  press_all(tab, "2 4 1 3 1 4 1 2")
+  expect status(tab) == "Pick up a vase." and verdict(tab) == "Move 6 isn't ruled out."
+  expect sheet_rows(tab)[1].ends_with("|r#")
+  tab.click("Later")
+  expect verdict(tab) == "Too late for move 7: stem 1."
+  for _ in 0..7 { tab.click("Later") }
+
+  expect verdict(tab) == "Too little blue for move 14: 3 needed, 0 at most."
+  expect tab.is_disabled("Later") and tab.is_enabled("Earlier")
+  press_all(tab, "1 2")
+  expect finish(tab) == 6 and tab.is_disabled("Earlier") and tab.is_disabled("Later")
+  press_all(tab, "1 2")
+  expect tab.texts(css(".rating")) == ["★★★"]
+  expect finish(tab) == 6 and tab.is_disabled("Earlier") and tab.is_disabled("Later")
+  expect verdict(tab) == ""
+}
+
+test "past columns show air too, and a stem that's done marks air" {
+  tab = open_tab("/?order=11")
+  press_all(tab, "3 4 2 p 1 2 4 1 3")
+  expect sheet_rows(tab) == ["CRRY|.##", "R.BB|V##", "R.BB|V##", "YYYR|.##"]
+}
+
+test "Earlier and Later start from the finish that's shown, and only another order resets it" {
+  tab = open_tab("/?order=1")
+  press_all(tab, "1 3 1 3 1 3 1 3 1 3 1 3")
+  expect finish(tab) == 7
+  tab.click("Later")
+  press_all(tab, "s")
+  expect finish(tab) == 8
+  tab.click("Earlier")
+  expect finish(tab) == 7
+  tab.visit("/?order=15")
+  expect finish(tab) == 8
+}
+
+fn is_in_the_sheet(tab: BrowserTab, column: Str) -> Bool {
+  (frame, box) = (tab.bounding_box(css("#sheet")), tab.bounding_box(css(column)))
+  stems = tab.bounding_box(css("#sheet thead th:first-child"))
+  stems.x >= frame.x
+    and box.x >= stems.x + stems.width - 1.0
+    and box.x + box.width <= frame.x + frame.width
+}
+
+const next_move = "#sheet [aria-current=step]"
+
+test "at 1280x800, order 15's sheet up to par is in view beside the bench" {
+  tab = open_tab("/?order=15")
+  tab.resize(1280, 800)
+  expect not tab.overflows_horizontally(css("#sheet"))
+  (side, frame) = (tab.bounding_box(css("aside")), tab.bounding_box(css(".work-sheet")))
+  expect frame.y >= side.y and frame.y + frame.height <= side.y + side.height <= 800.0
+  expect frame.x + frame.width <= 1280.0 and not frame.overlaps(tab.bounding_box(css(".stage")))
+}
+
+// Order 4, after swapping vases 1 and 2 that many times.
+fn long_game(moves: Size) -> BrowserTab {
+  tab = open_tab("/?order=4")
+  swaps = List.filled(moves, `{"swap":[0,1]}`).join(",")
+  tab.store(:local, "carnations.game.order.4", "\{\"moves\":[{swaps}]}")
+  tab.reload()
+  tab
+}
+
+test "a long game scrolls inside the sheet, which follows the next move" {
+  set_time_limit(120s)
+  tab = long_game(each(25, 2000))
+  for (width, height) in [(1280, 800), (859, 1000), (320, 640), (568, 320)] {
+    tab.resize(width, height)
+    expect is_in_the_sheet(tab, next_move)
+    frame = tab.bounding_box(css("#sheet"))
+    expect frame.x + frame.width <= F64(width)
+    for keys in ["1 3", "u", "r"] {
+      tab.scroll_by(css("#sheet"), -400.0, 0.0)
+      press_all(tab, keys)
+      expect is_in_the_sheet(tab, next_move)
+    }
+  }
+
+  press_all(tab, "s")
+  expect is_in_the_sheet(tab, next_move) and tab.texts(css(next_move)) == ["Move 1"]
+}
+
+test "a very long game can be scrolled back to its first move" {
+  tab = long_game(2000)
+  tab.resize(1280, 800)
+  tab.scroll_by(css("#sheet"), -100_000.0, 0.0)
+  expect tab.texts(css("#sheet [data-kind=drunk]"))[..8].join("") == "RYRYRYairair"
+  expect is_in_the_sheet(tab, "#sheet thead th:nth-child(2)") and moves_made(tab) == "2,000 moves"
+  tab.scroll_by(css("#sheet"), 32_000.0, 0.0)
+  expect tab.texts(css("#sheet thead th:nth-child(33)")) == ["Move 1000"]
+  expect is_in_the_sheet(tab, "#sheet thead th:nth-child(34)")
+}
