@@ -2,8 +2,17 @@
 import widgets/shortcuts { Command }
 import ./carry
 import ./play
+import ./worksheet
 
-pub type Action = choose(place: Size) | pour_next | put_down | undo | redo | start_over | hint
+pub type Action =
+  | choose(place: Size)
+  | pour_next
+  | put_down
+  | undo
+  | redo
+  | start_over
+  | hint
+  | work_sheet
 
 pub const general: List<Command<Action>> = [
   Command { id: :put_down, label: "Put the vase down", keys: "escape" },
@@ -11,6 +20,7 @@ pub const general: List<Command<Action>> = [
   Command { id: :redo, label: "Redo", keys: "r" },
   Command { id: :start_over, label: "Start over", keys: "s" },
   Command { id: :hint, label: "Hint", keys: "h" },
+  Command { id: :work_sheet, label: "Hide or show the work sheet", keys: "w" },
 ]
 
 // P is a command of its own. As the start of a sequence, it would be forgotten after a short pause.
@@ -23,6 +33,7 @@ const pouring: List<Command<Action>> = [
 const customary: List<Command<Action>> = [
   Command { id: :undo, label: "Undo", keys: "mod+z" },
   Command { id: :redo, label: "Redo", keys: "mod+shift+z" },
+  Command { id: :work_sheet, label: "Work sheet", keys: "shift+w" },
 ]
 
 fn command_for(place: Size) -> Command<Action> {
@@ -37,8 +48,9 @@ var listener = shortcuts.Listener()
 pub fn press(event: KeyEvent) {
   chosen = @listener.press(event, @commands) else return
 
-  // A number that repeated would pick up again the vase that it had just moved or put down.
-  if event.repeat and chosen is :choose(_) { return }
+  // A number that repeated would pick up again the vase that it had just moved or put down, and W
+  // would make the sheet flicker.
+  if event.repeat and chosen is :choose(_) | :work_sheet { return }
   match chosen {
     :choose(place) => if play.is_pour_next { play.pour_into(place) } else { play.choose(place) }
     :pour_next => play.get_ready_to_pour()
@@ -47,5 +59,6 @@ pub fn press(event: KeyEvent) {
     :redo => play.redo()
     :start_over => play.start_over()
     :hint => play.ask_for_hint()
+    :work_sheet => worksheet.toggle()
   }
 }

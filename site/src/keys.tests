@@ -81,6 +81,9 @@ data TypedMove { from: Place, to: Place, is_pour: Bool, is_capital: Bool, touche
 test "the keys make the moves that they name, however they're typed" (typed: [TypedMove; 3]) {
   set_time_limit(120s)
   tab = open_tab("/?order=3")
+
+  // The sheet's scrolling would take every run to Chromium, which is far slower.
+  tab.press("w")
   var model = Model(order_book[2].order)
   for it in typed {
     move = if it.is_pour { Move.pour(it.from, it.to) } else { Move.swap(it.from, it.to) }

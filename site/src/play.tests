@@ -133,10 +133,12 @@ test "the page agrees with the plain model through moves, Undo, Redo, Start over
   }
 }
 
-// A History keeps only 1,000 steps unless it's told otherwise.
+// A History keeps only 1,000 steps unless it's told otherwise. The sheet is hidden, since its
+// scrolling would take the test to Chromium, where it's far slower.
 test "Start over goes back to the opening, however long the game has been" {
-  set_time_limit(480s)
+  set_time_limit(120s)
   tab = open_tab("/?order=4")
+  tab.press("w")
   for _ in 0..1001 {
     tab.press("1")
     tab.press("3")

@@ -1,11 +1,11 @@
-.work-sheet { display: grid; grid-template-columns: minmax(0, 1fr); gap: 0.4rem; }
+.work-sheet { display: flex; flex-wrap: wrap; gap: 0.4rem; }
 p { margin: 0; }
-.chooser { display: flex; align-items: center; gap: 0.4rem; }
-.aim { margin-right: auto; font-size: 0.9rem; }
+.chooser { display: flex; flex: auto; align-items: center; gap: 0.4rem; }
+.aim { flex: auto; font-size: 0.9rem; text-align: right; }
 .aim b { color: var(--gold); }
-.verdict { color: var(--paper); font-size: 0.9rem; }
+.verdict { width: 100%; color: var(--paper); font-size: 0.9rem; }
 
-#sheet { position: relative; margin: 0; padding: 0; border: 1px solid #27443b; border-radius: 0.5rem; }
+#sheet { position: relative; width: 100%; margin: 0; padding: 0; border: 1px solid #27443b; border-radius: 0.5rem; }
 
 #sheet :is(th, td) {
   min-width: var(--column);

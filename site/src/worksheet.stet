@@ -1,5 +1,7 @@
 // Draws the work sheet, with its finish above it and its verdict below.
 import fields
+import icons { Icon }
+import storage
 import extra/data_table
 import ./play
 import ./sheet { Cell, Row, Sheet, finish_range }
@@ -8,13 +10,24 @@ import ./wording
 
 live sheet = Sheet(play.game, play.chosen_finish)
 
+live showing = storage.slot("carnations.sheet", true, shows_notice: false)
+pub live is_shown = @showing.value
+
+pub fn toggle() { @showing.set(not @is_shown) }
+
+// It takes the focus when a control in it is hidden or disabled.
 pub view WorkSheet() {
-  <section class="work-sheet" aria-label="Work sheet">
-    <FinishChooser/>
-    <Grid/>
-    <p class="verdict" aria-live="polite">
-      if @sheet.verdict is some(verdict) { {wording.ruling(verdict, @sheet.finish)} }
-    </p>
+  <section class="work-sheet" aria-labelledby="sheet-toggle" tabindex="-1">
+    <button id="sheet-toggle" class="small" aria-expanded={@is_shown} on.click={toggle()}>
+      <Icon name={if @is_shown { icons.chevron_down } else { icons.chevron_right }}/>"Work sheet"
+    </button>
+    if @is_shown {
+      <FinishChooser/>
+      <Grid/>
+      <p class="verdict" aria-live="polite">
+        if @sheet.verdict is some(verdict) { {wording.ruling(verdict, @sheet.finish)} }
+      </p>
+    }
   </section>
 }
 
@@ -23,7 +36,7 @@ view FinishChooser() {
   finish = @sheet.finish
 
   <div class="chooser" role="group" aria-label="The finish">
-    <p class="aim">"Finish at move " <b>{finish}</b></p>
+    <p class="aim">"Finish: move " <b>{finish}</b></p>
     <button class="small" disabled={finish == soonest} on.click={play.choose_finish(finish - 1)}>
       "Earlier"
     </button>

@@ -1,6 +1,6 @@
 // A row is written with its past sips before a bar. After it, a capital is a needed mark, a small
 // letter is a faint one, a dot is air, a dash has no mark, and a hash is shaded.
-import test_tabs { BrowserTab, css, open_tab }
+import test_tabs { BrowserTab, css, open_tab, role }
 import ./player { finish, moves_made, press_all, sheet_rows, status, verdict }
 
 with test_tabs
@@ -71,6 +71,56 @@ test "Earlier and Later start from the finish that's shown, and only another ord
   expect finish(tab) == 7
   tab.visit("/?order=15")
   expect finish(tab) == 8
+}
+
+test "a spoiled order says so with the sheet hidden, which it still is after a reload" {
+  tab = open_tab("/?order=4")
+  press_all(tab, "1 p 3")
+  spoiled = "This order is spoiled. Too little orange: 2 needed, 0 at most."
+  expect verdict(tab) == "Too little orange for move 5: 2 needed, 0 at most."
+  expect status(tab) == spoiled
+  press_all(tab, "w")
+  expect status(tab) == spoiled and sheet_rows(tab).is_empty() and verdict(tab) == ""
+  tab.reload()
+  expect status(tab) == spoiled and sheet_rows(tab).is_empty()
+  tab.click("Hint")
+  tab.click("Go back 1 move")
+  expect status(tab) == "Pick up a vase."
+}
+
+const toggle_button = "#sheet-toggle"
+
+test "the button and W hide and show the sheet, and leave the hand and the finish alone" {
+  tab = open_tab("/?order=4")
+  tab.set_storage_full(each(false, true))
+  tab.click("Later")
+  press_all(tab, "1 p")
+  tab.click("Work sheet")
+  expect sheet_rows(tab).is_empty()
+    and tab.attribute(css(toggle_button), "aria-expanded") == "false"
+  tab.key_down("w")
+  tab.key_repeat("w")
+  tab.key_up("w")
+  expect finish(tab) == 6 and tab.attribute(css(toggle_button), "aria-expanded") == "true"
+  press_all(tab, "shift+w")
+  expect sheet_rows(tab).is_empty() and status(tab).starts_with("Pouring 3 red.")
+  expect tab.count(role(:alert)) == 0
+}
+
+test "every tab hides the sheet together" {
+  (one, other) = (open_tab("/?order=4"), open_tab("/?order=1"))
+  press_all(one, "w")
+  expect sheet_rows(other).is_empty()
+  press_all(other, "w")
+  expect sheet_rows(one).size == 1
+}
+
+test "the focus stays at the sheet when its button is disabled or hidden" {
+  tab = open_tab("/?order=1")
+  tab.focus("Earlier")
+  press_all(tab, each("w", "enter enter enter"))
+  press_all(tab, "tab")
+  expect tab.count(css(".work-sheet:focus-within")) == 1
 }
 
 fn is_in_the_sheet(tab: BrowserTab, column: Str) -> Bool {
