@@ -42,6 +42,14 @@ pub view NextSip(sip: Sip, course: Course) {
   </g>
 }
 
+// The number that a stem has on the work sheet.
+pub view StemNumber(number: Int, course: Course) {
+  <g class="stem-number" transform="translate({course.foot_x} -32)">
+    <circle r="13"/>
+    <text>{number}</text>
+  </g>
+}
+
 // Stems that share a vase are numbered in the order that they drink.
 pub view TurnTag(stems: [Stem], index: Size, course: Course) {
   if standing_at(stems, stems[index].place) > 1 {

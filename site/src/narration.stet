@@ -1,6 +1,7 @@
 // The flowers in words, for someone who uses a screen reader.
 import ./bloom { Rings, rings_of }
 import ./game { Game }
+import ./order { Flower }
 import ./stem { Stem }
 
 pub view Narration(game: Game) {
@@ -10,17 +11,15 @@ pub view Narration(game: Game) {
     for index, flower in order.flowers key index {
       (first, _) = order.stem_span(index)
       for side, part in flower.parts key side {
-        half = if flower.parts.size == 1 {
-          ""
-        } else if side == 0 {
-          ", left half"
-        } else {
-          ", right half"
-        }
-        <li>"Flower {index + 1}{half}, {describe(game.bench.stems[first + side], part.wanted)}"</li>
+        stem = game.bench.stems[first + side]
+        <li>"Flower {index + 1}{half_of(flower, side)}, {describe(stem, part.wanted)}"</li>
       }
     }
   </ol>
+}
+
+pub fn half_of(flower: Flower, side: Size) -> Text {
+  if flower.parts.size == 1 { "" } else if side == 0 { ", left half" } else { ", right half" }
 }
 
 fn describe(stem: Stem, wanted: Rings) -> Text {

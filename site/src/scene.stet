@@ -1,7 +1,7 @@
 // The picture of the bench, with its flowers and vases.
 import ./carnation { PetalShade }
 import ./decoration { Ivy }
-import ./flowers { BloomPicture, NextSip, StemPicture, TurnTag }
+import ./flowers { BloomPicture, NextSip, StemNumber, StemPicture, TurnTag }
 import ./glass { Glass, InsideVase }
 import ./layout { Layout }
 import ./order { Order }
@@ -9,6 +9,7 @@ import ./play
 import ./playback
 import ./ticket { Ticket }
 import ./vases { Vases }
+import ./worksheet
 
 pub view Scene(order: Order, layout: Layout) {
   live stems = play.shown.bench.stems
@@ -45,6 +46,7 @@ pub view Scene(order: Order, layout: Layout) {
     <Vases vases={playback.earlier_vases else play.game.bench.vases}/>
     for index, course in layout.courses key index {
       <TurnTag stems={@stems} index={index} course={course}/>
+      if worksheet.is_shown { <StemNumber number={index + 1} course={course}/> }
     }
     if play.aim is some(move) {
       for index, sip in play.game.bench.sips_after(move) key index {

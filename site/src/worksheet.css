@@ -24,7 +24,21 @@ p { margin: 0; }
 #sheet th[aria-current="step"] { background: var(--gold); color: var(--ink); font-weight: 700; }
 #sheet td.shaded { background: repeating-linear-gradient(135deg, #06100e 0 4px, #1b3129 4px 6px); }
 
-.late { color: #ff8fa3; font-size: 0.75rem; }
+.stem-number {
+  display: inline-grid;
+  place-items: center;
+  width: 20px;
+  height: 20px;
+  border: 1.5px solid #cfe6b8;
+  border-radius: 50%;
+  background: #17573a;
+  color: #fff;
+  font-weight: 700;
+  line-height: 1;
+}
+
+svg { margin-left: 0.5rem; vertical-align: middle; }
+.late { margin-left: 0.2rem; color: #ff8fa3; font-size: 0.75rem; }
 
 .token {
   box-sizing: border-box;

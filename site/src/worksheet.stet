@@ -3,6 +3,9 @@ import fields
 import icons { Icon }
 import storage
 import extra/data_table
+import ./carnation { Carnation }
+import ./narration { half_of }
+import ./order { Order }
 import ./play
 import ./sheet { Cell, Row, Sheet, finish_range }
 import ./stem { Sip }
@@ -46,11 +49,20 @@ view FinishChooser() {
   </div>
 }
 
-// The table's rows are only the stems' indexes, since every cell is drawn here.
-data Line { stem: Size }
+// Which part of which flower a row is for. Its cells are all drawn here, and not by the table.
+data Line { flower: Size, side: Size }
 Line is fields.Fields
 
-fn id_of(line: Line) -> Text { "{line.stem}" }
+fn id_of(line: Line) -> Text { "{line.flower}.{line.side}" }
+
+fn lines_of(order: Order) -> List<Line> {
+  var lines = List<Line>()
+  for index, flower in order.flowers {
+    for side in 0..flower.parts.size { lines.push(Line { flower: index, side }) }
+  }
+
+  lines
+}
 
 fn column(name: Str) -> data_table.Column {
   data_table.column(name, name, sortable: false, has_data: false)
@@ -69,7 +81,7 @@ view Grid() {
 
   live first = max(1, min(@passed, @sheet.finish) - reach)
   live last = min(@passed + reach, @sheet.finish)
-  live lines = List.filled_by(@sheet.rows.size, stem => Line { stem })
+  live lines = lines_of(play.game.puzzle.order)
   live columns = [column("Stem"), column("before")]
     + List.filled_by(@last - @first + 1, index => column("{@first + index}"))
     + [column("after")]
@@ -106,10 +118,16 @@ view Grid() {
         else => <th scope="col">{it.label}</th>
       }
     }
-    view row(stem, _) {
-      if @sheet.rows.get(stem) is some(row) {
-        <StemRow stem={stem} row={row} first={@first} last={@last}/>
-      }
+    view row(stem, line) {
+      row = @sheet.rows[stem]
+      <tr data-row={stem + 1}>
+        <StemHeader number={stem + 1} line={line.record} is_late={row.marks is none}/>
+        <Gap columns={@first - 1}/>
+        for move in @first..=@last key move {
+          <Entry cell={row.cell(move)} is_shaded={row.is_shaded(move, @sheet.finish)}/>
+        }
+        <Gap columns={@sheet.finish - @last}/>
+      </tr>
     }
   </data_table.Table>
 }
@@ -127,18 +145,25 @@ view MoveHeader(move: Int) {
   </th>
 }
 
-view StemRow(stem: Size, row: Row, first: Int, last: Int) {
-  <tr data-row={stem + 1}>
-    <th scope="row">
-      <span class="stem-number">{stem + 1}</span>
-      if row.marks is none { <span class="late">"Too late"</span> }
-    </th>
-    <Gap columns={first - 1}/>
-    for move in first..=last key move {
-      <Entry cell={row.cell(move)} is_shaded={row.is_shaded(move, @sheet.finish)}/>
+// It has the number that's on the stem's foot, and the bloom or half of one that's on its ticket.
+view StemHeader(number: Int, line: Line, is_late: Bool) {
+  flower = play.game.puzzle.order.flowers[line.flower]
+  part = flower.parts[line.side]
+  (left, width) = if flower.parts.size == 1 { (-72, 144) } else { (72 * line.side - 72, 72) }
+
+  <th scope="row">
+    <span class="sr-only">
+      "Stem {number}, flower {line.flower + 1}{half_of(flower, line.side)}, in vase {part.place + 1}"
+    </span>
+    <span class="stem-number" aria-hidden="true">{number}</span>
+    if is_late {
+      <span class="late">"Too late"</span>
+    } else {
+      <svg viewBox="{left} -72 {width} 144" width={width / 6} height="24" aria-hidden="true">
+        <Carnation left={part.wanted} right={part.wanted}/>
+      </svg>
     }
-    <Gap columns={@sheet.finish - last}/>
-  </tr>
+  </th>
 }
 
 view Entry(cell: Cell, is_shaded: Bool) {

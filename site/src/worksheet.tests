@@ -1,7 +1,7 @@
 // A row is written with its past sips before a bar. After it, a capital is a needed mark, a small
 // letter is a faint one, a dot is air, a dash has no mark, and a hash is shaded.
 import test_tabs { BrowserTab, css, open_tab, role }
-import ./player { finish, moves_made, press_all, sheet_rows, status, verdict }
+import ./player { finish, moves_made, press_all, rings, sheet_rows, status, verdict }
 
 with test_tabs
 
@@ -121,6 +121,37 @@ test "the focus stays at the sheet when its button is disabled or hidden" {
   press_all(tab, each("w", "enter enter enter"))
   press_all(tab, "tab")
   expect tab.count(css(".work-sheet:focus-within")) == 1
+}
+
+test "each row has its stem's number and ticket, and says where the stem is" {
+  tab = open_tab("/?order=15")
+  expect tab.texts(css("[data-row] th .sr-only"))[1..3]
+    == ["Stem 2, flower 1, right half, in vase 2", "Stem 3, flower 2, in vase 3"]
+  expect List.filled_by(5, row => rings(tab, "[data-row=\"{row + 1}\"]", "left"))
+    == ["CRR", "CVV", "YYO", "VVC", "RRC"]
+  expect tab.texts(css("#sheet .stem-number")) == ["1", "2", "3", "4", "5"]
+  press_all(tab, "w")
+  expect tab.count(css(".stem-number")) == 0
+}
+
+// Walk-in 37 has three stems in one vase.
+test "the stems are numbered from the left in the picture, even in a shared vase" {
+  tab = open_tab(each("/?order=11", "/?walk-in=37"))
+  tab.resize(each(390, 1280), 800)
+  expect tab.texts(css("#picture .stem-number")) == tab.texts(css("#sheet .stem-number"))
+  numbers = tab.bounding_boxes(css("#picture .stem-number circle"))
+  for index in 1..numbers.size {
+    expect numbers[index - 1].x + numbers[index - 1].width <= numbers[index].x + 0.5
+  }
+}
+
+test "another order brings its own rows, whether it has more stems or fewer" {
+  tab = open_tab("/?order=15")
+  for (title, stems) in [("4. Marmalade Par 5", 1), ("11. Good Neighbors Par 7", 4)] {
+    tab.click("Order book")
+    tab.click(title)
+    expect sheet_rows(tab).size == stems
+  }
 }
 
 fn is_in_the_sheet(tab: BrowserTab, column: Str) -> Bool {
