@@ -17,11 +17,15 @@ p { margin: 0; }
   font-size: 0.8rem;
   text-align: center;
   vertical-align: middle;
+  white-space: nowrap;
 }
 
 #sheet th[scope="col"] { height: 26px; border-top: 0; color: #a9c4b6; }
 #sheet th:first-child { width: 78px; min-width: 78px; padding-left: 0.35rem; border-left: 0; text-align: left; }
-#sheet th[aria-current="step"] { background: var(--gold); color: var(--ink); font-weight: 700; }
+
+/* The next move has room for a mark and a preview side by side. */
+#sheet th[aria-current="step"] { min-width: 56px; background: var(--gold); color: var(--ink); font-weight: 700; }
+
 #sheet td.shaded { background: repeating-linear-gradient(135deg, #06100e 0 4px, #1b3129 4px 6px); }
 
 .stem-number {
@@ -53,7 +57,8 @@ svg { margin-left: 0.5rem; vertical-align: middle; }
 }
 
 .token[data-dye="air"] { --dye: #3a5a50; --on-dye: var(--paper); font-size: 0.7rem; font-weight: 400; }
-.token[data-kind="drunk"] { border-radius: 50%; background: var(--dye); color: var(--on-dye); }
+.token:is([data-kind="drunk"], [data-kind="previewed"]) { border-radius: 50%; background: var(--dye); color: var(--on-dye); }
+.token[data-kind="previewed"] { width: 21px; height: 21px; outline: 2px dashed var(--gold); outline-offset: 1px; }
 
 .token[data-kind="needed"], .token[data-kind="faint"] {
   border: 3px solid var(--dye);
@@ -63,3 +68,4 @@ svg { margin-left: 0.5rem; vertical-align: middle; }
 }
 
 .token[data-kind="faint"] { border: 1.5px dashed var(--dye); background: none; font-weight: 400; opacity: 0.7; }
+.token ~ [data-kind="previewed"] { margin-left: 5px; }

@@ -87,16 +87,16 @@ view Grid() {
     + [column("after")]
   live table = data_table.table(@lines, id_of, @columns)
 
-  // The next move comes after the two latest.
+  // The next move comes after the two latest, or after one where the sheet may be very narrow.
   task follow_next_move {
-    restart on (@sheet.moves_made, @sheet.finish)
+    restart on (@sheet.moves_made, @sheet.finish, play.aim)
 
     loop {
-      @passed = max(0, @sheet.moves_made - 2)
+      width = Window.size().0
+      @passed = max(0, @sheet.moves_made - if width < 720 { 1 } else { 2 })
       Window.scroll("sheet", @passed * column_width, 0)
 
       // A phone's height changes as its page scrolls, which is no reason to move the sheet.
-      width = Window.size().0
       while Window.size().0 == width { await Window.wait_for(["resize"]) }
     }
   }
@@ -124,7 +124,9 @@ view Grid() {
         <StemHeader number={stem + 1} line={line.record} is_late={row.marks is none}/>
         <Gap columns={@first - 1}/>
         for move in @first..=@last key move {
-          <Entry cell={row.cell(move)} is_shaded={row.is_shaded(move, @sheet.finish)}/>
+          <Entry cell={row.cell(move)} is_shaded={row.is_shaded(move, @sheet.finish)}>
+            if move == @sheet.moves_made + 1 { <Preview stem={stem}/> }
+          </Entry>
         }
         <Gap columns={@sheet.finish - @last}/>
       </tr>
@@ -166,7 +168,7 @@ view StemHeader(number: Int, line: Line, is_late: Bool) {
   </th>
 }
 
-view Entry(cell: Cell, is_shaded: Bool) {
+view Entry(cell: Cell, is_shaded: Bool, children: view()) {
   <td class.shaded={is_shaded}>
     match cell {
       :drunk(sip) => <Token kind={:drunk} sip={sip}/>
@@ -176,10 +178,19 @@ view Entry(cell: Cell, is_shaded: Bool) {
       :blank => {}
     }
     <span class="sr-only">{wording.entry(cell, is_shaded)}</span>
+    children()
   </td>
 }
 
-pub type Kind = drunk | needed | faint
+view Preview(stem: Size) {
+  if play.aim is some(move) {
+    sip = play.game.bench.sips_after(move)[stem]
+    <Token kind={:previewed} sip={sip}/>
+    <span class="sr-only">"would drink {sip?.name else "air"}"</span>
+  }
+}
+
+pub type Kind = drunk | previewed | needed | faint
 
 // A sip is round, like the beads in the stems, and a mark is square.
 pub view Token(kind: Kind, sip: Sip) {

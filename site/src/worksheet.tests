@@ -35,6 +35,19 @@ test "a later finish has room for the whole ticket" {
   expect sheet_rows(tab) == ["Y|yYR##", "Y|cyR##"]
 }
 
+const previewed = "[data-kind=previewed]"
+
+test "pointing at a move previews its sips in the next column, beside the marks" {
+  tab = open_tab("/?order=6")
+  press_all(tab, "1 3 1")
+  tab.hover(each("Vase 3", "Swap with vase 3"))
+  expect tab.texts(css("[data-row] td:nth-of-type(2)"))
+    == ["Y needs yellow Y would drink yellow", "air needs air air would drink air"]
+  expect tab.texts(css(previewed)) == ["Y", "air"]
+  tab.hover(css("h1"))
+  expect tab.count(css(previewed)) == 0
+}
+
 test "the finish goes up to ten moves ahead, and is fixed once the order is certain" {
   tab = open_tab("/?order=5")
   press_all(tab, "2 4 1 3 1 4 1 2")
@@ -185,7 +198,7 @@ fn long_game(moves: Size) -> BrowserTab {
 test "a long game scrolls inside the sheet, which follows the next move" {
   set_time_limit(120s)
   tab = long_game(each(25, 2000))
-  for (width, height) in [(1280, 800), (859, 1000), (320, 640), (568, 320)] {
+  for (width, height) in [(1280, 800), (859, 1000), (320, 640), (568, 320), (720, 360)] {
     tab.resize(width, height)
     expect is_in_the_sheet(tab, next_move)
     frame = tab.bounding_box(css("#sheet"))
@@ -199,6 +212,14 @@ test "a long game scrolls inside the sheet, which follows the next move" {
 
   press_all(tab, "s")
   expect is_in_the_sheet(tab, next_move) and tab.texts(css(next_move)) == ["Move 1"]
+}
+
+test "a preview brings the next column back into view" {
+  tab = long_game(100)
+  tab.scroll_by(css("#sheet"), -2000.0, 0.0)
+  press_all(tab, "1")
+  tab.focus("Swap with vase 2")
+  expect is_in_the_sheet(tab, previewed)
 }
 
 test "a very long game can be scrolled back to its first move" {
