@@ -129,7 +129,7 @@ pub fn make(move: Move) {
 
 // A key that changes nothing saves nothing, since another tab may have played this order since.
 pub fn take_back(moves: Int = 1) {
-  if @history.can_undo() {
+  if moves > 0 and @history.can_undo() {
     for _ in 0..moves { @history.undo(edit @game) }
 
     shelf.keep(@game)
@@ -143,8 +143,10 @@ pub fn redo() {
   settle()
 }
 
-// Takes back every move, so that Redo can still replay them.
-pub fn start_over() { take_back(@game.moves.size) }
+// Takes back every later move, so that Redo can still replay them.
+pub fn go_back_to(move: Int) { take_back(@game.moves.size - move) }
+
+pub fn start_over() { go_back_to(0) }
 
 pub fn choose_finish(move: Int) { @chosen_finish = move }
 

@@ -5,11 +5,21 @@ p { margin: 0; }
 .aim b { color: var(--gold); }
 .verdict { width: 100%; color: var(--paper); font-size: 0.9rem; }
 
-#sheet { position: relative; width: 100%; margin: 0; padding: 0; border: 1px solid #27443b; border-radius: 0.5rem; }
+#sheet {
+  --stems: 78px;
+  --row: 29px;
+  position: relative;
+  width: 100%;
+  margin: 0;
+  padding: 0;
+  border: 1px solid #27443b;
+  border-radius: 0.5rem;
+  scroll-padding-left: var(--stems);
+}
 
 #sheet :is(th, td) {
   min-width: var(--column);
-  height: 29px;
+  height: var(--row);
   padding: 0;
   border: 0 solid #27443b;
   border-width: 1px 0 0 1px;
@@ -20,13 +30,30 @@ p { margin: 0; }
   white-space: nowrap;
 }
 
-#sheet th[scope="col"] { height: 26px; border-top: 0; color: #a9c4b6; }
-#sheet th:first-child { width: 78px; min-width: 78px; padding-left: 0.35rem; border-left: 0; text-align: left; }
+#sheet th[scope="col"] { position: sticky; z-index: 1; height: 26px; border-top: 0; color: #a9c4b6; }
+#sheet th:first-child { z-index: 2; width: var(--stems); min-width: var(--stems); padding-left: 0.35rem; border-left: 0; text-align: left; }
 
 /* The next move has room for a mark and a preview side by side. */
 #sheet th[aria-current="step"] { min-width: 56px; background: var(--gold); color: var(--ink); font-weight: 700; }
 
 #sheet td.shaded { background: repeating-linear-gradient(135deg, #06100e 0 4px, #1b3129 4px 6px); }
+
+th button {
+  display: block;
+  contain: inline-size;
+  width: 100%;
+  min-height: 25px;
+  padding: 0;
+  border-radius: 0;
+  color: var(--paper);
+  text-decoration: underline;
+  outline-offset: -2px;
+  scale: none;
+}
+
+/* A past move's button reaches down over its whole column. */
+th button::after { content: ""; position: absolute; inset: 100% 0 auto; height: calc(var(--rows) * var(--row)); }
+th button:is(:hover, :focus-visible)::after { background: rgb(255 255 255 / 0.12); }
 
 .stem-number {
   display: inline-grid;

@@ -3,6 +3,7 @@ import fields
 import icons { Icon }
 import storage
 import extra/data_table
+import widgets/list_keys
 import ./carnation { Carnation }
 import ./narration { half_of }
 import ./order { Order }
@@ -79,8 +80,12 @@ view Grid() {
   // How many columns have been scrolled out of view.
   var passed = 0
 
+  // The past column that the arrow keys have come to.
+  var cursor = 0
+
   live first = max(1, min(@passed, @sheet.finish) - reach)
   live last = min(@passed + reach, @sheet.finish)
+  live tab_stop = min(max(@cursor, @first), min(@last, @sheet.moves_made))
   live lines = lines_of(play.game.puzzle.order)
   live columns = [column("Stem"), column("before")]
     + List.filled_by(@last - @first + 1, index => column("{@first + index}"))
@@ -91,6 +96,7 @@ view Grid() {
   task follow_next_move {
     restart on (@sheet.moves_made, @sheet.finish, play.aim)
 
+    @cursor = @sheet.moves_made
     loop {
       width = Window.size().0
       @passed = max(0, @sheet.moves_made - if width < 720 { 1 } else { 2 })
@@ -101,9 +107,18 @@ view Grid() {
     }
   }
 
+  fn move_cursor(from: Int, event: KeyEvent) {
+    step = list_keys.move_for(event.key, :row) else return
+    index = list_keys.item_after(step, from - 1, @sheet.moves_made, :stop, _ => true) else return
+    event.prevent_default()
+    (@passed, @cursor) = (index, index + 1)
+    Window.focus("column-{@cursor}")
+  }
+
   <data_table.Table
     id="sheet"
     class="pin-first"
+    style.--rows={@lines.size}
     style.--column="{column_width}px"
     table={@table}
     label="What each stem drinks, by move"
@@ -112,7 +127,18 @@ view Grid() {
   >
     view header(_, it) {
       match (it.field, it.field.to_int()) {
-        (_, some(move)) => <MoveHeader move={move}/>
+        (_, some(move)) if move > @sheet.moves_made => <ComingHeader move={move}/>
+        (_, some(move)) => <th scope="col" aria-label="Move {move}">
+          <button
+            id="column-{move}"
+            aria-label="Go back to just after move {move}"
+            tabindex={if move == @tab_stop { 0 } else { -1 }}
+            on.click={play.go_back_to(move)}
+            on.keydown={move_cursor(move, event)}
+          >
+            {move}
+          </button>
+        </th>
         ("before", _) => <Gap columns={@first - 1}/>
         ("after", _) => <Gap columns={@sheet.finish - @last}/>
         else => <th scope="col">{it.label}</th>
@@ -141,7 +167,7 @@ view Gap(columns: Int) {
   }
 }
 
-view MoveHeader(move: Int) {
+view ComingHeader(move: Int) {
   <th scope="col" aria-current={if move == @sheet.moves_made + 1 { "step" } else { "false" }}>
     <span class="sr-only">"Move "</span>{move}
   </th>

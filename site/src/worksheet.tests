@@ -67,6 +67,41 @@ test "the finish goes up to ten moves ahead, and is fixed once the order is cert
   expect verdict(tab) == ""
 }
 
+test "choosing a past column goes back to just after that move, as Undo would" {
+  tab = open_tab("/?order=1")
+  press_all(tab, "1 3 1 3 1 3 1 3")
+  expect finish(tab) == 5 and tab.is_disabled("Earlier")
+  expect verdict(tab) == "Too late for move 5: stem 1."
+  tab.click("Go back to just after move 2")
+  expect moves_made(tab) == "2 moves" and finish(tab) == 4
+  expect tab.stored(:local, "carnations.game.order.1")
+    == `{"moves":[{"swap":[0,2]},{"swap":[0,2]}],"turn":0}`
+  press_all(tab, "r r")
+  expect sheet_rows(tab) == ["Too late CCCC|#"]
+  for _ in 0..3 { tab.click("Later") }
+
+  expect verdict(tab) == "Move 8 isn't ruled out." and sheet_rows(tab) == ["CCCC|RRR#"]
+}
+
+test "choosing the latest column or a coming one takes nothing back, and saves nothing" {
+  (tab, other) = (open_tab("/?order=4"), open_tab("/?order=4"))
+  press_all(tab, "1 3")
+  press_all(other, "1 2 1 2")
+  tab.click("Go back to just after move 1")
+  tab.click(css("[data-row] td:nth-of-type(3)"))
+  expect moves_made(tab) == "1 move"
+  tab.reload()
+  expect moves_made(tab) == "2 moves"
+}
+
+test "a filled order can be gone back into" {
+  tab = open_tab("/?order=4")
+  press_all(tab, "1 3 3 p 2 1 3 1 3 1 3")
+  expect sheet_rows(tab) == ["YOOOO|"] and tab.count(css("td.shaded")) == 2
+  tab.click("Go back to just after move 1")
+  expect sheet_rows(tab) == ["Y|OO##"] and verdict(tab) == "Move 5 isn't ruled out."
+}
+
 test "past columns show air too, and a stem that's done marks air" {
   tab = open_tab("/?order=11")
   press_all(tab, "3 4 2 p 1 2 4 1 3")
@@ -197,7 +232,7 @@ fn long_game(moves: Size) -> BrowserTab {
 
 test "a long game scrolls inside the sheet, which follows the next move" {
   set_time_limit(120s)
-  tab = long_game(each(25, 2000))
+  tab = long_game(each(25, 12_000))
   for (width, height) in [(1280, 800), (859, 1000), (320, 640), (568, 320), (720, 360)] {
     tab.resize(width, height)
     expect is_in_the_sheet(tab, next_move)
@@ -222,6 +257,27 @@ test "a preview brings the next column back into view" {
   expect is_in_the_sheet(tab, previewed)
 }
 
+fn press_on(tab: BrowserTab, selector: Str) {
+  (frame, box) = (tab.bounding_box(css("#sheet")), tab.bounding_box(css(selector)))
+  tab.point_at(css("#sheet"), box.x - frame.x + box.width / 2.0, box.y - frame.y + box.height / 2.0)
+  tab.pointer_down()
+  tab.pointer_up()
+}
+
+test "a press anywhere in a past column chooses it, but not through the stems' names" {
+  tab = open_tab("/?order=15")
+  tab.resize(1280, 800)
+  for _ in 0..20 { press_all(tab, "1 3") }
+
+  top = tab.bounding_box(css("[data-row=\"1\"]")).y
+  tab.scroll_by(css("#sheet"), 0.0, 50.0)
+  expect tab.bounding_box(css("[data-row=\"1\"]")).y == top
+  press_on(tab, "[data-row=\"5\"] th")
+  expect moves_made(tab) == "20 moves"
+  press_on(tab, "[data-row=\"5\"] td:nth-of-type(18)")
+  expect moves_made(tab) == "18 moves"
+}
+
 test "a very long game can be scrolled back to its first move" {
   tab = long_game(2000)
   tab.resize(1280, 800)
@@ -229,6 +285,27 @@ test "a very long game can be scrolled back to its first move" {
   expect tab.texts(css("#sheet [data-kind=drunk]"))[..8].join("") == "RYRYRYairair"
   expect is_in_the_sheet(tab, "#sheet thead th:nth-child(2)") and moves_made(tab) == "2,000 moves"
   tab.scroll_by(css("#sheet"), 32_000.0, 0.0)
-  expect tab.texts(css("#sheet thead th:nth-child(33)")) == ["Move 1000"]
+  expect tab.texts(css("#sheet thead th:nth-child(33)")) == ["1000"]
   expect is_in_the_sheet(tab, "#sheet thead th:nth-child(34)")
+}
+
+test "the past columns are one stop for Tab, and the arrow keys move among them" {
+  moves = each(4, 2000)
+  tab = long_game(moves)
+  tab.focus(css("#sheet"))
+  for (keys, move) in [
+    ("tab", moves),
+    ("right left left", moves - 2),
+    ("home left", 1),
+    ("end", moves),
+    ("home right", 2),
+    ("tab shift+tab", 2),
+  ] {
+    press_all(tab, keys)
+    expect tab.is_focused("Go back to just after move {move}")
+    expect is_in_the_sheet(tab, "#column-{move}") and tab.count(css("th [tabindex=\"0\"]")) == 1
+  }
+
+  press_all(tab, "enter")
+  expect moves_made(tab) == "2 moves" and tab.is_focused("Go back to just after move 2")
 }
