@@ -8,3 +8,6 @@ b { color: var(--paper); }
 figure { flex: 0 1 5.5rem; margin: 0; text-align: center; }
 svg { width: 100%; height: auto; }
 figcaption { font: italic 0.9rem var(--font-heading); }
+
+h3 { color: var(--paper); font: 700 1.15rem var(--font-heading); }
+.legend li { display: grid; grid-template-columns: 24px 1fr; gap: 0.7rem; }

@@ -6,6 +6,7 @@ import ./carnation { Carnation }
 import ./dye { Dye }
 import ./keys
 import ./vase { capacity }
+import ./worksheet { Shade, Token }
 
 pub view Help(on.close) {
   <dialog.Dialog class="help dark" aria-labelledby="help-title" on.close={on.close()}>
@@ -32,6 +33,7 @@ pub view Help(on.close) {
         "A stem that finds it dry draws air, which climbs like the rest but dyes nothing."
       </li>
     </ul>
+    <SheetGuide/>
     <details>
       <summary>"Keys"</summary>
       <p>
@@ -42,6 +44,43 @@ pub view Help(on.close) {
     </details>
     <footer><button class="primary" on.click={on.close()}>"Back to the bench"</button></footer>
   </dialog.Dialog>
+}
+
+view SheetGuide() {
+  <h3>"The work sheet"</h3>
+  <p>
+    "It has a row for each stem, by the number on its foot, and a column for each move up to the "
+    "finish. That's the move you mean to fill the order with, and Earlier and Later change it."
+  </p>
+  <ul class="legend">
+    <li>
+      <Token kind={:drunk} sip={:red}/>
+      <span><b>"Drunk already. "</b>"Choose a past column to go back to just after that move."</span>
+    </li>
+    <li>
+      <Token kind={:previewed} sip={:red}/>
+      <span><b>"A preview "</b>"of the move that you're pointing at."</span>
+    </li>
+    <li>
+      <Token kind={:needed} sip={:red}/>
+      <span>
+        <b>"A mark. "</b>"A stem that drinks just what its row marks is right at the finish. "
+        "Marks are as late as they can be, so a stem can drink early if air fills the gaps."
+      </span>
+    </li>
+    <li>
+      <Token kind={:faint} sip={:red}/>
+      <span><b>"A faint mark. "</b>"Air could replace it, if the stem drinks only air until its other marks."</span>
+    </li>
+    <li>
+      <Shade/>
+      <span><b>"Shaded. "</b>"What's drunk here is too late to reach the petals by the finish."</span>
+    </li>
+  </ul>
+  <p>
+    "The verdict under the sheet only counts moves and measures, so a finish that isn't ruled out "
+    "may still be out of reach. If every finish is ruled out, the order is spoiled: undo some moves."
+  </p>
 }
 
 // One bloom, as each of these colors arrives in it.

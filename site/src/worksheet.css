@@ -36,7 +36,7 @@ p { margin: 0; }
 /* The next move has room for a mark and a preview side by side. */
 #sheet th[aria-current="step"] { min-width: 56px; background: var(--gold); color: var(--ink); font-weight: 700; }
 
-#sheet td.shaded { background: repeating-linear-gradient(135deg, #06100e 0 4px, #1b3129 4px 6px); }
+#sheet td.shaded, .shade { background: repeating-linear-gradient(135deg, #06100e 0 4px, #1b3129 4px 6px); }
 
 th button {
   display: block;

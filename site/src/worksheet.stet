@@ -224,3 +224,5 @@ pub view Token(kind: Kind, sip: Sip) {
     {sip?.letter else "air"}
   </span>
 }
+
+pub view Shade() { <span class="token shade" aria-hidden="true"></span> }

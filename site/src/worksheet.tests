@@ -202,6 +202,14 @@ test "another order brings its own rows, whether it has more stems or fewer" {
   }
 }
 
+test "the help explains the sheet, and lists its key" {
+  tab = open_tab("/")
+  tab.click("How to play")
+  expect tab.has_text(css(".legend"), "a stem can drink early if air fills the gaps")
+  tab.click("Keys")
+  expect tab.has_text(css("details"), "Hide or show the work sheet")
+}
+
 fn is_in_the_sheet(tab: BrowserTab, column: Str) -> Bool {
   (frame, box) = (tab.bounding_box(css("#sheet")), tab.bounding_box(css(column)))
   stems = tab.bounding_box(css("#sheet thead th:first-child"))
