@@ -55,7 +55,9 @@ view SheetGuide() {
   <ul class="legend">
     <li>
       <Token kind={:drunk} sip={:red}/>
-      <span><b>"Drunk already. "</b>"Choose a past column to go back to just after that move."</span>
+      <span>
+        <b>"Drunk already. "</b>"Choose a past column to go back to just after that move."
+      </span>
     </li>
     <li>
       <Token kind={:previewed} sip={:red}/>
@@ -70,11 +72,16 @@ view SheetGuide() {
     </li>
     <li>
       <Token kind={:faint} sip={:red}/>
-      <span><b>"A faint mark. "</b>"Air could replace it, if the stem drinks only air until its other marks."</span>
+      <span>
+        <b>"A faint mark. "</b>
+        "Air could replace it, if the stem drinks only air until its other marks."
+      </span>
     </li>
     <li>
       <Shade/>
-      <span><b>"Shaded. "</b>"What's drunk here is too late to reach the petals by the finish."</span>
+      <span>
+        <b>"Shaded. "</b>"What's drunk here is too late to reach the petals by the finish."
+      </span>
     </li>
   </ul>
   <p>

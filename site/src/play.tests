@@ -3,7 +3,9 @@ import random
 import test_tabs { BrowserTab, css, open_tab }
 import ./catalog { Customer, puzzle_for }
 import ./model { Model, Straw, color_name, ready_in }
-import ./player { climbing, moves_made, press_all, rings, status, vases }
+import ./player {
+  climbing, finish, moves_made, press_all, rings, sheet_rows, status, vases, verdict,
+}
 
 with test_tabs
 
@@ -76,6 +78,18 @@ fn expect_page(tab: BrowserTab, model: Model, stem_counts: [Int]) {
   })
 }
 
+fn expect_sheet(tab: BrowserTab, model: Model, choice: Int) {
+  ahead = model.finish(choice) - model.moves
+  expect finish(tab) == model.finish(choice)
+  expect sheet_rows(tab) == model.straws.map(straw => straw.row(ahead))
+  expect tab.count(css("td.shaded"))
+    == model.straws.sum(straw => min(straw.length, model.moves + ahead))
+  expect verdict(tab) == if model.is_filled() { "" } else { model.verdict(ahead) }
+  is_fixed = ready_in(model.straws) is not none
+  expect tab.is_disabled("Earlier") == (is_fixed or ahead == 1)
+    and tab.is_disabled("Later") == (is_fixed or ahead == 10)
+}
+
 // Checks the preview too, if the move can be made.
 fn try_move(tab: BrowserTab, move: Move, outcome: Model?) {
   (:swap(from, to) | :pour(from, to)) = move
@@ -85,6 +99,7 @@ fn try_move(tab: BrowserTab, move: Move, outcome: Model?) {
     tab.focus("{if is_swap { "Swap with" } else { "Pour into" }} vase {to + 1}")
     sips = next.straws.map(straw => Text(straw.drunk[straw.drunk.size - 1..])).join("")
     expect tab.texts(css(".next-sip")).join("") == sips.replace(".", "air")
+    expect tab.texts(css("[data-kind=previewed]")) == tab.texts(css(".next-sip"))
     expect status(tab).replace(" and ", ", ").ends_with("will drink {names(sips).join(", ")}.")
   }
 
@@ -94,21 +109,27 @@ fn try_move(tab: BrowserTab, move: Move, outcome: Model?) {
 // Order 6 has two stems in one vase, order 15 has split stems, and walk-in 37 has three in one
 // vase.
 test "the page agrees with the plain model through moves, Undo, Redo, Start over and reloads" {
-  set_time_limit(120s)
+  set_time_limit(480s)
   (customer, address) = each(
     (Customer.booked(6), "/?order=6"),
     (Customer.booked(15), "/?order=15"),
     (Customer.walk_in(37), "/?walk-in=37"),
   )
-  order = (puzzle_for(customer) else panic("missing")).order
+  puzzle = puzzle_for(customer) else panic("missing")
+  order = puzzle.order
   tab = open_tab(address)
   var rng = random.new(address.size), positions: List<Model> = [Model(order)], at = 0
+  var choice: Int = puzzle.par
   for step in 1..=64 {
     if step == 45 {
       press_all(tab, "s")
       at = 0
+    } else if step == 60 and at > 3 {
+      at -= 3
+      tab.click("Go back to just after move {at}")
     } else if step % 14 == 0 {
       tab.reload()
+      choice = puzzle.par
       if positions[at].is_filled() { at = 0 }
       positions.truncate(at + 1)
     } else if rng.chance(0.1) {
@@ -128,6 +149,13 @@ test "the page agrees with the plain model through moves, Undo, Redo, Start over
     }
 
     expect_page(tab, positions[at], order.flowers.map(flower => flower.parts.size))
+    expect_sheet(tab, positions[at], choice)
+    (button, change) = if step % 5 == 0 { ("Earlier", -1) } else { ("Later", 1) }
+    if tab.is_enabled(button) {
+      tab.click(button)
+      choice = positions[at].finish(choice) + change
+    }
+
     expect tab.is_enabled("Undo") == (at > 0)
       and tab.is_enabled("Redo") == (at + 1 < positions.size)
   }

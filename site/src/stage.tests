@@ -50,6 +50,14 @@ test "in any window, the way back and the end of an order are in plain view" {
   expect_room_for_all(tab, ".label, .number, .rating, .counter button, .counter p")
 }
 
+test "in any window, a spoiled order's shortage is in plain view" {
+  set_time_limit(120s)
+  tab = open_tab("/?order=11")
+  press_all(tab, "3 4 2 3")
+  expect status(tab).starts_with("This order is spoiled.")
+  expect_room_for_all(tab, ".label, .number, .counter p")
+}
+
 test "a hint is shown, even if a move's button appears under the resting pointer" {
   tab = open_tab("/?order=4")
   tab.click("Vase 1")
@@ -165,6 +173,7 @@ test "on any screen, every label is on the front of the counter, with nothing ov
 }
 
 test "the labels stay clear wherever a vase is dragged" {
+  set_time_limit(120s)
   tab = open_tab("/?order=15")
   tab.point_at("Vase 1", 50.0, 70.0)
   tab.pointer_down()
