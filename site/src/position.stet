@@ -26,7 +26,7 @@ pub fn Progress.needs(self, dye: Dye) -> Int { @wanted[@begun..].count(it => it 
 // False if it has too few sips left that would arrive in that many moves.
 pub fn Progress.has_time(self, moves: Size) -> Bool { @sips_needed() <= max(0, moves - @length) }
 
-spec fn Progress.describes(self, stem: Stem, wanted: Rings, moves: Int) -> Bool {
+pub spec fn Progress.describes(self, stem: Stem, wanted: Rings, moves: Int) -> Bool {
   @place == stem.place
     and @length == stem.segments.size
     and @wanted == wanted
@@ -84,7 +84,8 @@ proof fn follows_the_stem(
 pub data Position { moves: Size, vases: List<Vase>, stems: List<Progress> }
 
 pub fn Position.new(bench: Bench, wanted: [Rings], moves: Size) -> Position {
-  claim result.describes(bench, wanted) and result.moves == moves
+  require wanted.size >= bench.stems.size
+  claim result.describes(bench, wanted) and result.moves == moves and result.vases == bench.vases
 
   stems = List.filled_by(bench.stems.size, index => {
     progress_of(bench.stems[index], wanted[index], moves)

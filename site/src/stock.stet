@@ -75,6 +75,32 @@ spec fn has_pigments(vases: [Vase], dye: Dye) -> Bool {
     and (not dye.has_blue or any it in vases { goes_into(it, dye) and it.dye.has_blue })
 }
 
+spec fn is_no_further_on(stems: [Progress], others: [Progress]) -> Bool {
+  stems.size == others.size and every index, stem in stems {
+    stem.wanted == others[index].wanted and stem.begun <= others[index].begun
+  }
+}
+
+pub proof fn needing_more_is_no_help(vases: [Vase], stems: [Progress], needier: [Progress]) {
+  require is_no_further_on(needier, stems)
+  claim if is_stocked(vases, needier) { is_stocked(vases, stems) }
+
+  prove every dye: Dye {
+    stems.sum(stem => stem.needs(dye)) <= needier.sum(stem => stem.needs(dye))
+  } by {
+    needs_more_of(dye, stems, needier)
+  }
+}
+
+proof fn needs_more_of(dye: Dye, stems: [Progress], needier: [Progress]) {
+  require is_no_further_on(needier, stems)
+  claim stems.sum(stem => stem.needs(dye)) <= needier.sum(stem => stem.needs(dye))
+
+  if stems.size > 0 {
+    needs_more_of(dye, stems[..stems.size - 1], needier[..stems.size - 1])
+  }
+}
+
 // No swap or pour makes up for a shortage.
 pub proof fn moving_adds_nothing(vases: [Vase], move: Move, moved: [Vase], stems: [Progress]) {
   require is_possible(vases, move) and moved == rearranged(vases, move)
