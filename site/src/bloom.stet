@@ -104,10 +104,6 @@ pub proof fn rest_is_needed(drunk: [Dye], wanted: Rings, begun: Begun) {
   require has_begun(drunk, wanted, begun)
   claim shows(wanted, drunk + wanted[begun..])
   claim every more in begun + 1..=3 { not shows(wanted, drunk + wanted[more..]) }
-
-  prove shows(wanted, drunk + wanted[1..]) == ends_as_begun(drunk, wanted, 1)
-  prove shows(wanted, drunk + wanted[2..]) == ends_as_begun(drunk, wanted, 2)
-  prove shows(wanted, drunk + wanted[3..]) == ends_as_begun(drunk, wanted, 3)
 }
 
 pub spec fn has_begun(drunk: [Dye], wanted: Rings, count: Int) -> Bool {

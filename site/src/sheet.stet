@@ -84,7 +84,6 @@ fn sips_drunk(game: Game) -> List<List<Sip>> {
     _ = bench.play(move)
     proof has_one_outcome(game.positions[made], move, bench, game.positions[made + 1])
     for index, stem in bench.stems {
-      invariant drunk.size == game.bench.stems.size
       invariant every other, sips in drunk {
         sips.size == made + (if other < index { 1 } else { 0 }) and has_drunk(game, other, sips)
       }

@@ -87,7 +87,6 @@ proof fn waiting_is_no_help(bench: Bench, wanted: [Rings], sooner: Size, later: 
 
   if later >= sooner {
     (one, other) = (Position(bench, wanted, sooner), Position(bench, wanted, later))
-    prove one.has_time() and not is_stocked(one.vases, one.stems)
     needing_more_is_no_help(bench.vases, one.stems, other.stems)
     shortage_is_dead_end(other, wanted)
   }
