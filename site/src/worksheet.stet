@@ -94,7 +94,7 @@ view Grid() {
 
   // The next move comes after the two latest, or after one where the sheet may be very narrow.
   task follow_next_move {
-    restart on (@sheet.moves_made, @sheet.finish, play.aim)
+    restart on (play.game.puzzle.customer, @sheet.moves_made, @sheet.finish, play.aim)
 
     @cursor = @sheet.moves_made
     loop {

@@ -257,6 +257,16 @@ test "a long game scrolls inside the sheet, which follows the next move" {
   expect is_in_the_sheet(tab, next_move) and tab.texts(css(next_move)) == ["Move 1"]
 }
 
+test "another order opens at its first column, even with the same par" {
+  tab = open_tab("/?order=7")
+  tab.resize(320, 640)
+  tab.scroll_by(css("#sheet"), 400.0, 0.0)
+  expect not is_in_the_sheet(tab, next_move)
+  tab.click("Order book")
+  tab.click("11. Good Neighbors Par 7")
+  expect is_in_the_sheet(tab, next_move)
+}
+
 test "a preview brings the next column back into view" {
   tab = long_game(100)
   tab.scroll_by(css("#sheet"), -2000.0, 0.0)
