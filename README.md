@@ -52,7 +52,8 @@ sheet", or `W`, hides or shows it.
   drinking just that in the open columns, and otherwise air, makes its petals right at the finish.
   The longest that works is marked in the last open columns, after air if it's under three colors.
   The stem needs the shortest, and the other colors are faint. Air can replace all the faint ones
-  together, but not always one alone. If no ending works, the row says "Too late".
+  together if the stem drinks only air before them too, but not always one alone. If no ending works,
+  the row says "Too late".
 - **The verdict** uses no search, and is the first of these that applies. Some stems are too late.
   The stems need more of a color than the vases could make, trying clear, red, yellow, blue, orange,
   green and violet in turn. They need more measures than the vases hold. The finish isn't ruled out,
@@ -130,6 +131,16 @@ move a click or a key asks for.
   and there's no shorter way. A hint never says to go back when ten moves can fill the order. When it
   does say so, it leads to the latest position that ten moves can fill. That a hint comes at all, how
   soon, and that the page drops it when the position changes, are only tested.
+- The work sheet never rules out a finish that some moves could make, and an order that's called
+  spoiled can't be filled in any number of moves. The stems that a verdict calls too late are just
+  those whose rows say so. Which shortage it names, its figures, and that an order is called spoiled
+  whenever it should be, are only tested.
+- A row marks the longest ending that works, faint but for the shortest. A stem that drinks what's
+  marked is right at the finish, whatever it drinks in the other columns, and so is one that drinks a
+  working ending early with air in the gaps. A stem that's too late is wrong whatever it drinks.
+- A row's past sips are just what its stem drank on each of the game's moves, and the finish that's
+  shown follows from the choice as described above. Which column each sip and mark goes in, the
+  shading, and what changes the choice, are only tested.
 - A walk-in's order can be filled in the par that's worked out for it, and in no fewer.
 - A game has something to keep just when it has moves and is unfilled. Given those moves back, it
   opens with the same moves and the same bench. Whatever else it's given, an order opens afresh or as
@@ -158,18 +169,20 @@ Several tests use a plain model of the rules, in model.tests, which shares no co
   It uses only the random numbers that Stet keeps the same between releases, and a claim rules out
   `chance` and `between`.
 - **Everything on the page:** the drawing, the tags, the tickets' ticks, the messages, the narration,
-  undo, dragging, keys, addresses and saving, in one tab and in two. Long games are played on the
-  page, with reloads, and compared with the model after every step. Other tests measure where things
-  are drawn, and check each step of a move's playback.
+  the work sheet, undo, dragging, keys, addresses and saving, in one tab and in two. Long games are
+  played on the page, with reloads, and compared with the model after every step. Other tests measure
+  where things are drawn, and check each step of a move's playback.
 - **That nothing is hidden.** Every segment of every stem is in view on each shape of bench that an
   order can have, and so is everything on the counter in 72 sizes of window. Each dye's shade is
   nearer to its own color than to any other dye's.
 - **That it fits the screen.** On twelve screens from 568x320 up, orders 4 and 15 have their tickets,
   vases, moves and status line in view together. The labels are clear of the counter's edge, each
-  vase's two moves are apart from the next pair, and the writing has a least size.
+  vase's two moves are apart from the next pair, and the writing has a least size. At 1280x800,
+  order 15's sheet is in view too, and in a game of 12,000 moves the sheet keeps the next one in view.
 
-Nothing checks how the motion between steps looks. A page test's clock is simulated, so how long a
-hint really takes was measured by hand.
+Nothing checks how the motion between steps looks, and the page hasn't been tried with a real screen
+reader. A page test's clock is simulated, so how long a hint or a move really takes was measured by
+hand.
 
 ## The code
 
@@ -178,18 +191,21 @@ It's all in site/src.
 | Files | What they have |
 |-|-|
 | dye, vase, stem, bench, bloom, order, game, kept, scores | The rules and their claims, with no vars or views |
+| marks, verdict, sheet | What's on the work sheet, and its claims. The verdict counts as the search does |
 | solver, position, stock, hint | The search, which runs as Wasm for a hint |
 | route | What it means to fill an order, and the proof that the search loses no route |
 | invent, catalog | The orders |
 | play, playback, carry, keys, shop, shelf | The page's state, and the ways to change it |
 | layout, scene, flowers, carnation, vases, glass, ticket, decoration | The SVG picture |
-| app, stage, counter, finish, panel, reference, book, help, narration, wording | The HTML around it |
+| app, stage, counter, finish, panel, worksheet, reference, book, help, narration, wording | The HTML around it |
 
-It uses Stet's look, icons, dialog, tooltips, shortcuts, extra/undo, and extra/sortable's dragging.
-It leaves out extra/sortable's lists, which shift the other rows along where a swap mustn't, and have
-no way to pour. It leaves out toasts, since each message is about the position on the bench and
-should stay for as long as that does.
+It uses Stet's look, icons, dialog, tooltips, shortcuts, list_keys, extra/undo, extra/data_table, and
+extra/sortable's dragging. It leaves out the data table's grid, whose cursor is for editing cells,
+where the sheet has whole columns to choose. It leaves out extra/sortable's lists, which shift the
+other rows along where a swap mustn't, and have no way to pour. It leaves out toasts, since each
+message is about the position on the bench and should stay for as long as that does.
 
 A hint is searched for a little at a time and not in a worker, which would have to be fetched and
 started first. Games are kept with `Storage`, since a slot has one key for all orders, and `records`
-aren't there at once when the page opens.
+aren't there at once when the page opens. The sheet draws only the columns near those in view, so
+that a move is still quick after thousands.

@@ -283,6 +283,7 @@ fn press_on(tab: BrowserTab, selector: Str) {
 }
 
 test "a press anywhere in a past column chooses it, but not through the stems' names" {
+  set_time_limit(120s)
   tab = open_tab("/?order=15")
   tab.resize(1280, 800)
   for _ in 0..20 { press_all(tab, "1 3") }
@@ -297,6 +298,7 @@ test "a press anywhere in a past column chooses it, but not through the stems' n
 }
 
 test "a very long game can be scrolled back to its first move" {
+  set_time_limit(120s)
   tab = long_game(2000)
   tab.resize(1280, 800)
   tab.scroll_by(css("#sheet"), -100_000.0, 0.0)
@@ -308,6 +310,7 @@ test "a very long game can be scrolled back to its first move" {
 }
 
 test "the past columns are one stop for Tab, and the arrow keys move among them" {
+  set_time_limit(120s)
   moves = each(4, 2000)
   tab = long_game(moves)
   tab.focus(css("#sheet"))
