@@ -19,9 +19,23 @@ Click a vase, and choose Swap or Pour under another. Or drag it onto a vase to s
 one to pour. Pointing at a move shows what each stem would drink. On a keyboard, `1` `3` swaps vases
 1 and 3, and `1` `P` `3` pours, however long you take between the keys. "How to play" has the other
 keys. A press that slips by under ten pixels is still a click, and a key that changes what's in hand
-ends a drag.
+ends a drag. The vases are numbered from the left, on cards that always stand in front of them.
 
 Undo and hints are free. Par earns three stars, and up to two moves more earns two.
+
+### Let it climb
+
+An order is certain when what's already in the stems will fill it in a known number of moves,
+whichever they are. Just then, "Let it climb" is by the status line, and it or `L` makes those moves.
+At any other time `L` does nothing.
+
+- The moves are swaps of vases 1 and 2. They count, and have their columns on the work sheet, so the
+  stars and the best result are those of finishing by hand. A vase in hand is put down, and a hint is
+  dropped.
+- A press is one step for Undo and Redo. Choosing a column in the middle of it goes back to just after
+  that move, and its moves are then a step each.
+- `L` doesn't repeat when it's held. "Next order" takes no notice of a key that was already down, or
+  of a double click's second half.
 
 ### Hints
 
@@ -36,8 +50,8 @@ Undo and hints are free. Par earns three stars, and up to two moves more earns t
 ### The work sheet
 
 The sheet has a row for each stem and a column for each move up to the finish, which is the move
-that's meant to fill the order. The stems are numbered from the left, in the picture too. "Work
-sheet", or `W`, hides or shows it.
+that's meant to fill the order. The stems are numbered from the left, and while the sheet is shown
+each has a tag under its bloom, such as "stem 2". "Work sheet", or `W`, hides or shows it.
 
 - **Past columns** show what each stem drank, or air. Choosing one goes back to just after that move,
   as Undo would, and choosing the latest takes nothing back. They're one stop for Tab, and the arrow
@@ -104,6 +118,11 @@ The work sheet must always keep to these:
   never be filled.
 - A stem that drinks just what its row marks is right at the finish.
 - Past columns show exactly what was drunk, also after Undo, Redo and a reload.
+
+"Let it climb" must always keep to these:
+
+- The button is there just when the order is certain, and one press always fills it.
+- Undo straight after a press gives back exactly the position before it.
 
 ## What's proved
 
