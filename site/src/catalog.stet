@@ -13,7 +13,7 @@ pub data Puzzle {
   order: Order,
   // The fewest moves that fill the order.
   par: Size,
-} where order.runs_left_to_right()
+} where order.runs_left_to_right() and order.vases.size >= 2
 
 // Gives none for a number that's not in the book.
 pub fn puzzle_for(customer: Customer) -> Puzzle? {

@@ -171,3 +171,26 @@ pub proof fn outlook_comes_true(before: Game, move: Move, after: Game) {
 
   if before.outlook() == :dry { stays_dry(before.bench, move, after.bench) }
 }
+
+// Makes the moves that a certain order still takes. Returns false if it isn't certain.
+pub fn Game.let_it_climb(edit self) -> Bool {
+  spec before = old self
+  claim result == (before.outlook() is :certain(_))
+  claim result or identical(self, before)
+  claim if before.outlook() is :certain(moves) {
+    @is_won() and @carries_on_from(before) and @moves.size == before.moves.size + moves
+  }
+
+  :certain(moves) = @outlook() else return false
+
+  // No move just waits, but any will do, and a swap is never refused.
+  for _ in 0..moves { _ = @play(:swap(0, 1)) }
+
+  true
+}
+
+pub spec fn Game.carries_on_from(self, earlier: Game) -> Bool {
+  @puzzle == earlier.puzzle
+    and @moves.size >= earlier.moves.size
+    and @moves[..earlier.moves.size] == earlier.moves
+}

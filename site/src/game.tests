@@ -2,6 +2,7 @@ import random
 import ./catalog { Customer, order_book, puzzle_for }
 import ./model { Model, ready_in }
 import ./order { Order, vases_of, whole }
+import ./solver { shortest_route }
 
 test "an order becomes certain, is won, and then takes no more moves" {
   var game = Game(order_book[0])
@@ -59,4 +60,40 @@ test "a long game agrees with the plain model after every move" (booked: Booked,
       expect_same(game, model)
     }
   }
+}
+
+// Wherever the model fills the order by hand, it does so on that move.
+fn always_fills_on(model: Model, move: Int) -> Bool {
+  if model.is_filled() or model.moves >= move { return model.is_filled() and model.moves == move }
+  model.candidates().filter_map(it => model.after(it)).all(next => always_fills_on(next, move))
+}
+
+test "letting it climb fills a certain order as any moves by hand would, and leaves others alone" {
+  set_time_limit(120s)
+  number = each(1..=15)
+  puzzle = puzzle_for(each(Customer.booked(number), Customer.walk_in(number))) else panic("missing")
+  var game = Game(puzzle), model = Model(puzzle.order), presses = 0
+  route = shortest_route(game.bench, puzzle.order.wanted(), 10, 1_000_000) else panic("no route")
+  for move in route {
+    expect game.play(move)
+    model = model.after(move) else panic("the model refuses a move")
+    var pressed = copy game
+    if ready_in(model.straws) is some(1..) {
+      expect pressed.let_it_climb() and pressed.is_won()
+      expect always_fills_on(model, pressed.moves.size)
+      presses += 1
+    } else {
+      expect not pressed.let_it_climb()
+        and (pressed.moves, pressed.bench) == (game.moves, game.bench)
+    }
+  }
+
+  expect presses > 0
+}
+
+test "an order climbs even when every vase is empty" {
+  order = Order { vases: vases_of("R1 --"), flowers: [whole(3, 1, "CCR")] }
+  var game = Game(Puzzle { ..order_book[0], order })
+  expect game.play(:swap(0, 1)) and game.bench.in_vases() == 0
+  expect game.let_it_climb() and game.is_won() and game.moves.size == 4
 }
