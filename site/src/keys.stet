@@ -12,6 +12,7 @@ pub type Action =
   | redo
   | start_over
   | hint
+  | climb
   | work_sheet
 
 pub const general: List<Command<Action>> = [
@@ -20,6 +21,7 @@ pub const general: List<Command<Action>> = [
   Command { id: :redo, label: "Redo", keys: "r" },
   Command { id: :start_over, label: "Start over", keys: "s" },
   Command { id: :hint, label: "Hint", keys: "h" },
+  Command { id: :climb, label: "Let it climb", keys: "l" },
   Command { id: :work_sheet, label: "Hide or show the work sheet", keys: "w" },
 ]
 
@@ -33,6 +35,7 @@ const pouring: List<Command<Action>> = [
 const customary: List<Command<Action>> = [
   Command { id: :undo, label: "Undo", keys: "mod+z" },
   Command { id: :redo, label: "Redo", keys: "mod+shift+z" },
+  Command { id: :climb, label: "Let it climb", keys: "shift+l" },
   Command { id: :work_sheet, label: "Work sheet", keys: "shift+w" },
 ]
 
@@ -59,6 +62,7 @@ pub fn press(event: KeyEvent) {
     :redo => play.redo()
     :start_over => play.start_over()
     :hint => play.ask_for_hint()
+    :climb => play.let_it_climb()
     :work_sheet => worksheet.toggle()
   }
 }

@@ -9,6 +9,7 @@ import ./playback
 import ./shelf
 import ./shop
 import ./solver { OutOfEffort }
+import ./steps
 
 // The florist explores this many positions at a time, which takes about 5 ms, and then pauses so
 // that the page can answer the player.
@@ -47,6 +48,7 @@ var is_hint_slow = false
 pub live is_thinking = think.running and @is_hint_slow
 
 pub live is_won = @game.is_won()
+pub live is_certain = @game.outlook() is :certain(_)
 
 // The picture lags behind the game while a move is being played back.
 pub live shown: Game = playback.earlier_game else @game
@@ -59,11 +61,7 @@ task follow_address {
   @chosen_finish = puzzle.par
   @history.clear()
   var earlier = Game(puzzle)
-  for move in @game.moves {
-    @history.record(earlier)
-    _ = earlier.play(move)
-  }
-
+  steps.play_a_step_each(edit earlier, edit @history, @game.moves)
   settle()
 }
 
@@ -121,20 +119,24 @@ pub fn make(move: Move) {
   before = copy @game
   if not @game.play(move) { return }
   @history.record(before)
+  follow_moves_since(before)
+}
+
+pub fn let_it_climb() {
+  before = copy @game
+  if steps.climb_in_one_step(edit @game, edit @history) { follow_moves_since(before) }
+}
+
+fn follow_moves_since(before: Game) {
   shelf.keep(@game)
-  playback.show(before, move)
+  playback.show(before, @game.moves[before.moves.size..])
   if @is_won { shop.record(@game.puzzle.customer, @game.moves.size) }
   put_down()
 }
 
 // A key that changes nothing saves nothing, since another tab may have played this order since.
-pub fn take_back(moves: Int = 1) {
-  if moves > 0 and @history.can_undo() {
-    for _ in 0..moves { @history.undo(edit @game) }
-
-    shelf.keep(@game)
-  }
-
+pub fn take_back() {
+  if @history.undo(edit @game) { shelf.keep(@game) }
   settle()
 }
 
@@ -144,7 +146,14 @@ pub fn redo() {
 }
 
 // Takes back every later move, so that Redo can still replay them.
-pub fn go_back_to(move: Int) { take_back(@game.moves.size - move) }
+pub fn go_back_to(move: Int) {
+  if move < @game.moves.size {
+    steps.rewind(edit @game, edit @history, move)
+    shelf.keep(@game)
+  }
+
+  settle()
+}
 
 pub fn start_over() { go_back_to(0) }
 

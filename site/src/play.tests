@@ -68,6 +68,7 @@ fn expect_page(tab: BrowserTab, model: Model, stem_counts: [Int]) {
     first += count
   }
 
+  expect tab.is_visible("Let it climb") == (ready_in(model.straws) is some(1..))
   (in_vases, in_stems, _) = model.tally()
   expect status(tab).starts_with(match ready_in(model.straws) {
     some(0) => "Filled in {model.moves} moves."

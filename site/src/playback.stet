@@ -1,4 +1,4 @@
-// Shows a move a step at a time. The game has already made it, so nothing here can affect the
+// Shows moves a step at a time. The game has already made them, so nothing here can affect the
 // rules, and the player never has to wait. CSS transitions fill in the motion between the steps.
 import ./bench { Move, rearranged }
 import ./game { Game }
@@ -12,18 +12,28 @@ pub table Step | duration: Duration {
   drink        | 800ms
 }
 
-pub data Playback { before: Game, move: Move, step: Step }
+pub data Playback { before: Game, move: Move, after: Game, step: Step }
 
 pub var current: Playback? = none
 
-pub action show(take before: Game, move: Move) {
+// When there are several moves, they can't matter, so the stems don't wait for the vases.
+table steps_for(move: Move, is_one_of_several: Bool) -> List<Step> {
+  :pour(_, _) | _     => Step.all
+  :swap(_, _) | false => [:place, :drink]
+  :swap(_, _) | true  => [:drink]
+}
+
+pub action show(take game: Game, take moves: List<Move>) {
   restart if running
 
-  steps: List<Step> = if move is :pour(_, _) { Step.all } else { [:place, :drink] }
   if not Window.matches_media("(prefers-reduced-motion: reduce)") {
-    for step in steps {
-      @current = Playback { before, move, step }
-      await sleep(step.duration)
+    for move in moves {
+      before = copy game
+      _ = game.play(move)
+      for step in steps_for(move, moves.size > 1) {
+        @current = Playback { before, move, after: game, step }
+        await sleep(step.duration)
+      }
     }
   }
 
@@ -35,12 +45,9 @@ pub fn cut_short() {
   @current = none
 }
 
-// The game as it stood before the move, for as long as the stems have yet to drink.
-pub live earlier_game: Game? = if @current is some(now) and now.step != :drink {
-  now.before
-} else {
-  none
-}
+// The game as far as it has been shown. A move counts once the stems begin to drink.
+pub live earlier_game: Game? =
+  @current.map(now => if now.step == :drink { now.after } else { now.before })
 
 pub live earlier_vases: List<Vase>? = match @current {
   some(now) if now.step == :tip => now.before.bench.vases

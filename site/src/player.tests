@@ -55,6 +55,14 @@ pub fn rings(tab: BrowserTab, inside: Str, side: Str) -> Text {
     .join("")
 }
 
+// What the order book says under each order's title.
+pub fn results(tab: BrowserTab) -> List<Text> {
+  tab.click("Order book")
+  lines = tab.texts(css(".entry small"))
+  tab.click("Close")
+  lines
+}
+
 pub fn finish(tab: BrowserTab) -> Int {
   tab.texts(css(".aim b")).join("").to_int() else panic("the sheet has no finish")
 }

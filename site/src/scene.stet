@@ -43,7 +43,7 @@ pub view Scene(order: Order, layout: Layout) {
       />
       <BloomPicture number={index + 1} stems={@stems[first..end]} center={center}/>
     }
-    <Vases vases={playback.earlier_vases else play.game.bench.vases}/>
+    <Vases vases={playback.earlier_vases else play.shown.bench.vases}/>
     for index, course in layout.courses key index {
       <TurnTag stems={@stems} index={index} course={course}/>
       if worksheet.is_shown { <StemNumber number={index + 1} course={course}/> }

@@ -1,16 +1,11 @@
 import test_tabs { BrowserTab, css, open_tab, wait }
-import ./player { fill_first_order, moves_made, press_all, swap, status, vases }
+import ./player { fill_first_order, moves_made, press_all, results, swap, status, vases }
 
 with test_tabs
 
 fn title(tab: BrowserTab) -> Text { tab.texts(css(".brief h2")).join("") }
 
-fn first_results(tab: BrowserTab) -> List<Text> {
-  tab.click("Order book")
-  results = tab.texts(css(".entry small"))
-  tab.click("Close")
-  results[..2]
-}
+fn first_results(tab: BrowserTab) -> List<Text> { results(tab)[..2] }
 
 test "a filled order leads to the next, which starts afresh" {
   tab = open_tab("/")

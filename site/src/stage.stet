@@ -38,8 +38,11 @@ pub view Stage() {
     <div class="counter">
       if @is_finished { <Finish game={play.game}/> }
       <p role="status">{@status}</p>
+      if play.is_certain {
+        <button class="small climb" on.click={play.let_it_climb()}>"Let it climb"</button>
+      }
       if play.hint is some(:go_back(moves)) {
-        <button class="small" on.click={play.take_back(moves)}>
+        <button class="small" on.click={play.go_back_to(play.game.moves.size - moves)}>
           "Go back {moves.with_noun("move", "moves")}"
         </button>
       }

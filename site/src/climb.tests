@@ -1,0 +1,136 @@
+// "Let it climb", on the page.
+import test_tabs { BrowserTab, css, open_tab, wait }
+import ./player { climbing, moves_made, press_all, results, rings, sheet_rows, status, vases }
+
+with test_tabs
+
+const button = "Let it climb"
+
+fn stars(tab: BrowserTab) -> Text { tab.texts(css(".rating")).join("") }
+
+fn expect_no_climbing(tab: BrowserTab) {
+  before = tab.screen()
+  press_all(tab, "l")
+  expect not tab.is_visible(button) and tab.screen() == before
+}
+
+test "the button comes once the order is certain, and fills it with the result of doing so by hand" {
+  tab = open_tab("/?order=1")
+  press_all(tab, "1 2 1 3")
+  expect_no_climbing(tab)
+  press_all(tab, "1 3")
+  expect status(tab) == "It's all on its way up. Any move will finish the order."
+  tab.click(button)
+  wait(3s)
+  expect status(tab) == "Filled in 4 moves. It can't be done in fewer." and stars(tab) == "★★★"
+  expect tab.is_visible("Next order") and results(tab)[0] == "★★★ 4 moves"
+  expect_no_climbing(tab)
+
+  tab.click("Start over")
+  press_all(tab, "2 3 2 3 2 3 1 2 1 3 1 3 l")
+  expect status(tab) == "Filled in 7 moves. It can be done in 4." and stars(tab) == "★☆☆"
+  expect results(tab)[0] == "★★★ 4 moves"
+}
+
+test "L fills the order, Undo brings the button back, and Redo fills it again" {
+  tab = open_tab("/?order=1")
+  press_all(tab, "2 3 1 2 1 3 1 3 {each("l", "shift+l")}")
+  expect status(tab) == "Filled in 5 moves. It can be done in 4." and stars(tab) == "★★☆"
+  tab.click("Undo")
+  expect moves_made(tab) == "4 moves" and vases(tab) == "4 clear, 2 red, 5 clear"
+  expect tab.is_visible(button)
+  tab.click("Redo")
+  expect status(tab) == "Filled in 5 moves. It can be done in 4." and stars(tab) == "★★☆"
+}
+
+test "it waits for every flower, works after a reload, and puts down the vase in hand" {
+  tab = open_tab("/?order=7")
+  press_all(tab, "2 3 1 p 3 1 3 1 3 1 3")
+  expect_no_climbing(tab)
+  press_all(tab, "2 3")
+  tab.reload()
+  press_all(tab, each("4", "4 p", "h"))
+  expect tab.is_visible(button) and tab.count(css(".vase.held")) == 1
+  press_all(tab, "l")
+  expect status(tab) == "Filled in 7 moves. It can't be done in fewer."
+  expect tab.count(css(".vase.held, .hinted")) == 0
+}
+
+test "in an order that's spoiled or open, L leaves even the hand and the hint alone" {
+  tab = open_tab("/?order=4")
+  press_all(tab, each("1 p 3", "1 p 3 h", "1", "1 p", "h"))
+  expect_no_climbing(tab)
+}
+
+test "a walk-in climbs too" {
+  tab = open_tab("/?walk-in=37")
+  for _ in 0..5 {
+    tab.click("Hint")
+    tab.click(css(".hinted"))
+  }
+
+  press_all(tab, "l")
+  expect status(tab) == "Filled in 6 moves. It can't be done in fewer."
+  expect tab.is_visible("Next walk-in") and results(tab).all(line => line.starts_with("Par "))
+}
+
+// Order 2, when any two moves will fill it.
+fn two_moves_away() -> BrowserTab {
+  tab = open_tab("/?order=2")
+  press_all(tab, "1 2 2 3 2 3")
+  tab
+}
+
+fn position(tab: BrowserTab) -> (List<Text>, Text?) {
+  (
+    [moves_made(tab), vases(tab), climbing(tab, 1), rings(tab, "#bloom-1", "left"), status(tab)]
+      + sheet_rows(tab),
+    tab.stored(:local, "carnations.game.order.2"),
+  )
+}
+
+test "one Undo takes back all the moves of a press, even as they're shown, and one Redo makes them" {
+  tab = two_moves_away()
+  before = position(tab)
+  tab.press("l")
+  wait(each(0s, 1s, 3s))
+  tab.press("u")
+  always(() => position(tab) == before, () => wait(3s))
+  press_all(tab, "r")
+  expect status(tab) == "Filled in 5 moves. It can't be done in fewer." and tab.is_disabled("Redo")
+  press_all(tab, "s")
+  expect moves_made(tab) == "0 moves"
+  press_all(tab, "r r r")
+  expect position(tab) == before
+  press_all(tab, "r")
+  expect moves_made(tab) == "5 moves"
+}
+
+test "the colors are shown climbing a segment at a time, and then come the stars" {
+  tab = two_moves_away()
+  tab.press("l")
+  expect moves_made(tab) == "5 moves" and not tab.is_visible(button)
+  wait(400ms)
+  expect vases(tab) == "2 red, 4 clear, 3 yellow" and climbing(tab, 1) == "CR"
+  expect rings(tab, "#bloom-1", "left") == "CRY" and stars(tab) == ""
+  wait(800ms)
+  expect vases(tab) == "4 clear, 1 red, 3 yellow" and climbing(tab, 1) == "RC"
+  expect rings(tab, "#bloom-1", "left") == "RYR" and stars(tab) == ""
+  wait(800ms)
+  expect stars(tab) == "★★★"
+}
+
+test "each column of the sheet leads to just after its own move, even in the middle of a press" {
+  (move, after_undo, after_redo) = each((2, 1, 3), (3, 2, 5), (4, 3, 5), (5, 3, 5))
+  tab = two_moves_away()
+  press_all(tab, "l")
+  expect sheet_rows(tab) == ["RYRCR|"]
+  tab.click("Go back to just after move {move}")
+  expect moves_made(tab) == "{move} moves" and tab.is_visible(button) == (move is 3 | 4)
+  press_all(tab, "u")
+  expect moves_made(tab) == after_undo.with_noun("move", "moves")
+  press_all(tab, "r")
+  expect moves_made(tab) == "{move} moves"
+  press_all(tab, "r")
+  expect moves_made(tab) == "{after_redo} moves"
+}
