@@ -34,8 +34,7 @@ At any other time `L` does nothing.
   dropped.
 - A press is one step for Undo and Redo. Choosing a column in the middle of it goes back to just after
   that move, and its moves are then a step each.
-- `L` doesn't repeat when it's held. "Next order" takes no notice of a key that was already down, or
-  of a double click's second half.
+- A held `L` or Enter, or a double click, counts once, so none goes on into the next order.
 
 ### Hints
 

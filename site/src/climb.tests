@@ -134,3 +134,56 @@ test "each column of the sheet leads to just after its own move, even in the mid
   press_all(tab, "r")
   expect moves_made(tab) == "{after_redo} moves"
 }
+
+// Without motion, "Next order" comes at once. It's Stet's runtime that keeps a double click or a
+// held Enter from pressing it (`stet doc PAGES.unasked`).
+fn certain_tenth_order() -> BrowserTab {
+  tab = open_tab("/?order=10")
+  tab.set_reduced_motion(each(false, true))
+  press_all(tab, "w 4 p 1 4 p 2 1 3 3 p 2 1 3")
+  tab
+}
+
+fn expect_filled_and_still_open(tab: BrowserTab) {
+  wait(3s)
+  expect status(tab) == "Filled in 6 moves. It can't be done in fewer."
+  expect tab.address() == "/?order=10"
+}
+
+test "a double click fills the order and stays there, and it opens afresh after a reload" {
+  set_time_limit(120s)
+  tab = certain_tenth_order()
+  tab.double_click(button)
+  expect_filled_and_still_open(tab)
+  tab.reload()
+  expect tab.address() == "/?order=10" and moves_made(tab) == "0 moves"
+}
+
+test "a key that's held down stops at the filled order, and Enter then goes on" {
+  set_time_limit(120s)
+  key = each("l", "enter", "space")
+  tab = certain_tenth_order()
+  tab.focus(button)
+  tab.key_down(key)
+  for _ in 0..6 {
+    wait(500ms)
+    tab.key_repeat(key)
+  }
+
+  tab.key_up(key)
+  expect_filled_and_still_open(tab)
+  tab.press("enter")
+  expect tab.address() == "/?order=11"
+}
+
+test "an L that's still down doesn't fill the next order, which was left certain" {
+  tab = two_moves_away()
+  tab.visit("/?order=1")
+  press_all(tab, "1 2 1 3 1 3")
+  tab.key_down("l")
+  wait(3s)
+  tab.click("Next order")
+  tab.key_repeat("l")
+  tab.key_up("l")
+  expect tab.address() == "/?order=2" and moves_made(tab) == "3 moves" and tab.is_visible(button)
+}

@@ -51,9 +51,9 @@ var listener = shortcuts.Listener()
 pub fn press(event: KeyEvent) {
   chosen = @listener.press(event, @commands) else return
 
-  // A number that repeated would pick up again the vase that it had just moved or put down, and W
-  // would make the sheet flicker.
-  if event.repeat and chosen is :choose(_) | :work_sheet { return }
+  // A number that repeated would pick up again the vase that it had just moved or put down, W would
+  // make the sheet flicker, and L could fill the next order too.
+  if event.repeat and chosen is :choose(_) | :work_sheet | :climb { return }
   match chosen {
     :choose(place) => if play.is_pour_next { play.pour_into(place) } else { play.choose(place) }
     :pour_next => play.get_ready_to_pour()
