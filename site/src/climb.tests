@@ -187,3 +187,11 @@ test "an L that's still down doesn't fill the next order, which was left certain
   tab.key_up("l")
   expect tab.address() == "/?order=2" and moves_made(tab) == "3 moves" and tab.is_visible(button)
 }
+
+test "the help mentions it, and lists its key" {
+  tab = open_tab("/")
+  tab.click("How to play")
+  expect tab.texts(css(".help li")).any(rule => rule.contains("Press “Let it climb” or L to have"))
+  tab.click("Keys")
+  expect tab.has_text(css("details"), "Let it climb")
+}

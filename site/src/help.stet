@@ -32,6 +32,11 @@ pub view Help(on.close) {
         <b>"Stems that share a vase drink from left to right. "</b>
         "A stem that finds it dry draws air, which climbs like the rest but dyes nothing."
       </li>
+      <li>
+        <b>"Once it's all on its way up, any moves will do. "</b>
+        "Press “Let it climb” or "<shortcuts.KeyCaps keys="l"/>" to have them made for you. "
+        "They count just as your own would."
+      </li>
     </ul>
     <SheetGuide/>
     <details>

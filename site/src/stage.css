@@ -30,11 +30,20 @@
 button { flex: none; border: 0; background: var(--gold); color: var(--ink); font-weight: 700; }
 p { margin: 0; color: var(--paper); text-align: center; text-wrap: balance; line-height: 1.3; }
 
+/* The status line keeps one width beside "Let it climb", so that the button stays under the pointer. */
+p:has(+ .climb) { flex: 0 1 27rem; }
+
 @media (width < 860px) {
   .stage { border-radius: 0; }
   .wall { container-type: inline-size; }
   .picture { width: min(100cqw - 0.5rem, max(58dvh, 22rem) * var(--shape)); }
   .counter { height: 10.2rem; padding-top: 6.5rem; font-size: 0.9rem; }
+}
+
+/* The longest preview has to fit beside the button. */
+@media (width < 560px), (height < 560px) {
+  .climb { align-self: stretch; width: 3.6rem; height: auto; padding: 0; font-size: 0.8rem; line-height: 1.1; white-space: normal; }
+  p:has(+ .climb) { font-size: 0.8rem; line-height: 1.1; }
 }
 
 @media (width >= 560px) and (height < 560px) {
@@ -43,5 +52,11 @@ p { margin: 0; color: var(--paper); text-align: center; text-wrap: balance; line
   .picture { width: min(100cqw - 0.5rem, 100cqh * var(--shape)); }
   .counter { --depth: clamp(7.2rem, 28dvh, 8.2rem); height: var(--depth); padding: calc(var(--depth) - 2.5rem) 0.5rem 0; font-size: 0.8rem; }
   button { min-height: 2rem; }
+  .climb { margin-bottom: 0.2rem; min-height: 0; }
   p { line-height: 1.15; }
+}
+
+/* On a small phone on its side, a preview beside the button can take three lines. */
+@media (560px <= width < 720px) and (height < 560px) {
+  p:has(+ .climb) { font-size: 0.72rem; line-height: 1; }
 }

@@ -50,6 +50,38 @@ test "in any window, the way back and the end of an order are in plain view" {
   expect_room_for_all(tab, ".label, .number, .rating, .counter button, .counter p")
 }
 
+// Of the first 400 walk-ins, this has the longest preview while it's certain.
+fn certain_walk_in(tab: BrowserTab) {
+  tab.visit("/?walk-in=222")
+  press_all(tab, "5 p 4 2 5 3")
+  tab.focus("Pour into vase 1")
+  expect status(tab).starts_with("Pour to make 8 orange, with 2 yellow left over.")
+}
+
+test "in any window, Let it climb is in plain view beside the moves and a preview" {
+  set_time_limit(120s)
+  tab = open_blank_tab()
+  if each(false, true) {
+    certain_walk_in(tab)
+  } else {
+    tab.visit("/?order=4")
+    press_all(tab, "1 3 3 p 2 1 3 2")
+    tab.focus("Pour into vase 1")
+  }
+
+  expect tab.is_visible("Let it climb")
+  expect_room_for_all(tab, ".move, .number, .counter button, .counter p")
+}
+
+test "Let it climb stays where it is when the status line changes" {
+  tab = open_blank_tab()
+  certain_walk_in(tab)
+  tab.resize(each(390, 1280), 800)
+  beside_preview = tab.bounding_box("Let it climb")
+  press_all(tab, "escape")
+  expect tab.bounding_box("Let it climb") == beside_preview
+}
+
 test "in any window, a spoiled order's shortage is in plain view" {
   set_time_limit(120s)
   tab = open_tab("/?order=11")
@@ -120,6 +152,26 @@ test "on any screen, all that a move needs is in view without scrolling" {
       expect box.y >= 0.0 and box.y + box.height <= height
     }
   })
+}
+
+test "on any touch screen, Let it climb is in view with the vases, and large enough to tap" {
+  set_time_limit(120s)
+  tab = open_blank_tab()
+  tab.add_touch_screen()
+  certain_walk_in(tab)
+  for (width, height) in screens {
+    tab.resize(width, height)
+    tab.scroll_by(css("h1"), 0.0, -2000.0)
+    boxes = tab.bounding_boxes(css(".glass, .move, .counter p, .climb"))
+    for index, box in boxes {
+      expect box.x >= 0.0 and box.x + box.width <= F64(width)
+      expect box.y >= 0.0 and box.y + box.height <= F64(height)
+      expect not boxes[..index].any(other => other.overlaps(box))
+    }
+
+    button = tab.bounding_box("Let it climb")
+    expect button.height >= 30.0 and button.width >= 44.0
+  }
 }
 
 test "on a laptop, a vase's Pour is much nearer to its own Swap than to its neighbor's" {
