@@ -50,7 +50,7 @@ At any other time `L` does nothing.
 
 The sheet has a row for each stem and a column for each move up to the finish, which is the move
 that's meant to fill the order. The stems are numbered from the left, and while the sheet is shown
-each has a tag under its bloom, such as "stem 2". "Work sheet", or `W`, hides or shows it.
+each has a ribbon under its bloom, such as "stem 2". "Work sheet", or `W`, hides or shows it.
 
 - **Past columns** show what each stem drank, or air. Choosing one goes back to just after that move,
   as Undo would, and choosing the latest takes nothing back. They're one stop for Tab, and the arrow

@@ -10,8 +10,8 @@
 .bead circle { fill: var(--dye); stroke: rgb(0 0 0 / 0.3); }
 .bead text { fill: var(--on-dye); font-size: 14px; font-weight: 700; }
 
-.stem-number circle { fill: #17573a; stroke: #cfe6b8; stroke-width: 2; }
-.stem-number text { fill: #fff; font-size: 16px; font-weight: 700; }
+.stem-number rect { fill: #17573a; stroke: #cfe6b8; stroke-width: 1.5; }
+.stem-number text { fill: #fff; font-size: 16px; font-weight: 600; }
 
 .turn rect { fill: var(--paper); }
 .turn text { fill: var(--ink); font-size: 12.5px; font-weight: 700; }
@@ -26,6 +26,6 @@
   .bead text { font-size: 20px; }
   .turn text { font-size: 16px; letter-spacing: -0.04em; }
   .air { font-size: 21px; }
-  .stem-number circle { r: 15px; }
-  .stem-number text { font-size: 24px; }
+  .stem-number rect { stroke: #17573a; }
+  .stem-number text { font-size: 22px; font-weight: 400; letter-spacing: -0.04em; }
 }

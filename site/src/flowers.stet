@@ -3,7 +3,7 @@ import ./bench { standing_at, stems_ahead }
 import ./bloom { flecks_of, rings_of }
 import ./carnation { Carnation, Flecks, bloom_radius }
 import ./dye { Dye }
-import ./layout { Course, Point, vase_height }
+import ./layout { Course, Point, ribbon_height, ribbon_width, vase_height }
 import ./stem { Sip, Stem }
 
 pub view StemPicture(number: Int, stem: Stem, course: Course, moves_made: Int, arriving: Sip) {
@@ -42,11 +42,11 @@ pub view NextSip(sip: Sip, course: Course) {
   </g>
 }
 
-// The number that a stem has on the work sheet.
+// The number that a stem has on the work sheet. By itself, it could be taken for a vase's.
 pub view StemNumber(number: Int, course: Course) {
-  <g class="stem-number" transform="translate({course.foot_x} -32)">
-    <circle r="13"/>
-    <text>{number}</text>
+  <g class="stem-number" transform="translate({course.ribbon.x} {course.ribbon.y})">
+    <rect x={-ribbon_width / 2.0} y={-ribbon_height / 2.0} width={ribbon_width} height={ribbon_height} rx="6"/>
+    <text>"stem {number}"</text>
   </g>
 }
 

@@ -54,7 +54,7 @@ pub view Help(on.close) {
 view SheetGuide() {
   <h3>"The work sheet"</h3>
   <p>
-    "It has a row for each stem, by the number on its foot, and a column for each move up to the "
+    "It has a row for each stem, by the number on its ribbon, and a column for each move up to the "
     "finish. That's the move you mean to fill the order with, and Earlier and Later change it."
   </p>
   <ul class="legend">

@@ -6,6 +6,8 @@ import ./order { Order }
 pub const place_width = 150.0
 pub const vase_height = 128.0
 pub const ticket_width = 144.0
+pub const ribbon_width = 72.0
+pub const ribbon_height = 20.0
 
 const segment_height = 48.0
 const lowest_segment_y = -vase_height - 24.0
@@ -15,8 +17,9 @@ const room_for_tickets = 156.0
 pub data Point { x: F64, y: F64 }
 
 // A stem rises straight out of its vase at `foot_x`, and then curves over to `knee`, and from there
-// to its bloom at `top`. The two are one point, unless the bench is crowded.
-pub data Course { foot_x: F64, knee: Point, top: Point, length: Size }
+// to its bloom at `top`. The two are one point, unless the bench is crowded. `ribbon` is the middle
+// of the ribbon with its number, which is tied on just under the bloom.
+pub data Course { foot_x: F64, knee: Point, top: Point, ribbon: Point, length: Size }
 
 pub data Layout { width: F64, height: F64, blooms: List<Point>, courses: List<Course> }
 
@@ -52,7 +55,12 @@ pub fn Layout.new(order: Order) -> Layout {
         top
       }
 
-      courses.push(Course { foot_x: feet[courses.size], knee, top, length: flower.length })
+      ribbon = Point {
+        x: centers[index] + fanned(side, flower.parts.size, ribbon_width + 3.0),
+        y: top.y + segment_height / 2.0,
+      }
+
+      courses.push(Course { foot_x: feet[courses.size], knee, top, ribbon, length: flower.length })
     }
   }
 

@@ -60,3 +60,31 @@ test "on a bench of any shape, every segment is in plain view, and no two stems 
     }
   }
 }
+
+// How far a point is from the nearest part of a stem's ribbon.
+fn distance_to_ribbon(course: Course, point: Point) -> F64 {
+  across = (point.x - course.ribbon.x).abs() - ribbon_width / 2.0
+  down = (point.y - course.ribbon.y).abs() - ribbon_height / 2.0
+  max(across, 0.0).hypot(max(down, 0.0))
+}
+
+test "on a bench of any shape, each ribbon tops its own stem, and hides no segment or ribbon" {
+  for order in every_shape() {
+    layout = Layout(order)
+    for index, course in layout.courses {
+      expect ribbon_width / 2.0 <= course.ribbon.x <= layout.width - ribbon_width / 2.0
+      for other in layout.courses[..index] {
+        expect course.ribbon.x - other.ribbon.x > ribbon_width
+      }
+
+      own = distance_to_ribbon(course, course.top)
+      expect own < segment_height / 2.0
+      for other_index, other in layout.courses {
+        expect other_index == index or distance_to_ribbon(course, other.top) > own
+        for step in 1..=other.length {
+          expect distance_to_ribbon(course, other.at_step(step)) >= 14.0
+        }
+      }
+    }
+  }
+}

@@ -43,10 +43,14 @@ pub view Scene(order: Order, layout: Layout) {
       />
       <BloomPicture number={index + 1} stems={@stems[first..end]} center={center}/>
     }
+    if worksheet.is_shown {
+      for index, course in layout.courses key index {
+        <StemNumber number={index + 1} course={course}/>
+      }
+    }
     <Vases vases={playback.earlier_vases else play.shown.bench.vases}/>
     for index, course in layout.courses key index {
       <TurnTag stems={@stems} index={index} course={course}/>
-      if worksheet.is_shown { <StemNumber number={index + 1} course={course}/> }
     }
     if play.aim is some(move) {
       for index, sip in play.game.bench.sips_after(move) key index {

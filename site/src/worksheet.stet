@@ -173,7 +173,7 @@ view ComingHeader(move: Int) {
   </th>
 }
 
-// It has the number that's on the stem's foot, and the bloom or half of one that's on its ticket.
+// It has the number that's on the stem's ribbon, and the bloom or half of one that's on its ticket.
 view StemHeader(number: Int, line: Line, is_late: Bool) {
   flower = play.game.puzzle.order.flowers[line.flower]
   part = flower.parts[line.side]

@@ -183,11 +183,17 @@ test "each row has its stem's number and ticket, and says where the stem is" {
 }
 
 // Walk-in 37 has three stems in one vase.
-test "the stems are numbered from the left in the picture, even in a shared vase" {
+test "the stems are numbered from the left in the picture, above the vases, even in a shared one" {
   tab = open_tab(each("/?order=11", "/?walk-in=37"))
   tab.resize(each(390, 1280), 800)
-  expect tab.texts(css("#picture .stem-number")) == tab.texts(css("#sheet .stem-number"))
-  numbers = tab.bounding_boxes(css("#picture .stem-number circle"))
+  expect tab.texts(css("#picture .stem-number"))
+    == tab.texts(css("#sheet .stem-number")).map(number => "stem {number}")
+  numbers = tab.bounding_boxes(css("#picture .stem-number"))
+  expect tab.bounding_boxes(css(".glass")).all(vase => numbers.all(it => it.y + it.height < vase.y))
+  for index, writing in tab.bounding_boxes(css("#picture .stem-number text")) {
+    expect writing.width < numbers[index].width
+  }
+
   for index in 1..numbers.size {
     expect numbers[index - 1].x + numbers[index - 1].width <= numbers[index].x + 0.5
   }
