@@ -27,14 +27,22 @@
   gap: 1px;
 }
 
+/* A card that stands on the counter's edge, in front of whichever vase is there. */
 .number {
-  align-self: center;
-  margin-top: 0.35rem;
-  padding: 0.1rem 0.55rem;
-  border-radius: 0.3rem;
-  background: rgb(0 0 0 / 0.22);
-  color: #e3c29d;
-  font-size: 0.8rem;
+  position: absolute;
+  bottom: -4px;
+  left: 50%;
+  width: 1.35em;
+  translate: -50%;
+  border-radius: 0.25em 0.25em 0 0;
+  background: var(--paper);
+  box-shadow: 0 0 0 1px #6f4527;
+  color: var(--ink);
+  font-size: max(0.75rem, 13cqw);
+  font-weight: 700;
+  line-height: 1.2;
+  text-align: center;
+  pointer-events: none;
 }
 
 .move {

@@ -1,4 +1,4 @@
-// The controls that lie over the picture: a button on each vase, with its moves below it.
+// The controls that lie over the picture: a button and a number on each vase, and its moves below.
 import ./bench { Bench, Move }
 import ./carry
 import ./glass { describe }
@@ -32,6 +32,7 @@ view Place(bench: Bench, place: Size) {
       on.pointerenter={point_at(play.held.map(from => Move.swap(from, place)))}
       on.pointerleave={point_at(none)}
     ></button>
+    <span class="number" aria-hidden="true">{place + 1}</span>
     <div class="moves">
       if play.held is some(from) and from != place and play.pointer is none {
         <MoveButton move={:swap(from, place)} label="Swap with vase {place + 1}" to={place}>
@@ -40,8 +41,6 @@ view Place(bench: Bench, place: Size) {
         <MoveButton move={:pour(from, place)} label="Pour into vase {place + 1}" to={place}>
           "Pour"
         </MoveButton>
-      } else if not play.is_won {
-        <span class="number" aria-hidden="true">{place + 1}</span>
       }
     </div>
   </div>

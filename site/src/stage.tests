@@ -213,15 +213,48 @@ test "a lifted vase's label doesn't lie across the counter's edge" {
 }
 
 fn expect_clear_labels(tab: BrowserTab) {
-  boxes = tab.bounding_boxes(css(".label, .move, .number"))
+  numbers = tab.bounding_boxes(css(".number"))
+  boxes = tab.bounding_boxes(css(".label, .move"))
   for index, box in boxes {
-    expect is_below_the_edge(tab, box) and not boxes[..index].any(other => other.overlaps(box))
+    expect is_below_the_edge(tab, box)
+    expect not (numbers + boxes[..index]).any(other => other.overlaps(box))
   }
 }
 
 test "on any screen, every label is on the front of the counter, with nothing over it" {
   set_time_limit(120s)
   on_every_screen((tab, _, _) => expect_clear_labels(tab))
+}
+
+fn expect_numbered_vases(tab: BrowserTab, height: F64) {
+  vases = tab.bounding_boxes(css(".grip"))
+  expect tab.texts(css(".number")) == List.filled_by(vases.size, place => "{place + 1}")
+  others = tab.bounding_boxes(css(".stem-number, .turn, .halo, .rating, .counter button"))
+  for place, number in tab.bounding_boxes(css(".number")) {
+    expect number.overlaps(vases[place]) and not others.any(other => other.overlaps(number))
+    expect number.height >= 14.0 and number.y >= 0.0 and number.y + number.height <= height
+  }
+}
+
+test "on any screen, each vase shows its number beside a preview" {
+  set_time_limit(120s)
+  on_every_screen((tab, _, height) => expect_numbered_vases(tab, height))
+}
+
+test "every vase shows its number during a hint, and all through the order" {
+  (width, height) = each((1280, 800), (390, 800))
+  tab = open_tab("/?order=3")
+  tab.resize(width, height)
+  tab.click("Hint")
+  expect status(tab).starts_with("Swap vases 2 and 3.")
+  expect tab.texts(css(".number")) == ["1", "2", "3", "4"]
+  for keys in ["3", "1", "4 1 4", "l"] {
+    expect_numbered_vases(tab, F64(height))
+    press_all(tab, keys)
+  }
+
+  expect tab.is_visible("Next order")
+  expect_numbered_vases(tab, F64(height))
 }
 
 test "the labels stay clear wherever a vase is dragged" {
