@@ -25,3 +25,8 @@ blockquote {
   blockquote { display: none; }
   .tip { margin: 0; font-size: 0.85rem; }
 }
+
+/* A touch screen's roomier buttons wouldn't fit beside the stage of a small phone on its side. */
+@media (width >= 560px) and (height < 560px) {
+  .buttons button { padding-inline: 0.25rem; }
+}

@@ -12,7 +12,8 @@ li { margin: 0; }
 .tally ul { display: flex; justify-content: space-between; }
 .tally li { color: var(--part); }
 
-.mixtures ul { display: grid; grid-template-columns: 1fr 1fr; gap: 0.4rem; }
+/* It has two columns, or one where two don't fit. */
+.mixtures ul { display: grid; grid-template-columns: repeat(auto-fit, minmax(max(6.8rem, 40%), 1fr)); gap: 0.4rem; }
 .mixtures li { display: flex; justify-self: start; align-items: center; gap: 0.3rem; }
 
 .swatch {

@@ -306,3 +306,16 @@ test "a touch screen's larger buttons fit on the counter of a phone on its side"
       and not button.overlaps(tab.bounding_box(css(".counter p")))
   }
 }
+
+test "on any screen, the page is no wider than the window, and nothing beside the bench spills out" {
+  set_time_limit(120s)
+  tab = open_blank_tab()
+  if each(false, true) { tab.add_touch_screen() }
+  tab.visit("/?order=11")
+  for (width, height) in screens[..] + [(320, 568), (560, 320), (740, 360)] {
+    tab.resize(width, height)
+    expect not tab.overflows_horizontally(css("html"))
+    expect not tab.overflows_horizontally(css(".mixtures, .controls, .work-sheet"))
+    expect tab.bounding_boxes(css(".swatch")).all(it => (it.width - it.height).abs() < 0.5)
+  }
+}
