@@ -45,7 +45,13 @@ pub view NextSip(sip: Sip, course: Course) {
 // The number that a stem has on the work sheet. By itself, it could be taken for a vase's.
 pub view StemNumber(number: Int, course: Course) {
   <g class="stem-number" transform="translate({course.ribbon.x} {course.ribbon.y})">
-    <rect x={-ribbon_width / 2.0} y={-ribbon_height / 2.0} width={ribbon_width} height={ribbon_height} rx="6"/>
+    <rect
+      x={-ribbon_width / 2.0}
+      y={-ribbon_height / 2.0}
+      width={ribbon_width}
+      height={ribbon_height}
+      rx="6"
+    />
     <text>"stem {number}"</text>
   </g>
 }

@@ -175,18 +175,61 @@ pub proof fn outlook_comes_true(before: Game, move: Move, after: Game) {
 // Makes the moves that a certain order still takes. Returns false if it isn't certain.
 pub fn Game.let_it_climb(edit self) -> Bool {
   spec before = old self
+  spec wanted = before.puzzle.order.wanted()
   claim result == (before.outlook() is :certain(_))
   claim result or identical(self, before)
   claim if before.outlook() is :certain(moves) {
     @is_won() and @carries_on_from(before) and @moves.size == before.moves.size + moves
   }
 
+  // It never costs or saves a move, however the player would have finished by hand.
+  claim every by_hand: Game {
+    if result and by_hand.carries_on_from(before) and by_hand.is_won() {
+      by_hand.moves.size == @moves.size
+    }
+  }
+
   :certain(moves) = @outlook() else return false
 
   // No move just waits, but any will do, and a swap is never refused.
-  for _ in 0..moves { _ = @play(:swap(0, 1)) }
+  for made in 0..moves {
+    invariant @carries_on_from(before) and @moves.size == before.moves.size + made
+    invariant moves_until_right(@bench.stems, wanted) == moves - made
+
+    spec stems = @bench.stems
+    prove wanted.size == stems.size
+    prove @is_won() == is_right_in(stems, wanted, 0)
+    _ = @play(:swap(0, 1))
+    proof counts_down(stems, @bench.stems, wanted, moves - made - 1)
+  }
+
+  prove every by_hand: Game {
+    if by_hand.carries_on_from(before) and by_hand.is_won() {
+      by_hand.moves.size == before.moves.size + moves
+    }
+  } by {
+    same_moves_same_bench(before, by_hand, before.moves.size)
+    ends_on_time(by_hand, before.moves.size, moves)
+  }
 
   true
+}
+
+// A filled game ended just when its countdown at an earlier position said that it would.
+proof fn ends_on_time(game: Game, from: Size, moves: Size) {
+  spec wanted = game.puzzle.order.wanted()
+
+  require game.is_won() and from <= game.moves.size
+  require moves_until_right(game.positions[from].stems, wanted) == moves
+
+  claim game.moves.size == from + moves
+
+  prove is_right_in(game.bench.stems, wanted, 0)
+  if moves > 0 and from < game.moves.size {
+    prove game.positions[from + 1].is_one_move_on(game.positions[from], game.moves[from])
+    counts_down(game.positions[from].stems, game.positions[from + 1].stems, wanted, moves - 1)
+    ends_on_time(game, from + 1, moves - 1)
+  }
 }
 
 pub spec fn Game.carries_on_from(self, earlier: Game) -> Bool {

@@ -12,10 +12,30 @@ pub fn play_a_step_each(edit game: Game, edit history: History<Game>, moves: [Mo
 
 // Returns false if the order isn't certain.
 pub fn climb_in_one_step(edit game: Game, edit history: History<Game>) -> Bool {
+  claim result == ((old game).outlook() is :certain(_))
+  claim if result { game.is_won() } else { identical((game, history), (old game, old history)) }
+
+  // Undo gives back just the game before the press, and Redo then gives the one after it.
+  claim if result and history.max_steps > 0 {
+    identical(undone(game, history), old game) and identical(undone_and_redone(game, history), game)
+  }
+
   before = copy game
   if not game.let_it_climb() { return false }
   history.record(before)
   true
+}
+
+// These two are only for that claim.
+fn undone(take game: Game, take history: History<Game>) -> Game {
+  history.undo(edit game)
+  game
+}
+
+fn undone_and_redone(take game: Game, take history: History<Game>) -> Game {
+  history.undo(edit game)
+  history.redo(edit game)
+  game
 }
 
 // Goes back to just after a move, so that Redo can still replay the later ones.
