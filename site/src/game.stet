@@ -226,7 +226,6 @@ proof fn ends_on_time(game: Game, from: Size, moves: Size) {
 
   prove is_right_in(game.bench.stems, wanted, 0)
   if moves > 0 and from < game.moves.size {
-    prove game.positions[from + 1].is_one_move_on(game.positions[from], game.moves[from])
     counts_down(game.positions[from].stems, game.positions[from + 1].stems, wanted, moves - 1)
     ends_on_time(game, from + 1, moves - 1)
   }
