@@ -145,6 +145,11 @@ move a click or a key asks for.
 - If an order is certain to be filled in N moves, it takes just N, whichever they are. The same goes
   for one flower's countdown. A bench counts as dry just when its order is unfilled and every measure
   is in the petals, and it then stays dry.
+- Letting it climb acts just when the order is certain, and otherwise changes nothing. It fills the
+  order by adding moves to those that were made, and just as many as any way of finishing by hand
+  would. Undoing that step gives back exactly the game before it, and redoing it gives the filled one.
+  When the button shows, what the page saves, and going back into the middle of a press, are only
+  tested.
 - A hint's move begins a way that fills the order in as many moves as the hint counts, ten at most,
   and there's no shorter way. A hint never says to go back when ten moves can fill the order. When it
   does say so, it leads to the latest position that ten moves can fill. That a hint comes at all, how
@@ -172,7 +177,8 @@ move a click or a key asks for.
 
 A puzzle's stems have to be listed from left to right, and each has to stand at a vase. Given the
 first, it's proved that they drink from left to right. The first is checked when a puzzle is made and
-the second when a game opens, so an order that broke either wouldn't open.
+the second when a game opens, so an order that broke either wouldn't open. A puzzle is also checked
+for two vases, which "Let it climb" needs to swap.
 
 ## What's only tested
 
@@ -187,16 +193,18 @@ Several tests use a plain model of the rules, in model.tests, which shares no co
   It uses only the random numbers that Stet keeps the same between releases, and a claim rules out
   `chance` and `between`.
 - **Everything on the page:** the drawing, the tags, the tickets' ticks, the messages, the narration,
-  the work sheet, undo, dragging, keys, addresses and saving, in one tab and in two. Long games are
-  played on the page, with reloads, and compared with the model after every step. Other tests measure
-  where things are drawn, and check each step of a move's playback.
+  the work sheet, undo, dragging, keys, double clicks, addresses and saving, in one tab and in two.
+  Long games are played on the page, with reloads, and compared with the model after every step. Other
+  tests measure where things are drawn, and check each step of a move's playback.
 - **That nothing is hidden.** Every segment of every stem is in view on each shape of bench that an
-  order can have, and so is everything on the counter in 72 sizes of window. Each dye's shade is
-  nearer to its own color than to any other dye's.
+  order can have, clear of the stems' ribbons, and so is everything on the counter in 72 sizes of
+  window. Each dye's shade is nearer to its own color than to any other dye's.
 - **That it fits the screen.** On twelve screens from 568x320 up, orders 4 and 15 have their tickets,
-  vases, moves and status line in view together. The labels are clear of the counter's edge, each
-  vase's two moves are apart from the next pair, and the writing has a least size. At 1280x800,
-  order 15's sheet is in view too, and in a game of 12,000 moves the sheet keeps the next one in view.
+  vases, numbers, moves and status line in view together. The labels are clear of the counter's edge,
+  each vase's two moves are apart from the next pair, and the writing has a least size. On the same
+  screens, "Let it climb" is in view with the vases, and order 11's page doesn't scroll sideways. At
+  1280x800, order 15's sheet is in view too, and in a game of 12,000 moves the sheet keeps the next
+  one in view.
 
 Nothing checks how the motion between steps looks, and the page hasn't been tried with a real screen
 reader. A page test's clock is simulated, so how long a hint or a move really takes was measured by
@@ -208,7 +216,7 @@ It's all in site/src.
 
 | Files | What they have |
 |-|-|
-| dye, vase, stem, bench, bloom, order, game, kept, scores | The rules and their claims, with no vars or views |
+| dye, vase, stem, bench, bloom, order, game, steps, kept, scores | The rules and their claims, with no vars or views |
 | marks, verdict, sheet | What's on the work sheet, and its claims. The verdict counts as the search does |
 | solver, position, stock, hint | The search, which runs as Wasm for a hint |
 | route | What it means to fill an order, and the proof that the search loses no route |

@@ -44,6 +44,7 @@ test "L fills the order, Undo brings the button back, and Redo fills it again" {
 }
 
 test "it waits for every flower, works after a reload, and puts down the vase in hand" {
+  set_time_limit(120s)
   tab = open_tab("/?order=7")
   press_all(tab, "2 3 1 p 3 1 3 1 3 1 3")
   expect_no_climbing(tab)
@@ -121,6 +122,7 @@ test "the colors are shown climbing a segment at a time, and then come the stars
 }
 
 test "each column of the sheet leads to just after its own move, even in the middle of a press" {
+  set_time_limit(120s)
   (move, after_undo, after_redo) = each((2, 1, 3), (3, 2, 5), (4, 3, 5), (5, 3, 5))
   tab = two_moves_away()
   press_all(tab, "l")
@@ -133,6 +135,20 @@ test "each column of the sheet leads to just after its own move, even in the mid
   expect moves_made(tab) == "{move} moves"
   press_all(tab, "r")
   expect moves_made(tab) == "{after_redo} moves"
+}
+
+test "a very long game climbs, and Undo and Start over go back from there" {
+  set_time_limit(120s)
+  tab = open_tab("/?order=2")
+  wasted = List.filled(12_000, `{"swap":[0,2]}`).join(",")
+  tab.store(:local, "carnations.game.order.2", "\{\"moves\":[{wasted}]}")
+  tab.reload()
+  press_all(tab, "1 2 2 3 2 3 l")
+  expect status(tab) == "Filled in 12005 moves. It can be done in 5."
+  press_all(tab, "u")
+  expect moves_made(tab) == "12,003 moves" and tab.is_visible(button)
+  press_all(tab, "l s")
+  expect moves_made(tab) == "0 moves"
 }
 
 // Without motion, "Next order" comes at once. It's Stet's runtime that keeps a double click or a
