@@ -1,0 +1,60 @@
+# Reviews
+
+## 2027-01-09, at a63d152
+
+One bug was found. Moves are given as keys: `1 3` swaps vases 1 and 3, and `1 P 3` pours.
+
+### Bug: an order can be certain with no "Let it climb"
+
+**Input.** Order 7: `1 2`, `1 2`, `2 P 1`, `3 4`, `2 4`, `1 3`, `1 2`, `1 2`. All four vases are now
+empty. The first ticket says "Ready", and the second says "Ready in 2".
+
+**The right answer.** The button is there, `L` fills the order in 10 moves, and the sheet's finish is
+move 10. README.md calls an order certain "when what's already in the stems will fill it in a known
+number of moves, whichever they are", and it and the ticket say that the button is there just then.
+Only empty vases are left to swap, and on the page all 36 pairs of moves gave "Filled in 10 moves."
+
+**What it did.** There's no button, and `L` does nothing. The status line says "Pick up a vase.", and
+the sheet shows finish 9 and "Too late for move 9: stem 2.", so a game that can't be lost looks lost.
+The button comes one move later.
+
+It also happens:
+
+- At par, in order 5, after `2 4`, `1 3`, `1 P 3`, `3 P 4`. The tickets say "Ready in 2" and "Ready in
+  1", and all 125 pairs of moves gave "Filled in 6 moves."
+- With every vase empty, in order 9 after `1 2`, `1 4`, `1 4`, `1 P 4`, `2 3`, `2 4`, `2 4`, and in
+  order 10 after `2 3`, `2 4`, `4 P 3`, `1 P 2`, `1 2`, `2 4`, `1 3`.
+
+### For the owner to decide
+
+- **Should the button also come when the last color is still in the vases?** In order 1, after
+  `1 P 3`, `3 P 2`, `3 P 2`, every vase is red and any two moves fill the order. There's no button,
+  which README.md allows.
+- **Short phones held upright have to scroll to the button.** At 375x553, order 10 has its vases in
+  view, but the status line and "Let it climb" are below the screen with no sign of them. At 320x568
+  the button is cut off. Both fit at 390x664. The ticket asks for it in view on phones, and the
+  shortest upright phone that the tests hold to that is 360x740.
+- **A second tab can replace a longer game without a word.** Open order 5 in two tabs, make three
+  moves in one and then one in the other, and reload the first. Its three moves are gone. README.md
+  says that the latest change is saved.
+- **Start over and then a reload loses the game,** since nothing is kept for Redo. It's one key, `S`,
+  and doesn't ask. README.md allows that too.
+- **When the browser's storage is full, moves aren't saved and nothing says so,** as README.md says.
+
+### What was tried
+
+All on the built page in Chromium, except the walk-ins' and random hints' times, which are from a
+native build of the same rules.
+
+- 2,400 random steps, on the 15 orders and 25 walk-ins, against a new model of the rules. They were
+  moves, hints, 419 climbs, Undo, Redo, Start over, past columns and reloads. The vases, stems, blooms
+  and past sips always agreed.
+- A search of the book for positions that any moves fill, which found the bug. The pars of the first
+  300 walk-ins were right.
+- Walk-ins 1 to 100,000 each took 10 ms at most to make. The slowest of some 44,000 hints at random
+  positions took 1.4 s. README.md's slowest took 6 s on the page, and Undo dropped it.
+- Double clicks and taps on 13 screens, held keys, keys in a drag or a dialog, Caps Lock, Back and
+  Forward, odd addresses up to the largest number, and pictures of the most crowded benches.
+- Damaged saves, storage that's blocked or full, and 22 unfinished walk-ins.
+- Two tabs. If a script fills two orders in the same instant, one best result is lost. Both are kept
+  at 50 ms apart, so no player could do it, and it isn't counted as a bug.
