@@ -125,53 +125,58 @@ The work sheet must always keep to these:
 
 ## What's proved
 
-These hold for every order, bench and move, in any call that returns. They're about the game that
-the page keeps, and stop there: nothing is proved about what the page draws or says, or about which
-move a click or a key asks for.
+These hold for every order, bench and move. They're about the game's rules, and stop there. Nothing
+is proved about what the page draws, says or saves, which move a click or a key asks for, or that an
+answer comes at all, or how soon. Those are only tested. So are Start over, going back to an earlier
+move, and Undo and Redo of anything but "Let it climb".
 
-- A game opens with the order's vases, empty stems and white blooms, and each stem is paired with its
-  own ticket. From then on, nothing happens to its bench but the moves that it counts, once each.
-- The measures in the vases, stems and petals always add up to what the order began with.
-- A move lifts everything in every stem by one segment, and puts the top one in the petals. Over any
-  number of sips, a stem delivers its colors in the order that it drank them.
-- A stem gets a measure just when its vase holds more than there are stems ahead of it there, so none
-  jumps the queue. The preview's list of sips follows the same rule, and the number behind a stem's
-  tag counts the same stems.
-- Any two vases can be swapped. A pour is allowed just when it's between two vases, with something to
-  pour and room for it. It spills nothing, and the mixture has exactly the pigments that went in.
-- A refused move changes nothing, and a filled order takes no more.
-- A bloom's rings are its last three measures, and its flecks are all the others. An order is filled
-  just when every bloom matches its ticket.
-- If an order is certain to be filled in N moves, it takes just N, whichever they are. The same goes
-  for one flower's countdown. A bench counts as dry just when its order is unfilled and every measure
-  is in the petals, and it then stays dry.
-- Letting it climb acts just when the order is certain, and otherwise changes nothing. It fills the
-  order by adding moves to those that were made, and just as many as any way of finishing by hand
-  would. Undoing that step gives back exactly the game before it, and redoing it gives the filled one.
-  When the button shows, what the page saves, and going back into the middle of a press, are only
-  tested.
-- A hint's move begins a way that fills the order in as many moves as the hint counts, ten at most,
-  and there's no shorter way. A hint never says to go back when ten moves can fill the order. When it
-  does say so, it leads to the latest position that ten moves can fill. That a hint comes at all, how
-  soon, and that the page drops it when the position changes, are only tested.
-- The work sheet never rules out a finish that some moves could make, and an order that's called
-  spoiled can't be filled in any number of moves. The stems that a verdict calls too late are just
-  those whose rows say so. Which shortage it names, its figures, and that an order is called spoiled
-  whenever it should be, are only tested.
-- A row marks the longest ending that works, faint but for the shortest. A stem that drinks what's
-  marked is right at the finish, whatever it drinks in the other columns, and so is one that drinks a
-  working ending early with air in the gaps. A stem that's too late is wrong whatever it drinks.
-- A row's past sips are just what its stem drank on each of the game's moves, and the finish that's
-  shown follows from the choice as described above. Which column each sip and mark goes in, the
-  shading, and what changes the choice, are only tested.
-- A walk-in's order can be filled in the par that's worked out for it, and in no fewer.
-- A game has something to keep just when it has moves and is unfilled. Given those moves back, it
-  opens with the same moves and the same bench. Whatever else it's given, an order opens afresh or as
-  an unfinished game of just the moves that were given. Writing them to the browser and reading them
-  back, when that's done, and which walk-ins are forgotten, are only tested.
-- Recording a result keeps the better of it and that order's earlier one, and touches no other order.
-  Stars follow par as described above, and the order to begin at is the first that has no result.
-  Which order and how many moves the page records are only tested.
+- **Opening.** A game opens with the order's vases, empty stems and white blooms, and each stem is
+  paired with its own ticket. From then on, only the moves that it counts change the bench, once each.
+- **Measures.** Those in the vases, stems and petals always add up to what the order began with.
+- **Climbing.** A move lifts everything in every stem by one segment, and puts the top one in the
+  petals. A stem delivers its colors in the order that it drank them.
+- **Sharing a vase.** A stem gets a measure just when its vase has one left after the stems ahead of
+  it, so none jumps the queue. The preview and the stems' tags are worked out by the same rule.
+- **Moves.** Any two vases can be swapped. A pour is allowed just when it's between two vases, with
+  something to pour and room for it. It spills nothing, and the mixture has exactly the pigments that
+  went in. A refused move changes nothing, and a filled order takes no more moves.
+- **Blooms.** A bloom's rings are its last three measures, and its flecks are all the others. An
+  order is filled just when every bloom matches its ticket.
+- **Countdowns.** When the game counts down N moves for an order or a flower, it takes just N,
+  whichever they are.
+- **Certain orders.** The game counts an order as certain just when what's in the stems will fill it
+  before anything more that's drunk could reach a bloom. That's less than the rule asks. It misses an
+  order that's certain further ahead than its shortest stem is long, as when every vase is empty and a
+  tall stem is still delivering. Until that one is nearer, it gets no countdown, no "Let it climb" and
+  no fixed finish on the sheet. REVIEWS.md has examples.
+- **Let it climb** acts just when the game counts the order as certain, and otherwise changes
+  nothing. It keeps the moves that were made, and fills the order in just as many more as finishing
+  by hand would take. Undoing it gives back exactly the game before, and redoing it gives the filled
+  one.
+- **A dry bench.** A bench counts as dry just when its order is unfilled and every measure is in the
+  petals. It then stays dry.
+- **Hints.** If ten moves or fewer can fill the order, a hint names the first move of a shortest way,
+  and gives that way's length. Otherwise it counts back to the latest position that has such a way.
+  Dropping a hint when the position changes is only tested.
+- **The verdict.** The work sheet never rules out a finish that some moves could make, and an order
+  that's called spoiled can never be filled. It's only tested that the sheet rules out a
+  finish, or calls an order spoiled, whenever its rules say to. So are the stems, the shortage and
+  the figures that it names.
+- **Marks.** A row marks the longest ending of its ticket that works, and the colors that the shortest
+  doesn't need are faint. A stem that drinks what's marked is right at the finish, whatever it drinks
+  in the other columns. So is one that drinks a working ending early, with air in the gaps. A stem
+  that's too late is wrong at the finish, whatever it drinks.
+- **Past sips and the finish.** A row's past sips are just what its stem drank on each move. The
+  finish that's shown follows from the chosen one, as "The work sheet" describes. Which column each
+  sip and mark goes in, the shading, and what changes the choice, are only tested.
+- **Walk-ins.** A walk-in's order can be filled in the par that's worked out for it, and in no fewer.
+- **Kept games.** A game has something to keep just when it has moves and is unfilled. Given those
+  moves back, it opens with the same moves and the same bench. Given any others, it opens afresh, or
+  as an unfinished game of just those moves. Which walk-ins are forgotten is only tested.
+- **Results.** Recording a result keeps the better of it and that order's earlier one, and touches no
+  other order. Par earns three stars, up to two moves more earns two, and anything longer earns one.
+  The order to begin at is the first that has no result. Which order and how many moves the page
+  records are only tested.
 
 ## What's checked as it runs
 
