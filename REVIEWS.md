@@ -58,3 +58,55 @@ native build of the same rules.
 - Damaged saves, storage that's blocked or full, and 22 unfinished walk-ins.
 - Two tabs. If a script fills two orders in the same instant, one best result is lost. Both are kept
   at 50 ms apart, so no player could do it, and it isn't counted as a bug.
+
+## 2027-01-09, a second look, at 969f936
+
+No new bug was found. The one above is still there.
+
+### For the owner to decide
+
+- **"How to play" can mislead about faint marks.** It says of one, "Air could replace it, if the stem
+  drinks only air until its other marks." That's true only if those are the marks that aren't faint.
+  In order 2, after `1 2`, `2 3` and Later twice, the row marks a faint red, a faint yellow and a red.
+  `2 P 1`, `1 2`, `2 3` drink air, yellow and red. After `1 3` twice, at the finish, the bloom is
+  yellow, yellow, red, and the order is spoiled. README.md warns that air can't always replace one
+  faint mark alone, but the player isn't told.
+- **A hint picks up its vase, so doing what it says can make another move, or none.** Order 12's first
+  hint is "Pour vase 2 into vase 1". A tap on vase 1 then swaps them, and a touch screen has no
+  preview to warn of it. Order 3's is "Swap vases 2 and 3". Typing `2 3` then puts vase 2 down, picks
+  up vase 3 and drops the hint. The lit button works. Neither the help nor README.md says that a hint
+  picks up a vase.
+- **With a Russian keyboard layout, `1 P 2` swaps and doesn't pour.** The P key is ignored, and so is
+  U, but the numbers work. Also, Shift+U, Shift+S and Shift+H do nothing on a US layout, though Shift
+  with P, L or W works.
+- **Nothing on the page leads back to an unfinished walk-in.** Twenty are kept, but the order book
+  lists none, and a new visit opens an order from the book. It takes the browser's history, or
+  remembering the number.
+- **A light high-contrast theme hides things.** With forced colors, the vases' labels, such as "6 red",
+  are cream on white, and the sheet's shading is gone.
+- **A small desktop window can cut off the moves.** At 859x561, order 12's Pour buttons are half below
+  the window, and the status line with the hint's words is out of sight. The page does scroll.
+
+### What was tried
+
+All on the released page in Chromium, except where it says otherwise. Touch, keyboard layouts and
+forced colors were emulated. No real phone, screen reader or other browser was tried.
+
+- 3,750 random steps, on orders and walk-ins, against a new model of the sheet's rules. They were
+  clicks, taps and drags, 1,120 hints, Earlier and Later, past columns, Undo and Redo, and 390 of them
+  were played with motion on, mostly without waiting for it. The marks, shading, finish, verdict and
+  its figures, status line, previews, tickets' captions, tally and number of flecks always agreed. A
+  hint that was followed always left one move fewer.
+- A search for slow hints, in a native build, which kept whatever change of moves made one slower. It
+  covered some 1,200 walk-ins with five well-filled vases. The worst takes 3% more work than
+  README.md's slowest, and about 7 s on the page: walk-in 87823 after `5 P 2`, `4 5`, `5 P 3`, `3 1`,
+  `5 3`, `2 1`, `5 2`. Over 33 runs of README.md's slowest, 30 of them dropped, the page never paused
+  for 40 ms, and the search's memory leveled off at 51 MB.
+- The 2,000 pinned walk-ins are the same in JavaScript, by `stet test --js`. Hints and saved games work
+  on walk-ins with zero, negative and the largest numbers.
+- The sheet by keyboard in a game of 80 moves, and after hiding it or reloading. An order that's filled
+  behind the open order book, and leaving the site and coming Back.
+- A second finger in a drag, a long press, a flick, the other mouse buttons, the number pad, a French
+  layout, an Arabic locale and 24-pixel text.
+- Every opening pour's preview for six walk-ins with six stems, on eight screens, and both dialogs on
+  six. None was cut off or covered.
