@@ -1,5 +1,9 @@
 // Doing what a hint says, on the page.
+import random
 import test_tabs { BrowserTab, css, open_blank_tab, open_tab, wait }
+import ./bench { Move }
+import ./catalog { order_book }
+import ./model { Model }
 import ./player { moves_made, press_all, status, vases }
 
 with test_tabs
@@ -56,4 +60,121 @@ test "a hinted pour is made by its keys" {
   tab = open_tab("/?order=12")
   press_all(tab, "h 2 p 1")
   expect moves_made(tab) == "1 move" and vases(tab) == poured
+}
+
+type Means = keys | clicks | taps | drag | lit_button
+
+// The move comes from the hint's words, as it does for a player.
+fn named_by(advice: Str) -> Move {
+  match advice.replace(".", "").words().list() {
+    ["Swap", "vases", from, "and", to, ..] => :swap(place_of(from), place_of(to))
+    ["Pour", "vase", from, "into", "vase", into, ..] => :pour(place_of(from), place_of(into))
+    else => panic("the hint names no move")
+  }
+}
+
+fn place_of(number: Str) -> Size { (number.to_int() else panic("a vase has a number")) - 1 }
+
+fn drag(tab: BrowserTab, from: Size, to: Size, is_above: Bool, midway: fn()) {
+  tab.point_at("Vase {from + 1}", 50.0, 70.0)
+  tab.pointer_down()
+  tab.point_at("Vase {from + 1}", 70.0, 70.0)
+  midway()
+  tab.point_at("Vase {to + 1}", 50.0, if is_above { -40.0 } else { 70.0 })
+  tab.pointer_up()
+}
+
+// With the first vase in hand, the hint's words and its button have to be there still.
+fn do_as_it_says(tab: BrowserTab, means: Means) {
+  (advice, lit) = (status(tab), tab.name_of(css(".hinted")))
+  move = named_by(advice)
+  (:swap(from, to) | :pour(from, to)) = move
+  is_pour = move is :pour(_, _)
+  (first, second) =
+    ("Vase {from + 1}", "{if is_pour { "Pour into vase" } else { "Vase" }} {to + 1}")
+  match means {
+    :keys => {
+      tab.press("{from + 1}")
+      expect_hint(tab, advice, lit)
+      press_all(tab, "{if is_pour { "p" } else { "" }} {to + 1}")
+    }
+    :clicks => {
+      tab.click(first)
+      expect_hint(tab, advice, lit)
+      tab.click(second)
+    }
+    :taps => {
+      tab.tap(first)
+      expect_hint(tab, advice, lit)
+      tab.tap(second)
+    }
+    :drag => drag(tab, from, to, is_pour, () => expect_hint(tab, advice, lit))
+    :lit_button => tab.click(lit)
+  }
+}
+
+fn expect_hint(tab: BrowserTab, advice: Str, lit: Str) {
+  expect status(tab) == advice and tab.name_of(css(".hinted")) == lit
+}
+
+// Both of these orders take swaps and pours.
+test "by any means, doing just what each hint says makes the move that it names" {
+  set_time_limit(120s)
+  (number, means) = (each(7, 12), Means.all[each(0..Means.all.size)])
+  puzzle = order_book[number - 1]
+  tab = open_tab("/?order={number}")
+  tab.set_reduced_motion(true)
+  var model = Model(puzzle.order)
+  while model.moves + 1 < puzzle.par {
+    tab.click("Hint")
+    model = model.after(named_by(status(tab))) else panic("the model refuses a move")
+    do_as_it_says(tab, means)
+    expect vases(tab) == model.labels() and in_hand(tab).is_empty()
+    expect moves_made(tab) == model.moves.with_noun("move", "moves")
+  }
+}
+
+type Place = Size where it < 3
+type Input = number(Place) | p | click(Place) | tap(Place) | drag(Place, Place, is_above: Bool)
+
+fn after_each(tab: BrowserTab, inputs: [Input]) -> List<(Text, Text, List<Text>)> {
+  inputs.map(input => {
+    match input {
+      :number(place) => tab.press("{place + 1}")
+      :p => tab.press("p")
+      :click(place) => tab.click("Vase {place + 1}")
+      :tap(place) => tab.tap("Vase {place + 1}")
+      :drag(from, to, is_above) => drag(tab, from, to, is_above, () => {})
+    }
+
+    (moves_made(tab), vases(tab), in_hand(tab))
+  })
+}
+
+// Order 4's first hint is a swap, and after that swap it's a pour.
+test "keys, clicks, taps and drags do just the same after a hint as they do without one" {
+  set_time_limit(120s)
+  opening = each("", "1 3")
+  tab = open_tab("/?order=4")
+  tab.set_reduced_motion(true)
+  var rng = random.new(opening.size)
+  for _ in 0..12 {
+    inputs = List.filled_by(3, _ => any_input(edit rng))
+    press_all(tab, "s {opening}")
+    unaided = after_each(tab, inputs)
+    press_all(tab, "s {opening} h")
+    expect tab.count(css(".hinted")) == 1
+    expect after_each(tab, inputs) == unaided
+  }
+}
+
+fn any_input(edit rng: random.Rng) -> Input {
+  (place, other) = (Place(rng.below(3)), Place(rng.below(3)))
+  match rng.below(6) {
+    0 => :p
+    1 => :click(place)
+    2 => :tap(place)
+    3 => :drag(place, other, rng.chance(0.5))
+    else => :number(place)
+  }
 }
