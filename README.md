@@ -41,6 +41,9 @@ At any other time `L` does nothing.
 - Whenever 10 more moves or fewer can fill the order, a hint names the first move of a shortest way.
   Otherwise it says that there's no way in the next 10 moves, and offers to go back to the latest
   position that has one.
+- A hint leaves nothing in hand, so keys, clicks, taps and drags do just what they would without it.
+  Its move has a lit button, which makes it in one press. Picking up the vase that it names first
+  keeps its words and that button. Picking up another, or putting that one down, drops it.
 - Most hints come at once. If one takes over a tenth of a second, the status line says that the
   florist is thinking, and every control still works. Pressing on a vase or picking one up, Undo,
   Redo, Start over, Escape or another order drops it. Asking again doesn't start it over. The slowest

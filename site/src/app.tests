@@ -151,7 +151,7 @@ test "a hint to pour names the vase that gives, and then the one that takes" {
   tab = open_tab("/?order=4")
   press_all(tab, "1 3 h")
   expect status(tab) == "Pour vase 3 into vase 2. The order is 4 moves away."
-  expect tab.attribute("Vase 3", "aria-pressed") == "true"
+  expect tab.count(css(".vase.held")) == 0
   expect tab.name_of(css(".hinted")) == "Pour into vase 2"
 }
 
@@ -163,7 +163,6 @@ test "doing just what the hints' words say fills an order in par" {
   for moves_left in reverse 2..=par {
     press_all(tab, "h")
     advice = status(tab)
-    press_all(tab, "escape")
     expect advice.ends_with(". The order is {moves_left} moves away.")
     match advice.replace(".", "").words().list() {
       ["Swap", "vases", from, "and", to, ..] => press_all(tab, "{from} {to}")
@@ -177,7 +176,7 @@ test "doing just what the hints' words say fills an order in par" {
 
   press_all(tab, "h")
   expect status(tab) == "Any move will finish the order." and pours > 0
-  press_all(tab, "escape 1 2")
+  press_all(tab, "1 2")
   expect status(tab) == "Filled in {par} moves. It can't be done in fewer."
 }
 

@@ -37,7 +37,7 @@ task end_with_the_order {
 }
 
 pub fn begin(place: Size, event: PointerEvent) {
-  // A hint that came before the press ended would pick up its own vase, and the click would swap.
+  // The player has begun a move, and a hint shouldn't come in the middle of it.
   play.stop_thinking()
   @was_dragged = false
   press = Press { place, x: event.client_x, y: event.client_y }

@@ -50,7 +50,7 @@ test "it waits for every flower, works after a reload, and puts down the vase in
   expect_no_climbing(tab)
   press_all(tab, "2 3")
   tab.reload()
-  press_all(tab, each("4", "4 p", "h"))
+  press_all(tab, each("4", "4 p", "h 1"))
   expect tab.is_visible(button) and tab.count(css(".vase.held")) == 1
   press_all(tab, "l")
   expect status(tab) == "Filled in 7 moves. It can't be done in fewer."

@@ -59,6 +59,9 @@
 .move:first-child { border-radius: 0.7rem 0 0 0.7rem; }
 .move:last-child { border-radius: 0 0.7rem 0.7rem 0; }
 
+/* A hint's move is by itself until its vase is picked up. */
+.moves .move:only-child { border-radius: 0.7rem; }
+
 /* Its ring or its glow goes over the other half. */
 .move:focus-visible, .move.hinted { z-index: 1; }
 

@@ -35,34 +35,40 @@ view Place(bench: Bench, place: Size) {
     <span class="number" aria-hidden="true">{place + 1}</span>
     <div class="moves">
       if play.held is some(from) and from != place and play.pointer is none {
-        <MoveButton move={:swap(from, place)} label="Swap with vase {place + 1}" to={place}>
-          "Swap"
-        </MoveButton>
-        <MoveButton move={:pour(from, place)} label="Pour into vase {place + 1}" to={place}>
-          "Pour"
-        </MoveButton>
+        <MoveButton move={:swap(from, place)}/>
+        <MoveButton move={:pour(from, place)}/>
+      } else if play.hinted_move is some(move) and target_of(move) == place {
+        <MoveButton move={move}/>
       }
     </div>
   </div>
 }
 
+fn target_of(move: Move) -> Size {
+  (:swap(_, to) | :pour(_, to)) = move
+  to
+}
+
 // It waits for the pointer to move, since it may have appeared under one that's only resting there.
-view MoveButton(move: Move, label: Str, to: Size, children: view()) {
+view MoveButton(move: Move) {
+  to = target_of(move)
+  (verb, preposition) = if move is :swap(_, _) { ("Swap", "with") } else { ("Pour", "into") }
+
   <button
     class="move"
-    class.hinted={play.hint is some(:make(hinted, _)) and hinted == move}
-    aria-label={label}
+    class.hinted={play.hinted_move == move}
+    aria-label="{verb} {preposition} vase {to + 1}"
     disabled={not play.game.bench.allows(move)}
-    on.pointermove={play.aim_at(move)}
-    on.pointerleave={play.aim_at(none)}
-    on.focus={play.aim_at(move)}
-    on.blur={if play.aim == move { play.aim_at(none) }}
+    on.pointermove={point_at(move)}
+    on.pointerleave={point_at(none)}
+    on.focus={point_at(move)}
+    on.blur={if play.aim == move { point_at(none) }}
     on.click={
       play.make(move)
       // This button is about to go, so the focus follows the vase.
       Window.focus("vase-{to}")
     }
   >
-    children()
+    {verb}
   </button>
 }

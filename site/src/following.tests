@@ -134,6 +134,17 @@ test "by any means, doing just what each hint says makes the move that it names"
   }
 }
 
+test "a drag that ends on the lit button does no more than it would with no button there" {
+  tab = open_tab("/?order=12")
+  tab.click("Hint")
+  tab.point_at("Vase 2", 50.0, 70.0)
+  tab.pointer_down()
+  for y in [28.0, 30.0] { tab.point_at(css(".hinted"), 30.0, y) }
+
+  tab.pointer_up()
+  expect moves_made(tab) == "0 moves" and in_hand(tab).is_empty()
+}
+
 type Place = Size where it < 3
 type Input = number(Place) | p | click(Place) | tap(Place) | drag(Place, Place, is_above: Bool)
 

@@ -38,6 +38,7 @@ pub var is_pour_next = false
 pub var aim: Move? = none
 
 pub var hint: Hint? = none
+pub live hinted_move: Move? = if @hint is some(:make(move, _)) { move } else { none }
 
 // The move that the player means to fill the order with. The sheet shows the nearest that it can.
 pub var chosen_finish: Int = order_book[0].par
@@ -86,9 +87,13 @@ pub fn pour_into(place: Size) {
   if @held is some(from) { make(:pour(from, place)) } else { put_down() }
 }
 
+// A hint stays if this is the start of its move.
 pub fn pick_up(place: Size) {
+  follows_hint = @hinted_move is some(:swap(from, _) | :pour(from, _)) and from == place
+  kept = if follows_hint { @hint } else { none }
   put_down()
   @held = place
+  @hint = kept
 }
 
 pub fn drag_to(point: Point) {
@@ -179,13 +184,8 @@ action think() {
       continue
     }
 
-    // A hint that names a move also picks up its vase, so that one click makes it.
     empty_hand()
-    if found is some(:make(:swap(from, _) | :pour(from, _), moves_left)) {
-      @held = from
-      @chosen_finish = @game.moves.size + moves_left
-    }
-
+    if found is some(:make(_, moves_left)) { @chosen_finish = @game.moves.size + moves_left }
     @hint = found
     return
   }

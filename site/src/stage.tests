@@ -93,7 +93,7 @@ test "in any window, a spoiled order's shortage is in plain view" {
 test "a hint is shown, even if a move's button appears under the resting pointer" {
   tab = open_tab("/?order=4")
   tab.click("Vase 1")
-  tab.point_at("Pour into vase 2", 20.0, 20.0)
+  tab.point_at(each("Pour into vase 2", "Swap with vase 3"), 50.0, 20.0)
   press_all(tab, "escape")
   press_all(tab, "h")
   expect status(tab) == "Swap vases 1 and 3. The order is 5 moves away."
@@ -248,7 +248,7 @@ test "every vase shows its number during a hint, and all through the order" {
   tab.click("Hint")
   expect status(tab).starts_with("Swap vases 2 and 3.")
   expect tab.texts(css(".number")) == ["1", "2", "3", "4"]
-  for keys in ["3", "1", "4 1 4", "l"] {
+  for keys in ["2 3", "1", "4 1 4", "l"] {
     expect_numbered_vases(tab, F64(height))
     press_all(tab, keys)
   }
