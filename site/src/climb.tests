@@ -1,6 +1,8 @@
 // "Let it climb", on the page.
 import test_tabs { BrowserTab, css, open_tab, wait }
-import ./player { climbing, moves_made, press_all, results, rings, sheet_rows, status, vases }
+import ./player {
+  climbing, finish, moves_made, press_all, results, rings, sheet_rows, status, vases, verdict,
+}
 
 with test_tabs
 
@@ -73,6 +75,46 @@ test "a walk-in climbs too" {
   press_all(tab, "l")
   expect status(tab) == "Filled in 6 moves. It can't be done in fewer."
   expect tab.is_visible("Next walk-in") and results(tab).all(line => line.starts_with("Par "))
+}
+
+test "with every vase empty, an order is certain though its short stem has more moves to wait" {
+  set_time_limit(120s)
+  tab = open_tab("/?order=7")
+  press_all(tab, "1 2 1 2 2 p 1 3 4 2 4 1 3 1 2")
+  expect_no_climbing(tab)
+  press_all(tab, "1 2")
+  expect tab.is_visible(button)
+  expect status(tab) == "It's all on its way up. Any 2 moves will finish the order."
+  expect finish(tab) == 10 and tab.is_disabled("Earlier") and tab.is_disabled("Later")
+  expect verdict(tab) == "Move 10 isn't ruled out."
+  press_all(tab, "l")
+  expect status(tab) == "Filled in 10 moves. It can be done in 7."
+  press_all(tab, "u")
+  expect moves_made(tab) == "8 moves" and tab.is_visible(button)
+}
+
+// Order 5 has only red left, which its short stem wants. Walk-in 41 has one measure of orange,
+// which would spoil stem 3, but stem 2 shares that vase and drinks first.
+test "an order is certain with dye left, if none of it can spoil a bloom" {
+  set_time_limit(120s)
+  (address, keys, moves, ending) = each(
+    ("/?order=5", "2 4 1 3 1 p 3 3 p 4", 2, "6 moves. It can't be done in fewer."),
+    ("/?order=5", "1 3 2 4 1 p 3 3 p 4", 3, "7 moves. It can be done in 6."),
+    ("/?walk-in=41", "2 3 1 3 1 4 2 4 4 p 1 2 3 1 3 1 3", 2, "10 moves. It can be done in 7."),
+  )
+  tab = open_tab(address)
+  press_all(tab, keys)
+  expect tab.is_visible(button)
+  expect status(tab) == "It's all on its way up. Any {moves} moves will finish the order."
+  press_all(tab, "l")
+  expect status(tab) == "Filled in {ending}"
+}
+
+test "an order isn't certain while a move could spoil it, or it still needs a color from a vase" {
+  (order, keys) = each((5, "2 4 1 3 1 4 1 2"), (1, "1 p 3 3 p 2 3 p 2"))
+  tab = open_tab("/?order={order}")
+  press_all(tab, keys)
+  expect_no_climbing(tab)
 }
 
 // Order 2, when any two moves will fill it.
