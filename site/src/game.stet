@@ -2,6 +2,7 @@
 import ./bench { Bench, Move, has_one_outcome, stays_dry }
 import ./bloom { shows }
 import ./catalog { Puzzle }
+import ./certain { is_certain_in }
 import ./order {
   counts_down, is_filled, is_right_in, moves_until_right, opens_one_way, plans_of, stand_as_planned,
 }
@@ -144,7 +145,7 @@ pub fn Game.outlook(self) -> Outlook {
   claim if result is :certain(moves) { moves >= 1 }
   claim every moves: Size {
     (result == :certain(moves))
-      == (moves >= 1 and moves_until_right(@bench.stems, @puzzle.order.wanted()) == moves)
+      == (moves >= 1 and is_certain_in(moves, @bench, @puzzle.order.wanted()))
   }
 
   prove @is_won() == is_right_in(@bench.stems, @puzzle.order.wanted(), 0)

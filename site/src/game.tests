@@ -1,6 +1,6 @@
 import random
 import ./catalog { Customer, order_book, puzzle_for }
-import ./model { Model, ready_in }
+import ./model { Model }
 import ./order { Order, vases_of, whole }
 import ./solver { shortest_route }
 
@@ -38,7 +38,7 @@ fn expect_same(game: Game, model: Model) {
   }
 
   (in_vases, in_stems, _) = model.tally()
-  expect game.outlook() == match ready_in(model.straws) {
+  expect game.outlook() == match model.certain_in() {
     some(0) => :won
     some(moves) => :certain(moves)
     none => if in_vases + in_stems == 0 { :dry } else { :open }
@@ -78,7 +78,7 @@ test "letting it climb fills a certain order as any moves by hand would, and lea
     expect game.play(move)
     model = model.after(move) else panic("the model refuses a move")
     var pressed = copy game
-    if ready_in(model.straws) is some(1..) {
+    if model.certain_in() is some(1..) {
       expect pressed.let_it_climb() and pressed.is_won()
       expect always_fills_on(model, pressed.moves.size)
       presses += 1

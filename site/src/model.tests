@@ -111,7 +111,7 @@ pub fn Straw.segments(self) -> Text {
 
 pub fn Model.is_filled(self) -> Bool { @straws.all(straw => straw.rings() == straw.wanted) }
 
-// How soon these stems are sure to be right together.
+// How soon these stems will be right together, before anything more that they drink could arrive.
 pub fn ready_in(straws: [Straw]) -> Int? {
   for moves in 0..=straws[0].length {
     if straws.all(straw => moves <= straw.length and straw.rings(moves) == straw.wanted) {
@@ -120,6 +120,22 @@ pub fn ready_in(straws: [Straw]) -> Int? {
   }
 
   none
+}
+
+// How soon the order would be filled on air alone, if every run of moves fills it just then too.
+pub fn Model.certain_in(self) -> Int? {
+  if ready_in(@straws) is some(moves) { return moves }
+  moves = try List.filled_by(10, it => it).first_where(count => {
+    @straws.all(it => Straw { ..it, drunk: it.drunk + ".".repeat(count) }.rings() == it.wanted)
+  })
+
+  var reached: List<Model> = [self]
+  for _ in 0..moves {
+    if reached.any(model => model.is_filled()) { return none }
+    reached = one_move_on(reached)
+  }
+
+  if reached.all(model => model.is_filled()) { moves } else { none }
 }
 
 // The measures in the vases, the stems and the petals.
@@ -154,17 +170,21 @@ pub fn Model.fewest_moves(self, at_most: Int) -> Int? {
   for moves in 0..=at_most {
     if reached.any(model => model.is_filled()) { return moves }
     if moves == at_most { break }
-    var next = Map<Text, Model>()
-    for model in reached {
-      for move in model.candidates() {
-        if model.after(move) is some(it) { next[it.in_view()] = it }
-      }
-    }
-
-    reached = next.values()
+    reached = one_move_on(reached)
   }
 
   none
+}
+
+fn one_move_on(reached: [Model]) -> List<Model> {
+  var next = Map<Text, Model>()
+  for model in reached {
+    for move in model.candidates() {
+      if model.after(move) is some(it) { next[it.in_view()] = it }
+    }
+  }
+
+  next.values()
 }
 
 // All that a player can see, but for the flecks.
@@ -195,7 +215,7 @@ pub fn Straw.marks(self, ahead: Int) -> Text? {
 
 // The finish that's shown for a choice.
 pub fn Model.finish(self, choice: Int) -> Int {
-  if ready_in(@straws) is some(moves) { return @moves + moves }
+  if @certain_in() is some(moves) { return @moves + moves }
   List.filled_by(10, index => @moves + 1 + index).min_by(it => (it - choice).abs())
     else panic("none")
 }

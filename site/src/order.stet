@@ -131,11 +131,18 @@ pub fn is_filled(stems: [Stem], wanted: [Rings]) -> Bool {
   true
 }
 
-// What's already in the stems will have made every bloom right after this many more moves.
+// What's already in the stems would have made every bloom right after this many more moves, if they
+// drank only air.
 pub spec fn is_right_in(stems: [Stem], wanted: [Rings], moves: Int) -> Bool {
   wanted.size >= stems.size and every index, stem in stems {
-    0 <= moves <= stem.segments.size and shows(wanted[index], stem.petals_after(moves))
+    moves >= 0 and shows(wanted[index], stem.petals_after(min(moves, stem.segments.size)))
   }
+}
+
+pub spec fn is_first_right_in(stems: [Stem], wanted: [Rings], moves: Int) -> Bool {
+  moves >= 0
+    and is_right_in(stems, wanted, moves)
+    and every fewer in 0..moves { not is_right_in(stems, wanted, fewer) }
 }
 
 // How soon these stems will all be right together, if what's already in them makes that certain.

@@ -68,9 +68,9 @@ fn expect_page(tab: BrowserTab, model: Model, stem_counts: [Int]) {
     first += count
   }
 
-  expect tab.is_visible("Let it climb") == (ready_in(model.straws) is some(1..))
+  expect tab.is_visible("Let it climb") == (model.certain_in() is some(1..))
   (in_vases, in_stems, _) = model.tally()
-  expect status(tab).starts_with(match ready_in(model.straws) {
+  expect status(tab).starts_with(match model.certain_in() {
     some(0) => "Filled in {model.moves} moves."
     some(1) => "It's all on its way up. Any move will"
     some(moves) => "It's all on its way up. Any {moves} moves will"
@@ -86,7 +86,7 @@ fn expect_sheet(tab: BrowserTab, model: Model, choice: Int) {
   expect tab.count(css("td.shaded"))
     == model.straws.sum(straw => min(straw.length, model.moves + ahead))
   expect verdict(tab) == if model.is_filled() { "" } else { model.verdict(ahead) }
-  is_fixed = ready_in(model.straws) is not none
+  is_fixed = model.certain_in() is not none
   expect tab.is_disabled("Earlier") == (is_fixed or ahead == 1)
     and tab.is_disabled("Later") == (is_fixed or ahead == 10)
 }
