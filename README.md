@@ -25,8 +25,10 @@ Undo and hints are free. Par earns three stars, and up to two moves more earns t
 
 ### Let it climb
 
-An order is certain when what's already in the stems will fill it in a known number of moves,
-whichever they are. Just then, "Let it climb" is by the status line, and it or `L` makes those moves.
+An order is certain when what's in the stems would fill it in some number of moves if they drank only
+air from now on, and no choice of moves could make that sooner, later or never. One that still needs
+a color from a vase isn't certain, even if it can't help drinking it. Just while it's certain, the
+status line counts those moves down, "Let it climb" is beside it, and that button or `L` makes them.
 At any other time `L` does nothing.
 
 - The moves are swaps of vases 1 and 2. They count, and have their columns on the work sheet, so the
@@ -147,11 +149,8 @@ move, and Undo and Redo of anything but "Let it climb".
   order is filled just when every bloom matches its ticket.
 - **Countdowns.** When the game counts down N moves for an order or a flower, it takes just N,
   whichever they are.
-- **Certain orders.** The game counts an order as certain just when what's in the stems will fill it
-  before anything more that's drunk could reach a bloom. That's less than the rule asks. It misses an
-  order that's certain further ahead than its shortest stem is long, as when every vase is empty and a
-  tall stem is still delivering. Until that one is nearer, it gets no countdown, no "Let it climb" and
-  no fixed finish on the sheet. REVIEWS.md has examples.
+- **Certain orders.** The game counts an order as certain just when air alone would fill it on some
+  move, and whichever moves are made on the way, air alone would still fill it on just that one.
 - **Let it climb** acts just when the game counts the order as certain, and otherwise changes
   nothing. It keeps the moves that were made, and fills the order in just as many more as finishing
   by hand would take. Undoing it gives back exactly the game before, and redoing it gives the filled
@@ -224,7 +223,7 @@ It's all in site/src.
 
 | Files | What they have |
 |-|-|
-| dye, vase, stem, bench, bloom, order, game, steps, kept, scores | The rules and their claims, with no vars or views |
+| dye, vase, stem, bench, bloom, order, certain, game, steps, kept, scores | The rules and their claims, with no vars or views |
 | marks, verdict, sheet | What's on the work sheet, and its claims. The verdict counts as the search does |
 | solver, position, stock, hint | The search, which runs as Wasm for a hint |
 | route | What it means to fill an order, and the proof that the search loses no route |

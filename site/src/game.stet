@@ -2,9 +2,9 @@
 import ./bench { Bench, Move, has_one_outcome, stays_dry }
 import ./bloom { shows }
 import ./catalog { Puzzle }
-import ./certain { is_certain_in }
+import ./certain { is_certain, is_certain_in }
 import ./order {
-  counts_down, is_filled, is_right_in, moves_until_right, opens_one_way, plans_of, stand_as_planned,
+  is_filled, is_right_in, moves_until_right, opens_one_way, plans_of, stand_as_planned,
 }
 
 pub type Game {
@@ -149,10 +149,11 @@ pub fn Game.outlook(self) -> Outlook {
   }
 
   prove @is_won() == is_right_in(@bench.stems, @puzzle.order.wanted(), 0)
-  match moves_until_right(@bench.stems, @puzzle.order.wanted()) {
+  wanted = @puzzle.order.wanted()
+  match moves_until_right(@bench.stems, wanted) {
     some(0) => :won
-    some(moves) => :certain(moves)
-    none => if @bench.is_dry() { :dry } else { :open }
+    some(moves) if is_certain(moves, @bench, wanted) => :certain(moves)
+    else => if @bench.is_dry() { :dry } else { :open }
   }
 }
 
@@ -167,7 +168,7 @@ pub proof fn outlook_comes_true(before: Game, move: Move, after: Game) {
   claim if before.outlook() == :dry { after.outlook() == :dry }
 
   if before.outlook() is :certain(moves) {
-    counts_down(before.bench.stems, after.bench.stems, before.puzzle.order.wanted(), moves - 1)
+    prove is_certain_in(moves - 1, after.bench, before.puzzle.order.wanted())
   }
 
   if before.outlook() == :dry { stays_dry(before.bench, move, after.bench) }
@@ -195,15 +196,14 @@ pub fn Game.let_it_climb(edit self) -> Bool {
   // No move just waits, but any will do, and a swap is never refused.
   for made in 0..moves {
     invariant @carries_on_from(before) and @moves.size == before.moves.size + made
-    invariant moves_until_right(@bench.stems, wanted) == moves - made
+    invariant is_certain_in(moves - made, @bench, wanted)
 
-    spec stems = @bench.stems
-    prove wanted.size == stems.size
-    prove @is_won() == is_right_in(stems, wanted, 0)
+    prove wanted.size == @bench.stems.size
+    prove @is_won() == is_right_in(@bench.stems, wanted, 0)
     _ = @play(:swap(0, 1))
-    proof counts_down(stems, @bench.stems, wanted, moves - made - 1)
   }
 
+  prove is_right_in(@bench.stems, wanted, 0)
   prove every by_hand: Game {
     if by_hand.carries_on_from(before) and by_hand.is_won() {
       by_hand.moves.size == before.moves.size + moves
@@ -221,13 +221,13 @@ proof fn ends_on_time(game: Game, from: Size, moves: Size) {
   spec wanted = game.puzzle.order.wanted()
 
   require game.is_won() and from <= game.moves.size
-  require moves_until_right(game.positions[from].stems, wanted) == moves
+  require is_certain_in(moves, game.positions[from], wanted)
 
   claim game.moves.size == from + moves
 
   prove is_right_in(game.bench.stems, wanted, 0)
   if moves > 0 and from < game.moves.size {
-    counts_down(game.positions[from].stems, game.positions[from + 1].stems, wanted, moves - 1)
+    prove game.positions[from + 1].is_one_move_on(game.positions[from], game.moves[from])
     ends_on_time(game, from + 1, moves - 1)
   }
 }

@@ -145,7 +145,7 @@ pub spec fn is_first_right_in(stems: [Stem], wanted: [Rings], moves: Int) -> Boo
     and every fewer in 0..moves { not is_right_in(stems, wanted, fewer) }
 }
 
-// How soon these stems will all be right together, if what's already in them makes that certain.
+// How soon these stems would all be right together, if they drank only air.
 pub fn moves_until_right(stems: [Stem], wanted: [Rings]) -> Int? {
   require wanted.size >= stems.size
   claim if result is some(moves) { moves >= 0 and is_right_in(stems, wanted, moves) }
@@ -153,8 +153,8 @@ pub fn moves_until_right(stems: [Stem], wanted: [Rings]) -> Int? {
     if is_right_in(stems, wanted, moves) { result is some(soonest) and soonest <= moves }
   }
 
-  shortest = stems.map(stem => stem.segments.size).min() else 0
-  for moves in 0..=shortest {
+  longest = stems.map(stem => stem.segments.size).max() else 0
+  for moves in 0..=longest {
     if are_right_after(stems, wanted, moves) { return moves }
   }
 
@@ -166,27 +166,52 @@ fn are_right_after(stems: [Stem], wanted: [Rings], moves: Size) -> Bool {
   claim result == is_right_in(stems, wanted, moves)
 
   for index, stem in stems {
-    if rings_after(stem, moves) != wanted[index] { return false }
+    if rings_after(stem, min(moves, stem.segments.size)) != wanted[index] { return false }
   }
 
   true
 }
 
-// A countdown is never wrong: whatever the stems drink next, it goes down by just one.
+// A flower's countdown is never wrong. Its stems are all as long, so whatever they drink next, it
+// goes down by just one.
 pub proof fn counts_down(before: [Stem], after: [Stem], wanted: [Rings], moves: Size) {
   require wanted.size >= before.size and moves_until_right(before, wanted) == moves + 1
   require have_each_drunk(before, after)
+  require every stem in before { stem.segments.size == before[0].segments.size }
   claim moves_until_right(after, wanted) == moves
 
-  one_move_nearer(before, after, wanted, moves)
+  prove is_right_in(before, wanted, before[0].segments.size) or moves < before[0].segments.size
+
+  stays_on_time(before, after, wanted, moves)
+}
+
+// The finish doesn't move, so long as each stem drinks air or drinks too late for it.
+pub proof fn stays_on_time(before: [Stem], after: [Stem], wanted: [Rings], moves: Size) {
+  require have_each_drunk(before, after) and is_first_right_in(before, wanted, moves + 1)
+  require every stem in after {
+    moves < stem.segments.size or stem.segments[stem.segments.size - 1] is none
+  }
+
+  claim is_first_right_in(after, wanted, moves)
+
+  prove every fewer in 0..=moves {
+    is_right_in(after, wanted, fewer) == is_right_in(before, wanted, fewer + 1)
+  } by {
+    one_move_nearer(before, after, wanted, fewer)
+  }
 }
 
 proof fn one_move_nearer(before: [Stem], after: [Stem], wanted: [Rings], moves: Size) {
-  require have_each_drunk(before, after) and every stem in before { moves < stem.segments.size }
+  require have_each_drunk(before, after)
+  require every stem in after {
+    moves < stem.segments.size or stem.segments[stem.segments.size - 1] is none
+  }
+
   claim is_right_in(after, wanted, moves) == is_right_in(before, wanted, moves + 1)
 
   prove every index, stem in after {
-    stem.petals_after(moves) == before[index].petals_after(moves + 1)
+    length = stem.segments.size
+    stem.petals_after(min(moves, length)) == before[index].petals_after(min(moves + 1, length))
   }
 }
 

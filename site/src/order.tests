@@ -34,8 +34,8 @@ test "a bloom that has run dry waits for the others" {
   expect moves_until_right([done, late], red_hearts) == 2
 }
 
-test "nothing is certain further ahead than the shortest stem" {
+test "on air, a short stem waits for a longer one to deliver" {
   done = Stem { place: 0, segments: [none], petals: [:red] }
   late = Stem { place: 0, segments: [none, some(:red)] }
-  expect moves_until_right([done, late], red_hearts) is none
+  expect moves_until_right([done, late], red_hearts) == 2
 }
