@@ -150,7 +150,9 @@ move, and Undo and Redo of anything but "Let it climb".
 - **Countdowns.** When the game counts down N moves for an order or a flower, it takes just N,
   whichever they are.
 - **Certain orders.** The game counts an order as certain just when air alone would fill it on some
-  move, and whichever moves are made on the way, air alone would still fill it on just that one.
+  move, and whichever moves are made on the way, air alone would still fill it on just that one. On a
+  bench of three vases or more, which every order has, that misses none: if air alone would fill an
+  order on some move, and so would every run of moves, then it counts as certain.
 - **Let it climb** acts just when the game counts the order as certain, and otherwise changes
   nothing. It keeps the moves that were made, and fills the order in just as many more as finishing
   by hand would take. Undoing it gives back exactly the game before, and redoing it gives the filled

@@ -3,6 +3,7 @@ import ./bloom { rings_after }
 import ./catalog { Puzzle, order_book }
 import ./dye { Dye }
 import ./game { Game, Outlook, game_after }
+import ./invent { invent_order }
 import ./model { Model, ready_in }
 import ./order { Flower, Order, Part }
 import ./solver { moves_on }
@@ -37,6 +38,11 @@ fn nearly_filled_game(edit rng: random.Rng) -> Game? {
   }
 
   game_after(Puzzle { ..order_book[0], order }, moves)
+}
+
+test "every order has the three vases that `none_is_missed` takes" (seed: Int) {
+  expect order_book.all(puzzle => puzzle.order.vases.size >= 3)
+  expect invent_order(seed).0.vases.size >= 3
 }
 
 test "an order is certain just when the plain model can't change its finish, and then it climbs" {
