@@ -113,7 +113,6 @@ pub proof fn none_is_missed(moves: Size, bench: Bench, wanted: [Rings]) {
       }
     } by {
       if bench.after(move) is some(next) { has_one_outcome(bench, move, later, next) }
-      prove always_fills_in(moves - 1, later, wanted)
       prove every fewer in 0..moves {
         is_right_in(later.stems, wanted, fewer) == is_right_in(bench.stems, wanted, fewer + 1)
       } by {
@@ -158,8 +157,6 @@ proof fn sip_changes_nothing(
     prove stem.petals_after(fewer) == before.petals_after(fewer + 1)
   } else {
     comes_right_in_its_own_vase(moves, later, wanted, index)
-    prove shows(wanted[index], before.petals_after(length))
-    prove can_come_right(stem.petals_after(length), wanted[index], dye)
   }
 }
 
@@ -202,11 +199,9 @@ proof fn comes_right_in_its_own_vase(moves: Size, bench: Bench, wanted: [Rings],
     else => Move.swap(0, 1)
   }
 
-  prove bench.allows(move)
   if moves > 0 and bench.after(move) is some(later) {
     comes_right_in_its_own_vase(moves - 1, later, wanted, index)
     drinks_its_vase_or_air(bench, move, later, index)
-    prove later.vases[stem.place].dye == bench.vases[stem.place].dye
     if moves <= stem.segments.size {
       prove later.stems[index].petals_after(moves - 1) == stem.petals_after(moves)
     }

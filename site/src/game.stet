@@ -195,10 +195,10 @@ pub fn Game.let_it_climb(edit self) -> Bool {
 
   // No move just waits, but any will do, and a swap is never refused.
   for made in 0..moves {
+    // Each swap counts once, and brings the finish one move nearer.
     invariant @carries_on_from(before) and @moves.size == before.moves.size + made
     invariant is_certain_in(moves - made, @bench, wanted)
 
-    prove wanted.size == @bench.stems.size
     prove @is_won() == is_right_in(@bench.stems, wanted, 0)
     _ = @play(:swap(0, 1))
   }
@@ -226,10 +226,7 @@ proof fn ends_on_time(game: Game, from: Size, moves: Size) {
   claim game.moves.size == from + moves
 
   prove is_right_in(game.bench.stems, wanted, 0)
-  if moves > 0 and from < game.moves.size {
-    prove game.positions[from + 1].is_one_move_on(game.positions[from], game.moves[from])
-    ends_on_time(game, from + 1, moves - 1)
-  }
+  if moves > 0 and from < game.moves.size { ends_on_time(game, from + 1, moves - 1) }
 }
 
 pub spec fn Game.carries_on_from(self, earlier: Game) -> Bool {

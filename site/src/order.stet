@@ -180,8 +180,6 @@ pub proof fn counts_down(before: [Stem], after: [Stem], wanted: [Rings], moves: 
   require every stem in before { stem.segments.size == before[0].segments.size }
   claim moves_until_right(after, wanted) == moves
 
-  prove is_right_in(before, wanted, before[0].segments.size) or moves < before[0].segments.size
-
   stays_on_time(before, after, wanted, moves)
 }
 
