@@ -216,6 +216,25 @@ test "the help explains the sheet, and lists its key" {
   expect tab.has_text(css("details"), "Hide or show the work sheet")
 }
 
+// The stem drinks air, yellow and red in the first run, and air, air and red in the second.
+test "air can replace a row's faint marks together but not one alone, and the help says so" {
+  set_time_limit(120s)
+  (keys, bloom) = each(("2 p 1 1 2 2 3", "YYR"), ("2 p 1 1 3 2 1", "RYR"))
+  tab = open_tab("/?order=2")
+  press_all(tab, "1 2 2 3")
+  for _ in 0..2 { tab.click("Later") }
+
+  expect sheet_rows(tab) == ["RY|ryR##"]
+  press_all(tab, "{keys} 1 3 1 3")
+  expect moves_made(tab) == "7 moves" and rings(tab, "#bloom-1", "left") == bloom
+  tab.click("How to play")
+  expect tab.has_text(
+    css(".legend"),
+    "Air can replace a row's faint marks all together, if the stem drinks only air before them too. "
+      + "It can't always replace one alone.",
+  )
+}
+
 fn is_in_the_sheet(tab: BrowserTab, column: Str) -> Bool {
   (frame, box) = (tab.bounding_box(css("#sheet")), tab.bounding_box(css(column)))
   stems = tab.bounding_box(css("#sheet thead th:first-child"))
