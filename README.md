@@ -168,8 +168,9 @@ move, and Undo and Redo of anything but "Let it climb".
   the figures that it names.
 - **Marks.** A row marks the longest ending of its ticket that works, and the colors that the shortest
   doesn't need are faint. A stem that drinks what's marked is right at the finish, whatever it drinks
-  in the other columns. So is one that drinks a working ending early, with air in the gaps. A stem
-  that's too late is wrong at the finish, whatever it drinks.
+  in the other columns. So is one that drinks a working ending early, with air in the gaps, and one
+  that drinks only air but for the marks that aren't faint. A stem that's too late is wrong at the
+  finish, whatever it drinks.
 - **Past sips and the finish.** A row's past sips are just what its stem drank on each move. The
   finish that's shown follows from the chosen one, as "The work sheet" describes. Which column each
   sip and mark goes in, the shading, and what changes the choice, are only tested.

@@ -98,3 +98,22 @@ pub proof fn can_be_drunk_early(stem: Stem, wanted: Rings, sips: [Sip], count: S
   (arriving, open) = (min(sips.size, stem.segments.size), open_columns(stem, sips.size))
   prove (stem.segments + sips)[..sips.size] == stem.segments[..arriving] + sips[..open]
 }
+
+// What the help says of faint marks: air can replace them all, if there's only air before them too.
+pub proof fn air_replaces_the_faint_marks(stem: Stem, wanted: Rings, sips: [Sip], marks: [Mark]) {
+  require marks_for(stem, wanted, sips.size) is some(row) and row == marks
+  require every column, mark in marks {
+    if mark is :needed(dye) { sips[column] == dye } else { sips[column] is none }
+  }
+
+  claim is_right_after(stem, wanted, sips)
+
+  // The marks that aren't faint are the shortest ending that works.
+  open = marks.size
+  needed = [0, 1, 2].first_where(count => ending_works(stem, wanted, sips.size, count)) else 3
+  prove ending_works(stem, wanted, sips.size, needed)
+  prove every column in 0..open - needed { sips[column] is none }
+  prove every from_end in 1..=needed { sips[open - from_end] == wanted[3 - from_end] }
+  prove measures_in(sips[..open - needed]).is_empty()
+  can_be_drunk_early(stem, wanted, sips, needed)
+}
