@@ -79,7 +79,8 @@ view SheetGuide() {
       <Token kind={:faint} sip={:red}/>
       <span>
         <b>"A faint mark. "</b>
-        "Air could replace it, if the stem drinks only air until its other marks."
+        "Air can replace a row's faint marks all together, if the stem drinks only air before them too. "
+        "It can't always replace one alone."
       </span>
     </li>
     <li>
