@@ -126,6 +126,42 @@ test "on a phone on its side, the tickets, vases, moves and status line are in v
     .all(box => box.y >= 0.0 and box.y + box.height <= 390.0)
 }
 
+fn expect_in_view(tab: BrowserTab, selector: Str, width: Int, height: Int) {
+  for box in tab.bounding_boxes(css(selector)) {
+    expect box.x >= 0.0 and box.x + box.width <= F64(width)
+    expect box.y >= 0.0 and box.y + box.height <= F64(height)
+  }
+}
+
+fn open_in_window(address: Str, width: Int, height: Int) -> BrowserTab {
+  tab = open_blank_tab()
+  tab.resize(width, height)
+  tab.visit(address)
+  tab
+}
+
+test "on a short phone, Let it climb is in view with the tickets, the vases and the status line" {
+  (width, height) = each((375, 553), (320, 568))
+  tab = open_in_window("/?order=10", width, height)
+  press_all(tab, "4 p 1 4 p 2 1 3 3 p 2 1 3")
+  expect tab.is_visible("Let it climb")
+  expect_in_view(tab, "{needed_to_play}, .climb", width, height)
+}
+
+// The Hint button can be below the window, so a click has to scroll to it first.
+test "in a short window, a hint's words and its button are in view, and then every move is" {
+  set_time_limit(120s)
+  (width, height) = each((859, 561), (768, 640), (320, 550))
+  (order, vase) = each((12, 2), (15, 1))
+  tab = open_in_window("/?order={order}", width, height)
+  if each(false, true) { tab.click("Hint") } else { press_all(tab, "h") }
+  expect status(tab).ends_with("The order is 8 moves away.") and tab.count(css(".hinted")) == 1
+  expect_in_view(tab, needed_to_play, width, height)
+  press_all(tab, "{vase}")
+  expect tab.count(css(".move")) == 8
+  expect_in_view(tab, needed_to_play, width, height)
+}
+
 // Phones held each way, and then larger windows, down to the shortest that each layout has.
 const screens = [
   (568, 320), (667, 375), (844, 390), (932, 430), (360, 740), (390, 800), (560, 559), (768, 1024),
