@@ -190,6 +190,36 @@ test "on any screen, all that a move needs is in view without scrolling" {
   })
 }
 
+// The least windows that the README allows, and both sides of each size at which the styles change.
+fn allowed_windows() -> List<(Int, Int)> {
+  [320, 375, 559, 560, 568, 859, 860, 1920]
+    .flat_map(
+      width => [320, 375, 550, 559, 560, 639, 640, 699, 700, 800].map(height => (width, height))
+    )
+    .filter(((width, height)) => height >= 550 or width >= 568)
+}
+
+// Order 1 has the largest vases and the longest tip, order 5 the tallest picture for its width, and
+// order 15 the most to fit in. Each has all that its counter can hold, with a preview.
+test "in every window that's allowed, all that a move needs is in view together, and can be read" {
+  set_time_limit(240s)
+  (order, keys, is_touch) =
+    each((1, "1 2 1 3 1 3 1", true), (5, "1 3 2 4 1 p 3 3 p 4 1", false), (15, "1 3 1 3 1", true))
+  tab = open_blank_tab()
+  if is_touch { tab.add_touch_screen() }
+  tab.visit("/?order={order}")
+  press_all(tab, keys)
+  tab.focus("Swap with vase 2")
+  expect tab.is_visible("Let it climb") == (order != 15)
+  for (width, height) in allowed_windows() {
+    tab.resize(width, height)
+    tab.scroll_by(css("h1"), 0.0, -2000.0)
+    expect_in_view(tab, "{needed_to_play}, .number, .climb", width, height)
+    least = if height < 375 { 7.0 } else { 9.0 }
+    expect tab.bounding_boxes(css("#picture text")).all(writing => writing.height >= least)
+  }
+}
+
 test "on any touch screen, Let it climb is in view with the vases, and large enough to tap" {
   set_time_limit(120s)
   tab = open_blank_tab()
