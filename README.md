@@ -23,6 +23,11 @@ ends a drag. The vases are numbered from the left, on cards that always stand in
 
 Undo and hints are free. Par earns three stars, and up to two moves more earns two.
 
+In every window of at least 320x550, or at least 568x320, the tickets, the vases, their moves, the
+status line and its button are in view together, without scrolling. The picture shrinks to fit, and a
+short window has the order's title and tip below the bench or beside it. If the page has been
+scrolled down to the Hint button, pressing it brings the bench back into view.
+
 ### Let it climb
 
 An order is certain when what's in the stems would fill it in some number of moves if they drank only
@@ -209,12 +214,12 @@ Several tests use a plain model of the rules, in model.tests, which shares no co
 - **That nothing is hidden.** Every segment of every stem is in view on each shape of bench that an
   order can have, clear of the stems' ribbons, and so is everything on the counter in 72 sizes of
   window. Each dye's shade is nearer to its own color than to any other dye's.
-- **That it fits the screen.** On twelve screens from 568x320 up, orders 4 and 15 have their tickets,
-  vases, numbers, moves and status line in view together. The labels are clear of the counter's edge,
-  each vase's two moves are apart from the next pair, and the writing has a least size. On the same
-  screens, "Let it climb" is in view with the vases, and order 11's page doesn't scroll sideways. At
-  1280x800, order 15's sheet is in view too, and in a game of 12,000 moves the sheet keeps the next
-  one in view.
+- **That it fits the screen.** In 80 windows, from the least that are allowed and on both sides of each
+  size at which the styles change, orders 1, 5 and 15 have their tickets, vases, numbers, moves,
+  status line and "Let it climb" in view together. Their writing has a least size, and the longest
+  previews fit. On twelve screens, the labels are clear of the counter's edge, each vase's two moves
+  are apart from the next pair, and order 11's page doesn't scroll sideways. At 1280x800, order 15's
+  sheet is in view too, and in a game of 12,000 moves the sheet keeps the next one in view.
 
 Nothing checks how the motion between steps looks, and the page hasn't been tried with a real screen
 reader. A page test's clock is simulated, so how long a hint or a move really takes was measured by

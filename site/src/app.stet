@@ -28,8 +28,10 @@ view Page() {
       </button>
     </header>
     <main>
-      <Brief puzzle={play.game.puzzle}/>
-      <Stage key={play.game.puzzle.customer}/>
+      <div class="order">
+        <Brief puzzle={play.game.puzzle}/>
+        <Stage key={play.game.puzzle.customer}/>
+      </div>
       <aside><Controls/><WorkSheet/><Tally bench={play.shown.bench}/><Mixtures/></aside>
     </main>
     if @is_book_open { <OrderBook on.close={@is_book_open = false}/> }

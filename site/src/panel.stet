@@ -33,7 +33,14 @@ pub view Controls() {
       <button disabled={not play.history.can_undo()} on.click={play.start_over()}>
         <Icon name={icons.rotate_ccw}/>"Start over"
       </button>
-      <button disabled={play.is_won} on.click={play.ask_for_hint()}>
+      <button
+        disabled={play.is_won}
+        on.click={
+          play.ask_for_hint()
+          // A small window may have been scrolled down to this button, and the hint is up there.
+          Window.scroll_into_view("stage")
+        }
+      >
         <Icon name={icons.lightbulb}/>"Hint"
       </button>
     </div>

@@ -34,9 +34,14 @@ p { margin: 0; color: var(--paper); text-align: center; text-wrap: balance; line
 p:has(+ .climb) { flex: 0 1 27rem; }
 
 @media (width < 860px) {
-  .stage { border-radius: 0; }
-  .wall { container-type: inline-size; }
-  .picture { width: min(100cqw - 0.5rem, max(58dvh, 22rem) * var(--shape)); }
+  .stage {
+    grid-template-rows: minmax(0, min((100vw - 0.5rem) / var(--shape), max(58dvh, 22rem))) auto;
+    min-height: 0;
+    max-height: var(--below-header);
+    border-radius: 0;
+  }
+
+  .picture { width: min(100cqw - 0.5rem, 100cqh * var(--shape)); }
   .counter { height: 10.2rem; padding-top: 6.5rem; font-size: 0.9rem; }
 }
 
@@ -47,8 +52,7 @@ p:has(+ .climb) { flex: 0 1 27rem; }
 }
 
 @media (width >= 560px) and (height < 560px) {
-  .stage { position: sticky; top: 0; height: 100dvh; border-radius: 0; }
-  .wall { container-type: size; }
+  .stage { position: sticky; top: 0; grid-template-rows: minmax(0, 1fr) auto; height: 100dvh; max-height: none; border-radius: 0; }
   .picture { width: min(100cqw - 0.5rem, 100cqh * var(--shape)); }
   .counter { --depth: clamp(7.2rem, 28dvh, 8.2rem); height: var(--depth); padding: calc(var(--depth) - 2.5rem) 0.5rem 0; font-size: 0.8rem; }
   button { min-height: 2rem; }
@@ -56,7 +60,11 @@ p:has(+ .climb) { flex: 0 1 27rem; }
   p { line-height: 1.15; }
 }
 
-/* On a small phone on its side, a preview beside the button can take three lines. */
+/* A preview can take three lines in these windows, if it's long or beside the button. */
+@media (860px <= width < 1000px) and (height >= 560px) {
+  p:has(+ .climb) { font-size: 0.9rem; line-height: 1.1; }
+}
+
 @media (560px <= width < 720px) and (height < 560px) {
-  p:has(+ .climb) { font-size: 0.72rem; line-height: 1; }
+  p.long, p:has(+ .climb) { font-size: 0.72rem; line-height: 1; }
 }

@@ -9,6 +9,9 @@ import ./playback
 import ./scene { Scene }
 import ./wording
 
+// Only a pour's preview on a bench of many stems has more letters than this.
+const long_status = 100
+
 live status = match (play.aim, play.hint, play.held) {
   (some(move), _, _) => wording.preview(play.game.bench, move)
   _ if play.is_pour_next => wording.pouring(play.held.map(place => play.game.bench.vases[place]))
@@ -24,10 +27,15 @@ pub view Stage() {
   live layout = Layout(@order)
   live is_finished = play.is_won and playback.current is none
 
-  <section class="stage" aria-label="The bench">
+  <section
+    id="stage"
+    class="stage"
+    aria-label="The bench"
+    style.--shape={@layout.width / @layout.height}
+  >
     <Narration game={play.game}/>
     <div class="wall">
-      <div id="picture" class="picture" style.--shape={@layout.width / @layout.height}>
+      <div id="picture" class="picture">
         <Scene order={@order} layout={@layout}/>
         <Counter bench={play.game.bench}/>
       </div>
@@ -37,7 +45,7 @@ pub view Stage() {
     </div>
     <div class="counter">
       if @is_finished { <Finish game={play.game}/> }
-      <p role="status">{@status}</p>
+      <p role="status" class.long={@status.size > long_status}>{@status}</p>
       if play.is_certain {
         <button class="small climb" on.click={play.let_it_climb()}>"Let it climb"</button>
       }

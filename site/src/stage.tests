@@ -194,7 +194,9 @@ test "on any screen, all that a move needs is in view without scrolling" {
 fn allowed_windows() -> List<(Int, Int)> {
   [320, 375, 559, 560, 568, 859, 860, 1920]
     .flat_map(
-      width => [320, 375, 550, 559, 560, 639, 640, 699, 700, 800].map(height => (width, height))
+      width => [320, 375, 550, 559, 560, 639, 640, 699, 700, 799, 800].map(
+        height => (width, height)
+      )
     )
     .filter(((width, height)) => height >= 550 or width >= 568)
 }
@@ -217,6 +219,29 @@ test "in every window that's allowed, all that a move needs is in view together,
     expect_in_view(tab, "{needed_to_play}, .number, .climb", width, height)
     least = if height < 375 { 7.0 } else { 9.0 }
     expect tab.bounding_boxes(css("#picture text")).all(writing => writing.height >= least)
+  }
+}
+
+// Of the first 3,000 walk-ins, 1324 has the longest preview of a second move.
+test "in every window that's allowed, the longest previews are in view to their last line" {
+  set_time_limit(240s)
+  tab = open_blank_tab()
+  tab.add_touch_screen()
+  if each(false, true) {
+    certain_walk_in(tab)
+  } else {
+    tab.visit("/?walk-in=1324")
+    press_all(tab, "1 p 4 4")
+    tab.focus("Pour into vase 3")
+    expect status(tab).ends_with("yellow, violet, violet, violet, violet and yellow.")
+  }
+
+  for (width, height) in allowed_windows() {
+    tab.resize(width, height)
+    tab.scroll_by(css("h1"), 0.0, -2000.0)
+    (stage, line) = (tab.bounding_box(css(".stage")), tab.bounding_box(css(".counter p")))
+    expect line.y + line.height <= min(stage.y + stage.height, F64(height))
+    expect not tab.bounding_boxes(css(".move")).any(move => move.overlaps(line))
   }
 }
 
