@@ -115,6 +115,18 @@ test "each key in the help does what it says" {
   expect status(tab) == "Pick up a vase."
 }
 
+test "Undo, Redo, Start over and Hint work with Shift" {
+  tab = open_tab("/")
+  press_all(tab, "1 2 1 3 shift+u")
+  expect moves_made(tab) == "1 move"
+  press_all(tab, "shift+r")
+  expect moves_made(tab) == "2 moves"
+  press_all(tab, "shift+s")
+  expect moves_made(tab) == "0 moves"
+  press_all(tab, "shift+h")
+  expect status(tab) == "Swap vases 1 and 2. The order is 4 moves away."
+}
+
 test "keys that name no move do nothing" {
   tab = open_tab("/")
   press_all(tab, "4 p 2 1 p 1 escape u r")
