@@ -98,5 +98,86 @@ def russian_pour_and_undo(tab):
     tab.expect(tab.vases, "5 red, 5 clear, 5 clear", "г")
 
 
+LETTERS = "purshlw"
+ALT, CTRL, COMMAND, SHIFT = 1, 2, 4, 8
+
+# What the keys in the places of those US letters type. Hindi and Thai have marks on some of them.
+ALPHABETS = {
+    "US": LETTERS,
+    "Russian": "згкырдц",
+    "Greek": "πθρσηλς",
+    "Arabic": "حعقسامص",
+    "Hindi": "जहीेपतै",
+    "Thai": "ยีพห้สไ",
+}
+
+
+# Order 1 is then certain, with a vase in hand and a move to redo, so no two letters do the same.
+SET_UP = "s 1 2 1 3 1 3 1 3 u 1"
+VASES, VERDICT = "5 clear, 2 red, 5 clear", "Move 4 isn't ruled out."
+HOLDING = "Holding 5 clear. Swap it with another vase, or pour it in."
+FILLED = "Filled in 4 moves. It can't be done in fewer."
+OUTCOMES = {
+    "nothing": [VASES, HOLDING, VERDICT],
+    "1": [VASES, "It's all on its way up. Any move will finish the order.", VERDICT],
+    "p": [VASES, "Pouring 5 clear. Press the number of a vase that has room.", VERDICT],
+    "u": ["5 clear, 3 red, 5 clear", "Pick up a vase.", VERDICT],
+    "r": ["5 clear, 1 red, 5 clear", FILLED, ""],
+    "s": ["5 red, 5 clear, 5 clear", "Pick up a vase.", VERDICT],
+    "h": [VASES, "Any move will finish the order.", VERDICT],
+    "l": ["2 red, 4 clear, 5 clear", FILLED, ""],
+    "w": [VASES, HOLDING],
+}
+
+
+def expect_outcome(tab, outcome, typed, code, modifiers=0):
+    def look():
+        return [tab.vases()] + tab.texts(".counter p, .verdict")
+
+    tab.press_us(SET_UP + ("" if tab.texts(".verdict") else " w"))
+    tab.expect(look, OUTCOMES["nothing"], "setting up")
+    tab.press(typed, code, modifiers)
+    tab.call("Runtime.evaluate", expression="new Promise(requestAnimationFrame)", awaitPromise=True)
+    tab.expect(look, OUTCOMES[outcome], f"{typed} on {code} with modifiers {modifiers}")
+
+
+def every_letter_in_every_alphabet(tab):
+    for alphabet in ALPHABETS.values():
+        for letter, typed in zip(LETTERS, alphabet, strict=True):
+            code = f"Key{letter.upper()}"
+            expect_outcome(tab, letter, typed, code)
+            expect_outcome(tab, letter, typed.upper(), code, SHIFT)
+
+    # Armenian has letters on the numbers' keys, where a US layout has signs with Shift.
+    expect_outcome(tab, "1", "է", "Digit1")
+    expect_outcome(tab, "nothing", "Է", "Digit1", SHIFT)
+
+
+def latin_letters_are_themselves(tab):
+    # Dvorak moves the game's letters about.
+    for letter, place in zip(LETTERS, "RFO;JP,"):
+        code = {";": "Semicolon", ",": "Comma"}.get(place, f"Key{place}")
+        expect_outcome(tab, letter, letter, code)
+        expect_outcome(tab, letter, letter.upper(), code, SHIFT)
+
+    # Other letters and signs are in those places on Dvorak, Turkish F, Bépo and French layouts.
+    for typed, code in [("g", "KeyU"), (",", "KeyW"), ("ı", "KeyR"), ("é", "KeyW"), ("&", "Digit1")]:
+        expect_outcome(tab, "nothing", typed, code)
+
+    expect_outcome(tab, "1", "1", "Digit1", SHIFT)
+
+
+def other_modifiers_are_left_alone(tab):
+    for modifier in [ALT, CTRL, COMMAND]:
+        for typed in "uг":
+            expect_outcome(tab, "nothing", typed, "KeyU", modifier)
+
+    expect_outcome(tab, "u", "z", "KeyZ", CTRL)
+    expect_outcome(tab, "r", "Z", "KeyZ", CTRL | SHIFT)
+
+
 with first_order() as page:
     russian_pour_and_undo(page)
+    every_letter_in_every_alphabet(page)
+    latin_letters_are_themselves(page)
+    other_modifiers_are_left_alone(page)
