@@ -7,6 +7,7 @@ orders, each with a par, and walk-in customers whose orders are made from a numb
 
     stet run --watch    # serves it at http://127.0.0.1:8080
     stet test           # needs Node 22.15 or later, and Chromium
+    stet test --scripts # also tries other keyboard layouts, which needs Python 3.10 or later
     stet prove
     stet release        # writes the site to site/dist
 
@@ -20,6 +21,10 @@ one to pour. Pointing at a move shows what each stem would drink. On a keyboard,
 1 and 3, and `1` `P` `3` pours, however long you take between the keys. "How to play" has the other
 keys. A press that slips by under ten pixels is still a click, and a key that changes what's in hand
 ends a drag. The vases are numbered from the left, on cards that always stand in front of them.
+
+Each letter works with or without Shift. A Latin letter acts as itself, wherever its key is. A key
+that types a letter of another alphabet acts as the US key in its place, unless Ctrl, Alt or Command
+is down.
 
 Undo and hints are free. Par earns three stars, and up to two moves more earns two.
 
@@ -211,6 +216,8 @@ Several tests use a plain model of the rules, in model.tests, which shares no co
   the work sheet, undo, dragging, keys, double clicks, addresses and saving, in one tab and in two.
   Long games are played on the page, with reloads, and compared with the model after every step. Other
   tests measure where things are drawn, and check each step of a move's playback.
+- **Keyboard layouts.** test/layouts.py presses every letter on the built page, in six alphabets and
+  on a Dvorak layout, with and without Shift. The layouts are emulated.
 - **That nothing is hidden.** Every segment of every stem is in view on each shape of bench that an
   order can have, clear of the stems' ribbons, and so is everything on the counter in 72 sizes of
   window. Each dye's shade is nearer to its own color than to any other dye's.

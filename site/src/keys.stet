@@ -1,4 +1,5 @@
 // The keyboard's shortcuts.
+import unicode
 import widgets/shortcuts { Command }
 import ./carry
 import ./play
@@ -26,17 +27,12 @@ pub const general: List<Command<Action>> = [
 ]
 
 // P is a command of its own. As the start of a sequence, it would be forgotten after a short pause.
-const pouring: List<Command<Action>> = [
-  Command { id: :pour_next, label: "Pour", keys: "p" },
-  Command { id: :pour_next, label: "Pour", keys: "shift+p" },
-]
+const pouring: List<Command<Action>> = [Command { id: :pour_next, label: "Pour", keys: "p" }]
 
 // The help leaves these out, since people try them without being told.
 const customary: List<Command<Action>> = [
   Command { id: :undo, label: "Undo", keys: "mod+z" },
   Command { id: :redo, label: "Redo", keys: "mod+shift+z" },
-  Command { id: :climb, label: "Let it climb", keys: "shift+l" },
-  Command { id: :work_sheet, label: "Work sheet", keys: "shift+w" },
 ]
 
 fn command_for(place: Size) -> Command<Action> {
@@ -46,10 +42,37 @@ fn command_for(place: Size) -> Command<Action> {
 live commands =
   general + pouring + customary + List.filled_by(play.game.bench.vases.size, command_for)
 
+// The commands list small US letters. A letter is the same with Shift, and one of another alphabet
+// stands for the US key in its place.
+fn as_listed(event: KeyEvent) -> KeyEvent {
+  if event.ctrl or event.alt or event.meta { return event }
+  if event.key.size == 1 and event.key[0] is 'a'..='z' | 'A'..='Z' {
+    return KeyEvent { ..event, key: event.key.lower_ascii(), shift: false }
+  }
+
+  if not event.key.chars.any(is_of_another_alphabet) { return event }
+  if event.code.strip_prefix("Key") is some(letter) {
+    return KeyEvent { ..event, key: letter.lower_ascii(), shift: false }
+  }
+
+  // With Shift, a US number's key types a sign.
+  if event.code.strip_prefix("Digit") is some(digit) and not event.shift {
+    return KeyEvent { ..event, key: digit }
+  }
+
+  event
+}
+
+// Some alphabets, such as Hindi's and Thai's, write their vowels as marks.
+fn is_of_another_alphabet(typed: Char) -> Bool {
+  (unicode.is_letter(typed) or unicode.mark_category(typed) is not none)
+    and unicode.script(typed) is not (:latin | :common | :inherited)
+}
+
 var listener = shortcuts.Listener()
 
 pub fn press(event: KeyEvent) {
-  chosen = @listener.press(event, @commands) else return
+  chosen = @listener.press(as_listed(event), @commands) else return
 
   // A number that repeated would pick up again the vase that it had just moved or put down, W would
   // make the sheet flicker, and L could fill the next order too.
