@@ -135,8 +135,11 @@ The work sheet must always keep to these:
 
 "Let it climb" must always keep to these:
 
-- The button is there just when the order is certain, and one press always fills it.
+- The button is there just when the order is certain, and one press always fills it, in as many moves
+  as by hand.
 - Undo straight after a press gives back exactly the position before it.
+
+Doing just what a hint says, by keys, clicks, taps or a drag, must always make the move that it names.
 
 ## What's proved
 
@@ -161,8 +164,8 @@ move, and Undo and Redo of anything but "Let it climb".
   whichever they are.
 - **Certain orders.** The game counts an order as certain just when air alone would fill it on some
   move, and whichever moves are made on the way, air alone would still fill it on just that one. On a
-  bench of three vases or more, which every order has, that misses none: if air alone would fill an
-  order on some move, and so would every run of moves, then it counts as certain.
+  bench of three vases or more, that misses none: if air alone would fill an order on some move, and
+  so would every run of moves, then it counts as certain. It's only tested that every order has three.
 - **Let it climb** acts just when the game counts the order as certain, and otherwise changes
   nothing. It keeps the moves that were made, and fills the order in just as many more as finishing
   by hand would take. Undoing it gives back exactly the game before, and redoing it gives the filled
@@ -222,11 +225,12 @@ Several tests use a plain model of the rules, in model.tests, which shares no co
   order can have, clear of the stems' ribbons, and so is everything on the counter in 72 sizes of
   window. Each dye's shade is nearer to its own color than to any other dye's.
 - **That it fits the screen.** In 80 windows, from the least that are allowed and on both sides of each
-  size at which the styles change, orders 1, 5 and 15 have their tickets, vases, numbers, moves,
-  status line and "Let it climb" in view together. Their writing has a least size, and the longest
-  previews fit. On twelve screens, the labels are clear of the counter's edge, each vase's two moves
-  are apart from the next pair, and order 11's page doesn't scroll sideways. At 1280x800, order 15's
-  sheet is in view too, and in a game of 12,000 moves the sheet keeps the next one in view.
+  size where the layout changes, orders 1, 5 and 15 have their tickets, vases, numbers, moves and
+  status line in view together, the first two with "Let it climb". Their writing has a least size,
+  and two of the longest previews fit. On twelve screens, the labels are clear of the counter's edge,
+  each vase's two moves are apart from the next pair, and order 11's page doesn't scroll sideways. At
+  1280x800, order 15's sheet is in view too, and in a game of 12,000 moves the sheet keeps the next
+  one in view.
 
 Nothing checks how the motion between steps looks, and the page hasn't been tried with a real screen
 reader. A page test's clock is simulated, so how long a hint or a move really takes was measured by

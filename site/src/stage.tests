@@ -190,7 +190,7 @@ test "on any screen, all that a move needs is in view without scrolling" {
   })
 }
 
-// The least windows that the README allows, and both sides of each size at which the styles change.
+// The least windows that the README allows, and both sides of each size where the layout changes.
 fn allowed_windows() -> List<(Int, Int)> {
   [320, 375, 559, 560, 568, 859, 860, 1920]
     .flat_map(
