@@ -93,6 +93,20 @@ test "with every vase empty, an order is certain though its short stem has more 
   expect moves_made(tab) == "8 moves" and tab.is_visible(button)
 }
 
+test "a finish that's too late gives way to the certain one, and every measure then climbs" {
+  set_time_limit(120s)
+  tab = open_tab("/?order=9")
+  press_all(tab, "1 2 1 4 1 4 1 p 4 2 3 2 4")
+  expect not tab.is_visible(button) and verdict(tab) == "Too late for move 7: stems 2 and 3."
+  press_all(tab, "2 4")
+  expect vases(tab) == "empty, empty, empty, empty"
+  expect tab.texts(css(".caption")) == ["Ready in 2", "Ready in 1"]
+  expect tab.is_visible(button) and finish(tab) == 9
+  press_all(tab, "l")
+  expect status(tab) == "Filled in 9 moves. It can be done in 6."
+  expect tab.texts(css(".tally li")) == ["0 in vases", "0 in stems", "17 in petals"]
+}
+
 // Order 5 has only red left, which its short stem wants. Walk-in 41 has one measure of orange,
 // which would spoil stem 3, but stem 2 shares that vase and drinks first.
 test "an order is certain with dye left, if none of it can spoil a bloom" {
@@ -177,6 +191,24 @@ test "each column of the sheet leads to just after its own move, even in the mid
   expect moves_made(tab) == "{move} moves"
   press_all(tab, "r")
   expect moves_made(tab) == "{after_redo} moves"
+}
+
+test "once a column in the middle of a press has been chosen, its moves are a step each" {
+  set_time_limit(120s)
+  tab = open_tab("/?order=5")
+  press_all(tab, "1 3 2 4 1 p 3 3 p 4 l")
+  expect moves_made(tab) == "7 moves"
+  tab.click("Go back to just after move 5")
+  expect moves_made(tab) == "5 moves" and vases(tab) == "empty, empty, 1 red, 8 red"
+  expect status(tab) == "It's all on its way up. Any 2 moves will finish the order."
+  tab.click("Redo")
+  expect moves_made(tab) == "6 moves"
+  tab.click("Redo")
+  expect status(tab) == "Filled in 7 moves. It can be done in 6."
+  for moves in [6, 5, 4] {
+    tab.click("Undo")
+    expect moves_made(tab) == "{moves} moves" and tab.is_visible(button)
+  }
 }
 
 test "a very long game climbs, and Undo and Start over go back from there" {

@@ -62,6 +62,51 @@ test "a hinted pour is made by its keys" {
   expect moves_made(tab) == "1 move" and vases(tab) == poured
 }
 
+test "putting a hint's vase down drops the hint, and getting ready to pour it doesn't" {
+  tab = open_tab("/?order=12")
+  tab.click("Hint")
+  press_all(tab, "2 2")
+  expect moves_made(tab) == "0 moves" and status(tab) == "Pick up a vase."
+  expect in_hand(tab).is_empty() and tab.count(css(".hinted")) == 0
+  tab.click("Hint")
+  press_all(tab, "2 p")
+  expect status(tab) == "Pouring 5 blue. Press the number of a vase that has room."
+  expect tab.name_of(css(".hinted")) == "Pour into vase 1"
+  press_all(tab, "escape")
+  expect in_hand(tab).is_empty() and tab.count(css(".hinted")) == 0
+}
+
+test "P with nothing in hand keeps a hint, and the number after it drops the hint and does no more" {
+  tab = open_tab("/?order=3")
+  tab.click("Hint")
+  press_all(tab, "p")
+  expect status(tab) == "There's no vase in hand to pour."
+  expect tab.name_of(css(".hinted")) == "Swap with vase 3"
+  press_all(tab, "2")
+  expect status(tab) == "Pick up a vase."
+  expect in_hand(tab).is_empty() and tab.count(css(".hinted")) == 0
+  press_all(tab, "2")
+  expect status(tab) == "Holding 5 blue. Swap it with another vase, or pour it in."
+}
+
+test "picking up any vase drops a hint's way back" {
+  tab = open_tab("/?order=4")
+  press_all(tab, "1 p 2 3")
+  tab.hover("Pour into vase 2")
+  expect status(tab) == "Pour to make 8 mud, with 1 blue left over. The stem will drink mud."
+  tab.click("Pour into vase 2")
+  wait(3s)
+  expect vases(tab) == "empty, 7 mud, 1 blue"
+  expect tab.texts(css(".tally li")) == ["8 in vases", "2 in stems", "0 in petals"]
+  tab.click("Hint")
+  expect tab.is_visible("Go back 2 moves")
+  press_all(tab, "1")
+  expect not tab.is_visible("Go back 2 moves")
+  expect status(tab) == "This vase is empty. Swap it with another."
+  press_all(tab, "1")
+  expect status(tab) == "This order is spoiled. Too little yellow: 1 needed, 0 at most."
+}
+
 type Means = keys | clicks | taps | drag | lit_button
 
 // The move comes from the hint's words, as it does for a player.

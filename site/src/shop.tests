@@ -142,6 +142,14 @@ test "a walk-in's address leads to the bouquet that it always has" {
   expect vases(tab) == bench and tab.texts(css(".wanted")).join("") == wanted
 }
 
+test "a walk-in's number in the address comes before an order's, if it is a number" {
+  tab = open_tab("/?order=3&walk-in=37")
+  expect tab.texts(css(".kicker")) == ["Walk-in 37"]
+  expect vases(tab) == "3 red, 6 blue, 7 yellow, 6 blue"
+  tab.visit("/?order=3&walk-in=rose")
+  expect tab.texts(css(".kicker")) == ["Order 3"]
+}
+
 test "an address that names no order opens the first" {
   tab = open_tab(each("/?order=0", "/?order=16", "/?order=rose", "/?walk-in="))
   expect title(tab) == "First Blush" and tab.address() == "/?order=1"

@@ -148,6 +148,21 @@ test "on a short phone, Let it climb is in view with the tickets, the vases and 
   expect_in_view(tab, "{needed_to_play}, .climb", width, height)
 }
 
+test "the order's title and tip are above the bench, below it or to its right, by the layout" {
+  tab = open_tab("/?order=1")
+  for (width, height, side) in [
+    (390, 640, "above"), (700, 800, "above"),
+    (390, 639, "below"), (700, 799, "below"), (559, 550, "below"),
+    (560, 550, "right"), (568, 320, "right"), (860, 560, "right"),
+  ] {
+    tab.resize(width, height)
+    (brief, stage) = (tab.bounding_box(css(".brief")), tab.bounding_box(css(".stage")))
+    expect (brief.y + brief.height <= stage.y) == (side == "above")
+    expect (brief.y >= stage.y + stage.height) == (side == "below")
+    expect (brief.x >= stage.x + stage.width) == (side == "right")
+  }
+}
+
 // The Hint button can be below the window, so a click has to scroll to it first.
 test "in a short window, a hint's words and its button are in view, and then every move is" {
   set_time_limit(120s)
