@@ -25,7 +25,7 @@ live drag = dragging.drag<Press>(
   },
   on.follow: follow(),
   on.drop: if play.pointer is not none { let_go() },
-  on.cancel: give_up(),
+  on.cancel: clear_drag_hand_and_hint(),
 )
 
 // The browser's Back can open another order in the middle of a drag, and the vase isn't on that
@@ -33,12 +33,12 @@ live drag = dragging.drag<Press>(
 task end_with_the_order {
   restart on play.game.puzzle.customer
 
-  give_up()
+  clear_drag_hand_and_hint()
 }
 
 pub fn begin(place: Size, event: PointerEvent) {
   // The player has begun a move, and a hint shouldn't come in the middle of it.
-  play.stop_thinking()
+  play.drop_pending_hint()
   @was_dragged = false
   press = Press { place, x: event.client_x, y: event.client_y }
   if not play.is_won { @drag.begin(press, event.handle, on_handle: true) }
@@ -69,10 +69,10 @@ fn move_vase() {
 
 fn let_go() {
   if play.aim is some(move) { play.make(move) }
-  give_up()
+  clear_drag_hand_and_hint()
 }
 
-pub fn give_up() {
+pub fn clear_drag_hand_and_hint() {
   @drag.stop()
-  play.put_down()
+  play.clear_hand_and_hint()
 }

@@ -80,7 +80,7 @@ pub fn press(event: KeyEvent) {
   match chosen {
     :choose(place) => if play.is_pour_next { play.pour_into(place) } else { play.choose(place) }
     :pour_next => play.get_ready_to_pour()
-    :put_down => carry.give_up()
+    :put_down => carry.clear_drag_hand_and_hint()
     :undo => play.take_back()
     :redo => play.redo()
     :start_over => play.start_over()

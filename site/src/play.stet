@@ -1,4 +1,4 @@
-// The game that's being played, and what the player has in hand.
+// The game that's being played, what the player has in hand, and the florist's hint.
 import extra/undo
 import ./bench { Move }
 import ./catalog { order_book }
@@ -24,6 +24,8 @@ pub var game = Game(order_book[0])
 // Start over and a hint's way back both undo their way there, so no step may be forgotten.
 pub var history = undo.History<Game>.new(max_steps: Size.max_items())
 
+// The next four are the hand, which is all that the player has done toward a move.
+
 // The place of the vase that has been picked up.
 pub var held: Size? = none
 
@@ -37,6 +39,7 @@ pub var is_pour_next = false
 // The move that the player is pointing at, and hasn't yet made.
 pub var aim: Move? = none
 
+// It's none while the florist is still working it out. `drop_hint` says what ends it.
 pub var hint: Hint? = none
 pub live hinted_move: Move? = if @hint is some(:make(move, _)) { move } else { none }
 
@@ -63,15 +66,17 @@ task follow_address {
   @history.clear()
   var earlier = Game(puzzle)
   steps.play_a_step_each(edit earlier, edit @history, @game.moves)
-  settle()
+  show_new_position()
 }
+
+// The hand.
 
 // Picks up a vase, puts it down again, or swaps it with the one that's in hand.
 pub fn choose(place: Size) {
   if @is_won { return }
   match @held {
     none => pick_up(place)
-    some(from) if from == place => put_down()
+    some(from) if from == place => clear_hand_and_hint()
     some(from) => make(:swap(from, place))
   }
 }
@@ -84,16 +89,14 @@ pub fn get_ready_to_pour() {
 
 // If that vase can't take the pour, the player can choose another.
 pub fn pour_into(place: Size) {
-  if @held is some(from) { make(:pour(from, place)) } else { put_down() }
+  if @held is some(from) { make(:pour(from, place)) } else { clear_hand_and_hint() }
 }
 
-// A hint stays if this is the start of its move.
 pub fn pick_up(place: Size) {
-  follows_hint = @hinted_move is some(:swap(from, _) | :pour(from, _)) and from == place
-  kept = if follows_hint { @hint } else { none }
-  put_down()
+  begins_hinted_move = @hinted_move is some(:swap(from, _) | :pour(from, _)) and from == place
+  if not begins_hinted_move { drop_hint() }
+  empty_hand()
   @held = place
-  @hint = kept
 }
 
 pub fn drag_to(point: Point) {
@@ -102,10 +105,8 @@ pub fn drag_to(point: Point) {
   aim_at(move_toward(point, from))
 }
 
-// Whatever changes the game or the hand comes through here, so no hint outlives its position.
-pub fn put_down() {
-  stop_thinking()
-  empty_hand()
+pub fn aim_at(move: Move?) {
+  @aim = if move is some(it) and @game.bench.allows(it) { it } else { none }
 }
 
 fn empty_hand() {
@@ -113,41 +114,44 @@ fn empty_hand() {
   @pointer = none
   @is_pour_next = false
   @aim = none
-  @hint = none
 }
 
-pub fn aim_at(move: Move?) {
-  @aim = if move is some(it) and @game.bench.allows(it) { it } else { none }
+pub fn clear_hand_and_hint() {
+  empty_hand()
+  drop_hint()
 }
+
+// The game. Each change to it ends in `show_moves_since` or `show_new_position`, so neither the hand
+// nor a hint outlives its position.
 
 pub fn make(move: Move) {
   before = copy @game
   if not @game.play(move) { return }
   @history.record(before)
-  follow_moves_since(before)
+  show_moves_since(before)
 }
 
 pub fn let_it_climb() {
   before = copy @game
-  if steps.climb_in_one_step(edit @game, edit @history) { follow_moves_since(before) }
+  if steps.climb_in_one_step(edit @game, edit @history) { show_moves_since(before) }
 }
 
-fn follow_moves_since(before: Game) {
+fn show_moves_since(before: Game) {
   shelf.keep(@game)
   playback.show(before, @game.moves[before.moves.size..])
   if @is_won { shop.record(@game.puzzle.customer, @game.moves.size) }
-  put_down()
+  clear_hand_and_hint()
 }
 
 // A key that changes nothing saves nothing, since another tab may have played this order since.
 pub fn take_back() {
   if @history.undo(edit @game) { shelf.keep(@game) }
-  settle()
+  show_new_position()
 }
 
 pub fn redo() {
   if @history.redo(edit @game) { shelf.keep(@game) }
-  settle()
+  show_new_position()
 }
 
 // Takes back every later move, so that Redo can still replay them.
@@ -157,20 +161,41 @@ pub fn go_back_to(move: Int) {
     shelf.keep(@game)
   }
 
-  settle()
+  show_new_position()
 }
 
 pub fn start_over() { go_back_to(0) }
 
+// The game has jumped, so there's no move to play back.
+fn show_new_position() {
+  clear_hand_and_hint()
+  playback.cut_short()
+}
+
 pub fn choose_finish(move: Int) { @chosen_finish = move }
 
+// The hint.
+
+// The new hint replaces one that's shown. One that's still being worked out isn't started over.
 pub fn ask_for_hint() {
   empty_hand()
   playback.cut_short()
+  @hint = none
   think()
 }
 
-pub fn stop_thinking() { think.stop() }
+// A hint ends, whether it's shown or still being worked out, when:
+// - the game changes, or Undo, Redo, Start over or a past column is tried.
+// - the hand is cleared, by putting a vase down, ending a drag, Escape, or P and a number with no
+//   vase in hand.
+// - a vase is picked up, unless it's the first that the hint names.
+fn drop_hint() {
+  drop_pending_hint()
+  @hint = none
+}
+
+// This leaves a hint that's already shown. Just pressing on a vase does it.
+pub fn drop_pending_hint() { think.stop() }
 
 action think() {
   skip if running
@@ -184,15 +209,10 @@ action think() {
       continue
     }
 
+    // P may have been pressed meanwhile, and a hint leaves nothing in hand.
     empty_hand()
     if found is some(:make(_, moves_left)) { @chosen_finish = @game.moves.size + moves_left }
     @hint = found
     return
   }
-}
-
-// Forgets all that belonged to the position that has just been left.
-fn settle() {
-  put_down()
-  playback.cut_short()
 }
