@@ -73,22 +73,3 @@
   from { box-shadow: 0 0 0 0 var(--gold); }
   to { box-shadow: 0 0 0 12px transparent; }
 }
-
-/* Only the narrow and short layouts have room on the counter for two rows of moves. See stage.css. */
-@media (width < 860px), (height < 560px) {
-  @container (width < 100px) {
-    .moves { flex-direction: column; }
-    .move { flex: none; font-size: min(0.875rem, 23cqw); }
-    .move:first-child { border-radius: 0.55rem 0.55rem 0 0; }
-    .move:last-child { border-radius: 0 0 0.55rem 0.55rem; }
-  }
-}
-
-@media (width >= 560px) and (height < 560px) {
-  .move { min-height: 1.7rem; }
-}
-
-/* The labels above the moves are larger here. See vases.css. */
-@media (width < 560px), (height < 700px) {
-  .moves { top: 135%; }
-}

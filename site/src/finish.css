@@ -14,8 +14,3 @@ button { min-height: 2.4rem; border: 0; background: var(--gold); color: var(--in
 @keyframes appear {
   from { opacity: 0; scale: 0.8; }
 }
-
-/* The labels above it can be large in the narrow layout, whose counter is deeper. */
-@media (width < 560px), (width < 860px) and (height >= 560px) {
-  .finish { top: 3.4rem; }
-}

@@ -19,13 +19,3 @@
 .next-sip path { fill: none; stroke: var(--gold); stroke-width: 3; stroke-linecap: round; stroke-linejoin: round; }
 .halo { fill: #16302a; stroke: var(--gold); stroke-width: 2; stroke-dasharray: 4 2.7; }
 .air { fill: var(--paper); font-size: 14px; }
-
-/* The picture is small here, so the beads and the writing are as large as there's room for. */
-@media (width < 560px), (height < 700px) {
-  .bead { scale: 1.2; }
-  .bead text { font-size: 20px; }
-  .turn text { font-size: 16px; letter-spacing: -0.04em; }
-  .air { font-size: 21px; }
-  .stem-number rect { stroke: #17573a; }
-  .stem-number text { font-size: 22px; font-weight: 400; letter-spacing: -0.04em; }
-}

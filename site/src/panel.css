@@ -18,15 +18,3 @@ blockquote {
 .made { color: var(--paper); font: 700 1.6rem var(--font-heading); }
 .par { color: var(--gold); font-weight: 600; }
 .buttons { display: grid; grid-template-columns: 1fr 1fr; gap: 0.4rem; }
-
-@media (width < 860px), (height < 560px) {
-  .brief { padding: 0 1rem; }
-  h2 { font-size: 1.35rem; }
-  blockquote { display: none; }
-  .tip { margin: 0; font-size: 0.85rem; }
-}
-
-/* A touch screen's roomier buttons wouldn't fit beside the stage of a small phone on its side. */
-@media (width >= 560px) and (height < 560px) {
-  .buttons button { padding-inline: 0.25rem; }
-}

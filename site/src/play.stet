@@ -121,8 +121,8 @@ pub fn clear_hand_and_hint() {
   drop_hint()
 }
 
-// The game. Each change to it ends in `show_moves_since` or `show_new_position`, so neither the hand
-// nor a hint outlives its position.
+// The game. Each change to it ends in `show_moves_since` or `show_new_position`, so neither the
+// hand nor a hint outlives its position.
 
 pub fn make(move: Move) {
   before = copy @game

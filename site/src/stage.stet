@@ -9,7 +9,8 @@ import ./playback
 import ./scene { Scene }
 import ./wording
 
-// Only a pour's preview on a bench of many stems has more letters than this.
+// Only a pour's preview on a bench of many stems has more letters than this. The status line's
+// section of layouts.css gives it smaller type where it wouldn't fit.
 const long_status = 100
 
 live status = match (play.aim, play.hint, play.held) {
@@ -45,7 +46,7 @@ pub view Stage() {
     </div>
     <div class="counter">
       if @is_finished { <Finish game={play.game}/> }
-      <p role="status" class.long={@status.size > long_status}>{@status}</p>
+      <p role="status" class="status-line" class.long={@status.size > long_status}>{@status}</p>
       if play.is_certain {
         <button class="small climb" on.click={play.let_it_climb()}>"Let it climb"</button>
       }

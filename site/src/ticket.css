@@ -7,9 +7,3 @@
 
 circle.tick { fill: #17573a; stroke: #e6d3ad; }
 path.tick { fill: none; stroke: #fff; stroke-width: 1.8; stroke-linecap: round; stroke-linejoin: round; }
-
-/* The beads are larger here, so a tick moves off its letter. See flowers.css. */
-@media (width < 560px), (height < 700px) {
-  .caption { font-size: 20px; }
-  .tick { translate: 4px 2px; }
-}

@@ -5,10 +5,6 @@
 .label { fill: var(--paper); font-size: 16px; font-weight: 600; transition: translate 0.38s ease-in-out, fill-opacity 0.2s; }
 .label.faded { fill-opacity: 0; }
 
-@media (width < 560px), (height < 700px) {
-  .label { font-size: 25px; }
-}
-
 .stream {
   fill: none;
   stroke: var(--dye);
