@@ -1,6 +1,7 @@
 // The shop's order book, in which each of the first few orders teaches one thing, and its walk-ins.
 import ./invent { invent_order }
-import ./order { Order, split, vases_of, whole }
+import ./order { Order }
+import ./shorthand { split, vases_of, whole }
 
 pub type Customer = booked(number: Int) | walk_in(number: Int)
 

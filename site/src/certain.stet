@@ -1,10 +1,9 @@
 // Whether an order is certain, so that it no longer matters which moves are made.
-import ./bench { Bench, Move, has_one_outcome, rearranged }
+import ./bench { Bench, Move, has_one_outcome }
 import ./bloom { Rings, shows }
 import ./dye { Dye }
+import ./moves { is_listed, moves_on }
 import ./order { is_first_right_in, is_right_in, moves_until_right, stays_on_time }
-import ./route { has_every_move }
-import ./solver { moves_on }
 import ./stem { Stem }
 
 // What's in the stems would fill the order in just this many moves if they drank only air, and no
@@ -43,8 +42,12 @@ pub fn is_certain(moves: Size, bench: Bench, wanted: [Rings]) -> Bool {
     }
   }
 
-  prove every move: Move { leaves_certain(move, moves - 1, bench, wanted) } by {
-    was_tried(move, choices, moves - 1, bench, wanted)
+  prove every move: Move {
+    every later: Bench {
+      if later.is_one_move_on(bench, move) { is_certain_in(moves - 1, later, wanted) }
+    }
+  } by {
+    is_listed(move, choices, bench, later)
   }
 
   true
@@ -73,19 +76,6 @@ proof fn is_out_of_reach(moves: Size, bench: Bench, wanted: [Rings]) {
 spec fn leaves_certain(move: Move, moves: Int, bench: Bench, wanted: [Rings]) -> Bool {
   every later: Bench {
     if later.is_one_move_on(bench, move) { is_certain_in(moves, later, wanted) }
-  }
-}
-
-// A swap is the same whichever vase is picked up.
-proof fn was_tried(move: Move, choices: [Move], moves: Int, bench: Bench, wanted: [Rings]) {
-  require has_every_move(choices, bench)
-  require every tried in choices { leaves_certain(tried, moves, bench, wanted) }
-  claim leaves_certain(move, moves, bench, wanted)
-
-  if bench.allows(move) {
-    tried = if move is :swap(from, to) and from > to { Move.swap(to, from) } else { move }
-    prove rearranged(bench.vases, tried) == rearranged(bench.vases, move)
-    prove choices.has(tried)
   }
 }
 

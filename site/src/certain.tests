@@ -6,7 +6,6 @@ import ./game { Game, Outlook, game_after }
 import ./invent { invent_order }
 import ./model { Model, ready_in }
 import ./order { Flower, Order, Part }
-import ./solver { moves_on }
 import ./vase { Level }
 
 // A bench with little dye and few colors, since that's where an order is certain early.

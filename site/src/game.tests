@@ -1,7 +1,8 @@
 import random
 import ./catalog { Customer, order_book, puzzle_for }
 import ./model { Model }
-import ./order { Order, vases_of, whole }
+import ./order { Order }
+import ./shorthand { vases_of, whole }
 import ./solver { shortest_route }
 
 test "an order becomes certain, is won, and then takes no more moves" {

@@ -1,7 +1,8 @@
 import random
 import ./catalog { Customer, order_book, puzzle_for }
 import ./model { Model }
-import ./solver { OutOfEffort, moves_on }
+import ./moves { moves_on }
+import ./solver { OutOfEffort }
 
 // It's asked for a little at a time, as on the page.
 fn hint_for(game: Game) -> Hint? {

@@ -3,9 +3,10 @@ import random
 import ./bench { Bench }
 import ./bloom { rings_of, white }
 import ./dye { Dye }
+import ./moves { moves_on }
 import ./order { Flower, Order, Part }
 import ./route { can_fill_in, needs_more_than }
-import ./solver { moves_on, shortest_route }
+import ./solver { shortest_route }
 import ./vase { Level }
 
 // An order that takes the solver more effort than this is passed over, so hints stay quick.

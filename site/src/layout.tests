@@ -1,5 +1,6 @@
 import ./catalog { Customer, order_book, puzzle_for }
-import ./order { Flower, split, vases_of, whole }
+import ./order { Flower }
+import ./shorthand { split, vases_of, whole }
 
 test "every ticket fits in the picture, beside its neighbors and in their order" {
   number = each(1..=15)

@@ -1,3 +1,5 @@
+import ./shorthand { split, vases_of, whole }
+
 const two_flowers = Order {
   vases: vases_of("R5 -- B2"),
   flowers: [split(2, 0, "RRR", "BBB"), whole(1, 2, "CCY")],

@@ -3,7 +3,7 @@ import random
 import ./catalog { Customer, puzzle_for }
 import ./game { Game }
 import ./model { Model }
-import ./solver { moves_on }
+import ./moves { moves_on }
 
 // Calls `check` at each position.
 pub fn in_random_games(customer: Customer, games: Int, check: fn(Game, Model)) {

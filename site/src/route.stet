@@ -1,7 +1,8 @@
 // What it means to fill an order, and why the solver's short cuts lose no route. It's all for
 // proofs.
-import ./bench { Bench, Move, is_possible, rearranged }
+import ./bench { Bench, Move }
 import ./bloom { Rings }
+import ./moves { as_listed, has_every_move, is_listed }
 import ./order { is_right_in }
 import ./position { Position, ends_as_the_bench_does, follows_the_bench, key_tells_all }
 import ./stock { is_stocked }
@@ -90,16 +91,6 @@ pub proof fn move_to_dead_end(position: Position, move: Move, next: Position, wa
   }
 }
 
-// A swap is the same whichever vase is picked up.
-pub spec fn has_every_move(moves: [Move], bench: Bench) -> Bool {
-  every from in 0..bench.vases.size {
-    every to in 0..bench.vases.size {
-      (from >= to or moves.has(:swap(from, to)))
-        and (not bench.allows(:pour(from, to)) or moves.has(:pour(from, to)))
-    }
-  }
-}
-
 pub proof fn no_move_is_left(position: Position, tried_on: Bench, moves: [Move], wanted: [Rings]) {
   require position.moves > 0
     and position.describes(tried_on, wanted)
@@ -134,10 +125,8 @@ proof fn first_move_was_tried(
   claim not fills(route, bench, wanted)
 
   if bench.after(route[0]) is some(later) {
-    tried = if route[0] is :swap(from, to) and from > to { Move.swap(to, from) } else { route[0] }
-    prove rearranged(bench.vases, tried) == rearranged(bench.vases, route[0])
-    prove later.is_one_move_on(bench, tried)
-    prove moves.has(tried)
+    is_listed(route[0], moves, bench, later)
+    prove leads_nowhere(position, as_listed(route[0]), wanted)
     prove not can_fill_in(position.moves - 1, later, wanted)
   }
 }

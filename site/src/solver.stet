@@ -4,38 +4,14 @@
 // the moves in another order, would change the bouquets. invent needs the search just as it is.
 import ./bench { Bench, Move }
 import ./bloom { Rings }
+import ./moves { moves_on }
 import ./order { is_right_in }
 import ./position { Position, ends_as_the_bench_does, follows_the_bench }
 import ./route {
-  fills, has_every_move, is_dead_end, is_dead_key, key_is_dead, leads_nowhere, move_to_dead_end,
-  needs_more_than, no_move_is_left, shortage_is_dead_end,
+  fills, is_dead_end, is_dead_key, key_is_dead, leads_nowhere, move_to_dead_end, needs_more_than,
+  no_move_is_left, shortage_is_dead_end,
 }
 import ./stock { has_stock }
-
-// Every move that can be made, with each swap only once.
-pub fn moves_on(bench: Bench) -> List<Move> {
-  claim has_every_move(result, bench) and every move in result { bench.allows(move) }
-
-  var swaps = List<Move>(), pours = List<Move>()
-  for from in 0..bench.vases.size {
-    for to in 0..bench.vases.size {
-      invariant every move in swaps + pours { bench.allows(move) }
-      invariant every earlier in 0..from {
-        every other in 0..bench.vases.size { lists_both(swaps, pours, bench, earlier, other) }
-      }
-
-      if from < to { swaps.push(:swap(from, to)) }
-      if bench.allows(:pour(from, to)) { pours.push(:pour(from, to)) }
-    }
-  }
-
-  swaps + pours
-}
-
-spec fn lists_both(swaps: [Move], pours: [Move], bench: Bench, from: Size, to: Size) -> Bool {
-  (from >= to or swaps.has(:swap(from, to)))
-    and (not bench.allows(:pour(from, to)) or pours.has(:pour(from, to)))
-}
 
 // The search has explored as many positions as it was allowed to.
 pub data OutOfEffort {}

@@ -1,7 +1,8 @@
 import ./bloom { rings_of, white }
 import ./catalog { order_book }
 import ./dye { Dye }
-import ./order { Flower, Order, Part, is_filled, vases_of, whole }
+import ./order { Flower, Order, Part, is_filled }
+import ./shorthand { vases_of, whole }
 import ./vase { Level }
 
 fn route_for(order: Order, effort: Int = 10_000) -> List<Move>? {

@@ -1,5 +1,6 @@
 import ./catalog { Puzzle, order_book }
-import ./order { Order, vases_of, whole }
+import ./order { Order }
+import ./shorthand { vases_of, whole }
 
 type Column = Size where it <= 6
 type Act = swap | climb | take_back | redo | choose(Column)
