@@ -1,20 +1,26 @@
 // Whether an order is certain, so that it no longer matters which moves are made.
 import ./bench { Bench, Move, has_one_outcome }
 import ./bloom { Rings, shows }
+import ./countdown {
+  are_first_right_on_air, are_right_on_air, countdown_on_air, is_right_on_air, stays_on_time,
+}
 import ./dye { Dye }
 import ./moves { is_listed, moves_on }
-import ./order { is_first_right_in, is_right_in, moves_until_right, stays_on_time }
-import ./stem { Stem }
+import ./order { is_filled }
 
 // What's in the stems would fill the order in just this many moves if they drank only air, and no
 // choice of moves could make that sooner, later or never.
 pub spec fn is_certain_in(moves: Int, bench: Bench, wanted: [Rings]) -> Bool {
-  is_first_right_in(bench.stems, wanted, moves)
-    and (moves <= 0 or every move: Move {
-      every later: Bench {
-        if later.is_one_move_on(bench, move) { is_certain_in(moves - 1, later, wanted) }
-      }
-    })
+  claim if result { is_filled(bench.stems, wanted) == (moves == 0) }
+
+  are_first_right_on_air(bench.stems, wanted, moves)
+    and (moves <= 0 or every move: Move { leaves_certain(move, moves - 1, bench, wanted) })
+}
+
+spec fn leaves_certain(move: Move, moves: Int, bench: Bench, wanted: [Rings]) -> Bool {
+  every later: Bench {
+    if later.is_one_move_on(bench, move) { is_certain_in(moves, later, wanted) }
+  }
 }
 
 // Tries every run of moves, but only for as long as a sip could still reach a bloom by the finish.
@@ -23,7 +29,7 @@ pub fn is_certain(moves: Size, bench: Bench, wanted: [Rings]) -> Bool {
   require wanted.size >= bench.stems.size
   claim result == is_certain_in(moves, bench, wanted)
 
-  if moves_until_right(bench.stems, wanted) != moves { return false }
+  if countdown_on_air(bench.stems, wanted) != moves { return false }
   if no_sip_can_arrive(moves, bench) {
     proof is_out_of_reach(moves, bench, wanted)
     return true
@@ -58,7 +64,7 @@ fn no_sip_can_arrive(moves: Size, bench: Bench) -> Bool {
 }
 
 proof fn is_out_of_reach(moves: Size, bench: Bench, wanted: [Rings]) {
-  require is_first_right_in(bench.stems, wanted, moves) and no_sip_can_arrive(moves, bench)
+  require are_first_right_on_air(bench.stems, wanted, moves) and no_sip_can_arrive(moves, bench)
   claim is_certain_in(moves, bench, wanted)
 
   if moves > 0 {
@@ -73,15 +79,9 @@ proof fn is_out_of_reach(moves: Size, bench: Bench, wanted: [Rings]) {
   }
 }
 
-spec fn leaves_certain(move: Move, moves: Int, bench: Bench, wanted: [Rings]) -> Bool {
-  every later: Bench {
-    if later.is_one_move_on(bench, move) { is_certain_in(moves, later, wanted) }
-  }
-}
-
 // Every run of this many moves leaves the order filled.
 spec fn always_fills_in(moves: Int, bench: Bench, wanted: [Rings]) -> Bool {
-  if moves <= 0 { return is_right_in(bench.stems, wanted, 0) }
+  if moves <= 0 { return is_filled(bench.stems, wanted) }
   every move: Move {
     if bench.allows(move) {
       bench.after(move) is some(later) and always_fills_in(moves - 1, later, wanted)
@@ -92,7 +92,7 @@ spec fn always_fills_in(moves: Int, bench: Bench, wanted: [Rings]) -> Bool {
 // An order that can't be lost never looks lost, if it needs nothing more from the vases. It takes a
 // third vase, so that the player can leave any one alone, and no move is forced to mend a bloom.
 pub proof fn none_is_missed(moves: Size, bench: Bench, wanted: [Rings]) {
-  require bench.vases.size >= 3 and is_first_right_in(bench.stems, wanted, moves)
+  require bench.vases.size >= 3 and are_first_right_on_air(bench.stems, wanted, moves)
   require always_fills_in(moves, bench, wanted)
   claim is_certain_in(moves, bench, wanted)
 
@@ -104,7 +104,8 @@ pub proof fn none_is_missed(moves: Size, bench: Bench, wanted: [Rings]) {
     } by {
       if bench.after(move) is some(next) { has_one_outcome(bench, move, later, next) }
       prove every fewer in 0..moves {
-        is_right_in(later.stems, wanted, fewer) == is_right_in(bench.stems, wanted, fewer + 1)
+        are_right_on_air(later.stems, wanted, fewer)
+          == are_right_on_air(bench.stems, wanted, fewer + 1)
       } by {
         prove every index, stem in later.stems {
           is_right_on_air(stem, wanted[index], fewer)
@@ -119,10 +120,6 @@ pub proof fn none_is_missed(moves: Size, bench: Bench, wanted: [Rings]) {
   }
 }
 
-spec fn is_right_on_air(stem: Stem, wanted: Rings, moves: Int) -> Bool {
-  moves >= 0 and shows(wanted, stem.petals_after(min(moves, stem.segments.size)))
-}
-
 // A sip that arrives in time could be drunk again and again, so it has to be the bloom's only
 // color.
 proof fn sip_changes_nothing(
@@ -135,7 +132,7 @@ proof fn sip_changes_nothing(
   index: Size,
 ) {
   require bench.vases.size >= 3 and index < bench.stems.size and later.is_one_move_on(bench, move)
-  require is_right_in(bench.stems, wanted, moves + 1) and always_fills_in(moves, later, wanted)
+  require are_right_on_air(bench.stems, wanted, moves + 1) and always_fills_in(moves, later, wanted)
   require fewer <= moves
   claim is_right_on_air(later.stems[index], wanted[index], fewer)
     == is_right_on_air(bench.stems[index], wanted[index], fewer + 1)

@@ -3,9 +3,8 @@ import ./bench { Bench, Move, has_one_outcome, stays_dry }
 import ./bloom { shows }
 import ./catalog { Puzzle }
 import ./certain { is_certain, is_certain_in }
-import ./order {
-  is_filled, is_right_in, moves_until_right, opens_one_way, plans_of, stand_as_planned,
-}
+import ./countdown { countdown_on_air }
+import ./order { blooms_match, is_filled, opens_one_way, plans_of, stand_as_planned }
 
 pub type Game {
   pub readonly puzzle: Puzzle,
@@ -26,7 +25,7 @@ pub type Game {
   }
   // No move comes after the order is filled.
   claim every index in 0..@moves.size {
-    not is_right_in(@positions[index].stems, @puzzle.order.wanted(), 0)
+    not is_filled(@positions[index].stems, @puzzle.order.wanted())
   }
 
 pub fn Game.new(take puzzle: Puzzle) -> Game {
@@ -41,7 +40,7 @@ pub fn Game.is_won(self) -> Bool {
     shows(plan.wanted, @bench.stems[index].petals)
   }
 
-  is_filled(@bench.stems, @puzzle.order.wanted())
+  blooms_match(@bench.stems, @puzzle.order.wanted())
 }
 
 // The stems drink in the order that the bench lists them, which is from left to right.
@@ -85,7 +84,7 @@ pub fn game_after(puzzle: Puzzle, moves: [Move]) -> Game? {
     } by {
       same_moves_same_bench(game, other, index)
       prove other.positions[index + 1].is_one_move_on(other.positions[index], move)
-      prove game.is_won() == is_right_in(game.bench.stems, puzzle.order.wanted(), 0)
+      prove game.is_won() == is_filled(game.bench.stems, puzzle.order.wanted())
     }
 
     if not game.play(move) { return none }
@@ -148,9 +147,9 @@ pub fn Game.outlook(self) -> Outlook {
       == (moves >= 1 and is_certain_in(moves, @bench, @puzzle.order.wanted()))
   }
 
-  prove @is_won() == is_right_in(@bench.stems, @puzzle.order.wanted(), 0)
+  prove @is_won() == is_filled(@bench.stems, @puzzle.order.wanted())
   wanted = @puzzle.order.wanted()
-  match moves_until_right(@bench.stems, wanted) {
+  match countdown_on_air(@bench.stems, wanted) {
     some(0) => :won
     some(moves) if is_certain(moves, @bench, wanted) => :certain(moves)
     else => if @bench.is_dry() { :dry } else { :open }
@@ -199,11 +198,11 @@ pub fn Game.let_it_climb(edit self) -> Bool {
     invariant @carries_on_from(before) and @moves.size == before.moves.size + made
     invariant is_certain_in(moves - made, @bench, wanted)
 
-    prove @is_won() == is_right_in(@bench.stems, wanted, 0)
+    prove @is_won() == is_filled(@bench.stems, wanted)
     _ = @play(:swap(0, 1))
   }
 
-  prove is_right_in(@bench.stems, wanted, 0)
+  prove is_filled(@bench.stems, wanted)
   prove every by_hand: Game {
     if by_hand.carries_on_from(before) and by_hand.is_won() {
       by_hand.moves.size == before.moves.size + moves
@@ -225,7 +224,7 @@ proof fn ends_on_time(game: Game, from: Size, moves: Size) {
 
   claim game.moves.size == from + moves
 
-  prove is_right_in(game.bench.stems, wanted, 0)
+  prove is_filled(game.bench.stems, wanted)
   if moves > 0 and from < game.moves.size { ends_on_time(game, from + 1, moves - 1) }
 }
 

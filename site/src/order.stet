@@ -1,8 +1,8 @@
 // A florist's order: the blooms that are wanted, and the bench that they're to be dyed on.
 import ./bench { Bench }
-import ./bloom { Rings, rings_after, rings_of, shows }
+import ./bloom { Rings, rings_of, shows }
 import ./dye { Dye }
-import ./stem { Stem, have_each_drunk }
+import ./stem { Stem }
 import ./vase { Level, Vase }
 
 pub type Length = Size where it >= 1
@@ -120,95 +120,17 @@ pub fn Order.stem_span(self, flower: Size) -> (Size, Size) {
 }
 
 // An order is filled when every bloom is right at the same time.
-pub fn is_filled(stems: [Stem], wanted: [Rings]) -> Bool {
+pub spec fn is_filled(stems: [Stem], wanted: [Rings]) -> Bool {
+  wanted.size >= stems.size and every index, stem in stems { shows(wanted[index], stem.petals) }
+}
+
+pub fn blooms_match(stems: [Stem], wanted: [Rings]) -> Bool {
   require stems.size == wanted.size
-  claim result == every index in 0..stems.size { rings_of(stems[index].petals) == wanted[index] }
+  claim result == is_filled(stems, wanted)
 
   for index, stem in stems {
     if rings_of(stem.petals) != wanted[index] { return false }
   }
 
   true
-}
-
-// What's already in the stems would have made every bloom right after this many more moves, if they
-// drank only air.
-pub spec fn is_right_in(stems: [Stem], wanted: [Rings], moves: Int) -> Bool {
-  wanted.size >= stems.size and every index, stem in stems {
-    moves >= 0 and shows(wanted[index], stem.petals_after(min(moves, stem.segments.size)))
-  }
-}
-
-pub spec fn is_first_right_in(stems: [Stem], wanted: [Rings], moves: Int) -> Bool {
-  moves >= 0
-    and is_right_in(stems, wanted, moves)
-    and every fewer in 0..moves { not is_right_in(stems, wanted, fewer) }
-}
-
-// How soon these stems would all be right together, if they drank only air.
-pub fn moves_until_right(stems: [Stem], wanted: [Rings]) -> Int? {
-  require wanted.size >= stems.size
-  claim if result is some(moves) { moves >= 0 and is_right_in(stems, wanted, moves) }
-  claim every moves: Size {
-    if is_right_in(stems, wanted, moves) { result is some(soonest) and soonest <= moves }
-  }
-
-  longest = stems.map(stem => stem.segments.size).max() else 0
-  for moves in 0..=longest {
-    if are_right_after(stems, wanted, moves) { return moves }
-  }
-
-  none
-}
-
-fn are_right_after(stems: [Stem], wanted: [Rings], moves: Size) -> Bool {
-  require wanted.size >= stems.size
-  claim result == is_right_in(stems, wanted, moves)
-
-  for index, stem in stems {
-    if rings_after(stem, min(moves, stem.segments.size)) != wanted[index] { return false }
-  }
-
-  true
-}
-
-// A flower's countdown is never wrong. Its stems are all as long, so whatever they drink next, it
-// goes down by just one.
-pub proof fn counts_down(before: [Stem], after: [Stem], wanted: [Rings], moves: Size) {
-  require wanted.size >= before.size and moves_until_right(before, wanted) == moves + 1
-  require have_each_drunk(before, after)
-  require every stem in before { stem.segments.size == before[0].segments.size }
-  claim moves_until_right(after, wanted) == moves
-
-  stays_on_time(before, after, wanted, moves)
-}
-
-// The finish doesn't move, so long as each stem drinks air or drinks too late for it.
-pub proof fn stays_on_time(before: [Stem], after: [Stem], wanted: [Rings], moves: Size) {
-  require have_each_drunk(before, after) and is_first_right_in(before, wanted, moves + 1)
-  require every stem in after {
-    moves < stem.segments.size or stem.segments[stem.segments.size - 1] is none
-  }
-
-  claim is_first_right_in(after, wanted, moves)
-
-  prove every fewer in 0..=moves {
-    is_right_in(after, wanted, fewer) == is_right_in(before, wanted, fewer + 1)
-  } by {
-    one_move_nearer(before, after, wanted, fewer)
-  }
-}
-
-proof fn one_move_nearer(before: [Stem], after: [Stem], wanted: [Rings], moves: Size) {
-  require have_each_drunk(before, after)
-  require every stem in after {
-    moves < stem.segments.size or stem.segments[stem.segments.size - 1] is none
-  }
-
-  claim is_right_in(after, wanted, moves) == is_right_in(before, wanted, moves + 1)
-
-  prove every index, stem in after {
-    length = stem.segments.size
-    stem.petals_after(min(moves, length)) == before[index].petals_after(min(moves + 1, length))
-  }
 }

@@ -19,25 +19,10 @@ test "stems run from left to right if they share a vase, but not if they cross" 
   expect not Order { ..two_flowers, flowers: [split(2, 1, "RRR", "BBB"), red] }.runs_left_to_right()
 }
 
-const red_hearts: List<Rings> = [[:clear, :clear, :red], [:clear, :clear, :red]]
-
-test "blooms that come right on different moves don't fill an order" {
-  early = Stem { place: 0, segments: [some(:red), some(:blue)] }
-  late = Stem { place: 0, segments: [none, some(:red)] }
-  expect moves_until_right([early], red_hearts) == 1
-  expect moves_until_right([late], red_hearts) == 2
-  expect moves_until_right([early, late], red_hearts) is none
-}
-
-test "a bloom that has run dry waits for the others" {
+test "an order is filled only once every bloom is right" {
+  red_heart: Rings = [:clear, :clear, :red]
   done = Stem { place: 0, segments: [none, none], petals: [:red] }
   late = Stem { place: 0, segments: [none, some(:red)] }
-  expect is_filled([done, done], red_hearts) and not is_filled([done, late], red_hearts)
-  expect moves_until_right([done, late], red_hearts) == 2
-}
-
-test "on air, a short stem waits for a longer one to deliver" {
-  done = Stem { place: 0, segments: [none], petals: [:red] }
-  late = Stem { place: 0, segments: [none, some(:red)] }
-  expect moves_until_right([done, late], red_hearts) == 2
+  expect blooms_match([done, done], [red_heart, red_heart])
+  expect not blooms_match([done, late], [red_heart, red_heart])
 }

@@ -5,10 +5,10 @@ import ./bloom {
   Begun, Rings, begun_after, has_begun, keeps_count, ring_count, rings_after, rings_begun, shows,
 }
 import ./dye { Dye }
-import ./order { is_right_in }
+import ./order { is_filled }
 import ./stem { Sip, Stem }
 import ./stock { drinking_adds_nothing, is_stocked, moving_adds_nothing }
-import ./vase { Vase }
+import ./vase { Vase, capacity }
 
 // How far a stem has got with its ticket. Once it's too late for a sip to arrive, it has either
 // drunk all of the ticket or it never will.
@@ -207,11 +207,18 @@ pub fn Position.has_time(self) -> Bool { @stems.all(stem => stem.has_time(@moves
 // With no moves left, a position has time just if the order is filled.
 pub proof fn ends_as_the_bench_does(position: Position, bench: Bench, wanted: [Rings]) {
   require position.moves == 0 and position.describes(bench, wanted)
-  claim position.has_time() == is_right_in(bench.stems, wanted, 0)
+  claim position.has_time() == is_filled(bench.stems, wanted)
   claim if position.has_time() { is_stocked(position.vases, position.stems) }
 }
 
-// The moves, the vases and the stems, as the digits of one number.
+// A vase has one of 8 dyes at one of 9 levels, from empty to full, so it's a digit in base 72. A
+// stem has begun from 0 to 3 rings, so it's a digit in base 4.
+const dye_count = Dye.all.size
+const vase_base = dye_count * (capacity + 1)
+const stem_base = ring_count + 1
+
+// The moves, the vases and the stems, as the digits of one number. No digit reaches its base, so
+// a key tells all that matters about a position, as `key_tells_all` proves.
 pub fn Position.key(self) -> Int {
   claim result == @digits()
 
@@ -219,32 +226,33 @@ pub fn Position.key(self) -> Int {
   for place, vase in @vases {
     invariant key == with_vases(@moves, @vases[..place])
 
-    key = 72 * key + digit_of(vase)
+    key = vase_base * key + digit_of(vase)
   }
 
   for index, stem in @stems {
     invariant key == with_stems(with_vases(@moves, @vases), @stems[..index])
 
-    key = 4 * key + stem.begun
+    key = stem_base * key + stem.begun
   }
 
   key
 }
 
+// The dye of an empty vase means nothing.
 fn digit_of(vase: Vase) -> Int {
-  if vase.level == 0 { 0 } else { 8 * vase.level + Int(vase.dye) }
+  if vase.level == 0 { 0 } else { dye_count * vase.level + Int(vase.dye) }
 }
 
 pub spec fn Position.digits(self) -> Int { with_stems(with_vases(@moves, @vases), @stems) }
 
 spec fn with_vases(start: Int, vases: [Vase]) -> Int {
   last = vases.last() else return start
-  72 * with_vases(start, vases[..vases.size - 1]) + digit_of(last)
+  vase_base * with_vases(start, vases[..vases.size - 1]) + digit_of(last)
 }
 
 spec fn with_stems(start: Int, stems: [Progress]) -> Int {
   last = stems.last() else return start
-  4 * with_stems(start, stems[..stems.size - 1]) + last.begun
+  stem_base * with_stems(start, stems[..stems.size - 1]) + last.begun
 }
 
 pub spec fn Position.is_set_out_like(self, bench: Bench, wanted: [Rings]) -> Bool {

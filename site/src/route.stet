@@ -3,13 +3,13 @@
 import ./bench { Bench, Move }
 import ./bloom { Rings }
 import ./moves { as_listed, has_every_move, is_listed }
-import ./order { is_right_in }
+import ./order { is_filled }
 import ./position { Position, ends_as_the_bench_does, follows_the_bench, key_tells_all }
 import ./stock { is_stocked }
 
 // Each of these moves can be made in turn, and every bloom is right after the last.
 pub spec fn fills(route: [Move], bench: Bench, wanted: [Rings]) -> Bool {
-  first = route.first() else return is_right_in(bench.stems, wanted, 0)
+  first = route.first() else return is_filled(bench.stems, wanted)
   bench.after(first) is some(next) and fills(route[1..], next, wanted)
 }
 

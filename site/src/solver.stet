@@ -5,7 +5,7 @@
 import ./bench { Bench, Move }
 import ./bloom { Rings }
 import ./moves { moves_on }
-import ./order { is_right_in }
+import ./order { is_filled }
 import ./position { Position, ends_as_the_bench_does, follows_the_bench }
 import ./route {
   fills, is_dead_end, is_dead_key, key_is_dead, leads_nowhere, move_to_dead_end, needs_more_than,
@@ -41,7 +41,7 @@ pub spec fn Search.is_for(self, bench: Bench) -> Bool { bench.is_set_out_like(@e
 pub fn shortest_route(bench: Bench, wanted: [Rings], max_moves: Size, effort: Int) -> List<Move>? {
   claim if result is some(route) { fills(route, bench, wanted) and route.size <= max_moves }
   claim if result is some(route) { needs_more_than(route.size - 1, bench, wanted) }
-  claim if is_right_in(bench.stems, wanted, 0) { result is some(route) and route.is_empty() }
+  claim if is_filled(bench.stems, wanted) { result is some(route) and route.is_empty() }
 
   var search = Search(bench, wanted)
   search.effort = effort
@@ -59,11 +59,11 @@ pub fn Search.shortest_route(edit self, bench: Bench, max_moves: Size) -> List<M
   }
 
   claim if succeeds and result is none { needs_more_than(max_moves, bench, @wanted) }
-  claim if is_right_in(bench.stems, @wanted, 0) {
+  claim if is_filled(bench.stems, @wanted) {
     succeeds and result is some(route) and route.is_empty()
   }
 
-  prove if is_right_in(bench.stems, @wanted, 0) { fills(List<Move>(), bench, @wanted) }
+  prove if is_filled(bench.stems, @wanted) { fills(List<Move>(), bench, @wanted) }
   for moves in 0..=max_moves {
     // So the first route that's found is a shortest one.
     invariant needs_more_than(moves - 1, bench, @wanted)

@@ -1,7 +1,7 @@
 import ./bloom { rings_of, white }
 import ./catalog { order_book }
 import ./dye { Dye }
-import ./order { Flower, Order, Part, is_filled }
+import ./order { Flower, Order, Part, blooms_match }
 import ./shorthand { vases_of, whole }
 import ./vase { Level }
 
@@ -32,7 +32,7 @@ test "a search that's given a little effort at a time finds the same route in th
 
 // Tries every run of moves, with nothing pruned and nothing remembered.
 fn can_fill_plainly(bench: Bench, wanted: [Rings], moves: Int) -> Bool {
-  if is_filled(bench.stems, wanted) { return true }
+  if blooms_match(bench.stems, wanted) { return true }
   if moves == 0 { return false }
   for from in 0..bench.vases.size {
     for to in 0..bench.vases.size {
@@ -70,6 +70,6 @@ test "the route fills the order, and trying every run of moves finds none shorte
   bench = copy opening
   for move in route { expect bench.play(move) }
 
-  expect is_filled(bench.stems, wanted)
+  expect blooms_match(bench.stems, wanted)
   expect route.is_empty() or not can_fill_plainly(opening, wanted, route.size - 1)
 }

@@ -1,9 +1,9 @@
 // The florist's ticket that hangs over each flower, with the bloom that's wanted and how to get it.
 import ./bloom { Rings, ring_count, rings_begun }
 import ./carnation { Carnation, bloom_radius }
+import ./countdown { countdown_on_air }
 import ./flowers { Bead }
 import ./layout { Point, ticket_width }
-import ./order { moves_until_right }
 import ./stem { Stem }
 
 const ticket_height = 116.0
@@ -11,7 +11,7 @@ const ticket_height = 116.0
 // How many of a stem's colors to tick off. Once they're all in the bloom or on their way to it,
 // they stay ticked, whatever is climbing behind them.
 fn ticks_for(stem: Stem, wanted: Rings) -> Int {
-  if moves_until_right([stem], [wanted]) is not none {
+  if countdown_on_air([stem], [wanted]) is not none {
     ring_count
   } else {
     rings_begun(stem, wanted)
@@ -26,7 +26,7 @@ table caption(moves: Int?) -> Text {
 
 // `stems` and `wanted` have one item for a whole stem, and two for a split one.
 pub view Ticket(number: Int, stems: [Stem], wanted: [Rings], bloom: Point, top: F64) {
-  ready_in = moves_until_right(stems, wanted)
+  ready_in = countdown_on_air(stems, wanted)
   is_split = stems.size > 1
 
   <path class="thread" d="M{bloom.x} {top + ticket_height}V{bloom.y - bloom_radius - 6.0}"/>
