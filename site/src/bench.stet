@@ -218,6 +218,7 @@ pub spec fn Bench.has_only_air(self) -> Bool {
 pub fn Bench.is_dry(self) -> Bool {
   claim result == @has_only_air()
 
+  // Every measure is somewhere, so the petals have them all just when no vase or stem has any.
   prove every stem in @stems {
     stem.has_only_air() == (stem.segments.count(sip => sip is not none) == 0)
   }

@@ -84,7 +84,6 @@ pub fn game_after(puzzle: Puzzle, moves: [Move]) -> Game? {
     } by {
       same_moves_same_bench(game, other, index)
       prove other.positions[index + 1].is_one_move_on(other.positions[index], move)
-      prove game.is_won() == is_filled(game.bench.stems, puzzle.order.wanted())
     }
 
     if not game.play(move) { return none }
@@ -224,7 +223,6 @@ proof fn ends_on_time(game: Game, from: Size, moves: Size) {
 
   claim game.moves.size == from + moves
 
-  prove is_filled(game.bench.stems, wanted)
   if moves > 0 and from < game.moves.size { ends_on_time(game, from + 1, moves - 1) }
 }
 

@@ -1,5 +1,5 @@
 // The list of the moves that can be made on a bench, for whatever has to try them all.
-import ./bench { Bench, Move, rearranged }
+import ./bench { Bench, Move }
 
 // Every move that can be made, with each swap only once. A walk-in's order is made by choosing from
 // this list, so listing them in another order would change the bouquets.
@@ -45,6 +45,4 @@ pub spec fn as_listed(move: Move) -> Move {
 pub proof fn is_listed(move: Move, moves: [Move], bench: Bench, later: Bench) {
   require has_every_move(moves, bench) and later.is_one_move_on(bench, move)
   claim moves.has(as_listed(move)) and later.is_one_move_on(bench, as_listed(move))
-
-  prove rearranged(bench.vases, as_listed(move)) == rearranged(bench.vases, move)
 }

@@ -2,7 +2,7 @@
 // proofs.
 import ./bench { Bench, Move }
 import ./bloom { Rings }
-import ./moves { as_listed, has_every_move, is_listed }
+import ./moves { has_every_move, is_listed }
 import ./order { is_filled }
 import ./position { Position, ends_as_the_bench_does, follows_the_bench, key_tells_all }
 import ./stock { is_stocked }
@@ -126,7 +126,6 @@ proof fn first_move_was_tried(
 
   if bench.after(route[0]) is some(later) {
     is_listed(route[0], moves, bench, later)
-    prove leads_nowhere(position, as_listed(route[0]), wanted)
     prove not can_fill_in(position.moves - 1, later, wanted)
   }
 }
