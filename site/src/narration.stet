@@ -2,7 +2,7 @@
 import ./bloom { Rings, rings_of }
 import ./game { Game }
 import ./order { Flower }
-import ./stem { Stem }
+import ./stem { Stem, sip_name }
 
 pub view Narration(game: Game) {
   order = game.puzzle.order
@@ -23,7 +23,7 @@ pub fn half_of(flower: Flower, side: Size) -> Text {
 }
 
 fn describe(stem: Stem, wanted: Rings) -> Text {
-  climbing = stem.segments.map(sip => Text(sip?.name else "air")).join(", ")
+  climbing = stem.segments.map(sip => Text(sip_name(sip))).join(", ")
   "in vase {stem.place + 1}. Wanted from edge to heart: {names(wanted)}. "
     + "Showing: {names(rings_of(stem.petals))}. Arriving next: {climbing}."
 }

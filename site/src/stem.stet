@@ -4,6 +4,8 @@ import ./dye { Dye }
 // What a stem draws in one move: a measure of dye, or none for the air in a dry vase.
 pub type Sip = Dye?
 
+pub fn sip_name(sip: Sip) -> Str { sip?.name else "air" }
+
 pub data Stem {
   // The place on the bench where it stands. Vases move, and stems don't.
   place: Size,

@@ -4,6 +4,7 @@ import ./game { Game }
 import ./glass { describe }
 import ./hint { Hint, longest_route }
 import ./sheet { Cell }
+import ./stem { sip_name }
 import ./stock { Shortage }
 import ./vase { Vase }
 import ./verdict { Verdict, spoiled_by }
@@ -23,7 +24,7 @@ pub fn pouring(held: Vase?) -> Text {
 }
 
 pub fn preview(bench: Bench, move: Move) -> Text {
-  sips = bench.sips_after(move).map(sip => Text(sip?.name else "air"))
+  sips = bench.sips_after(move).map(sip => Text(sip_name(sip)))
   drinking = "{if sips.size == 1 { "stem" } else { "stems" }} will drink {listed(sips)}"
   :pour(from, into) = move else return "Swap, and the {drinking}."
 
@@ -63,7 +64,7 @@ pub fn outlook(game: Game) -> Text {
 pub fn entry(cell: Cell, is_shaded: Bool) -> Text {
   match cell {
     :drunk(sip) =>
-      "drank {sip?.name else "air"}{if is_shaded { ", too late to arrive" } else { "" }}"
+      "drank {sip_name(sip)}{if is_shaded { ", too late to arrive" } else { "" }}"
     :marked(:needed(dye)) => "needs {dye.name}"
     :marked(:faint(dye)) => "faint {dye.name}"
     :marked(_) => "needs air"

@@ -9,7 +9,7 @@ import ./narration { half_of }
 import ./order { Order }
 import ./play
 import ./sheet { Cell, Row, Sheet, finish_range }
-import ./stem { Sip }
+import ./stem { Sip, sip_name }
 import ./wording
 
 live sheet = Sheet(play.game, play.chosen_finish)
@@ -212,7 +212,7 @@ view Preview(stem: Size) {
   if play.aim is some(move) {
     sip = play.game.bench.sips_after(move)[stem]
     <Token kind={:previewed} sip={sip}/>
-    <span class="sr-only">"would drink {sip?.name else "air"}"</span>
+    <span class="sr-only">"would drink {sip_name(sip)}"</span>
   }
 }
 
@@ -220,7 +220,7 @@ pub type Kind = drunk | previewed | needed | faint
 
 // A sip is round, like the beads in the stems, and a mark is square.
 pub view Token(kind: Kind, sip: Sip) {
-  <span class="token" data-kind={kind.name} data-dye={sip?.name else "air"} aria-hidden="true">
+  <span class="token" data-kind={kind.name} data-dye={sip_name(sip)} aria-hidden="true">
     {sip?.letter else "air"}
   </span>
 }
