@@ -16,7 +16,7 @@
    Status line     All of its rules, for every layout.
 
    The views' sheets come after this one, so a rule that changes theirs names a parent, to outweigh it.
-   The work sheet also goes by a width, in worksheet.stet, for how far it scrolls. */
+   One more width is in the code: `narrow_window`, in sheet_scroll.stet, says how far the sheet scrolls. */
 
 /* Compact. The bench needs the room, so the brief is shorter, and the stage runs to the window's edge. */
 @media (width < 860px), (height < 560px) {

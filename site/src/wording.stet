@@ -63,8 +63,7 @@ pub fn outlook(game: Game) -> Text {
 // One cell of the work sheet, for a screen reader.
 pub fn entry(cell: Cell, is_shaded: Bool) -> Text {
   match cell {
-    :drunk(sip) =>
-      "drank {sip_name(sip)}{if is_shaded { ", too late to arrive" } else { "" }}"
+    :drunk(sip) => "drank {sip_name(sip)}{if is_shaded { ", too late to arrive" } else { "" }}"
     :marked(:needed(dye)) => "needs {dye.name}"
     :marked(:faint(dye)) => "faint {dye.name}"
     :marked(_) => "needs air"

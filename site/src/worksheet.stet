@@ -3,12 +3,14 @@ import fields
 import icons { Icon }
 import storage
 import extra/data_table
-import widgets/list_keys
 import ./carnation { Carnation }
+import ./columns { Column, span_near }
 import ./narration { half_of }
 import ./order { Order }
 import ./play
 import ./sheet { Cell, Row, Sheet, finish_range }
+import ./sheet_cursor { sheet_cursor }
+import ./sheet_scroll { column_width, sheet_scroll }
 import ./stem { Sip, sip_name }
 import ./wording
 
@@ -65,55 +67,26 @@ fn lines_of(order: Order) -> List<Line> {
   lines
 }
 
-fn column(name: Str) -> data_table.Column {
+// The table knows a column by a name, which keeps its header, and so the focus, as others come and
+// go.
+fn table_column(column: Column) -> data_table.Column {
+  name = match column {
+    :stems => "Stem"
+    :gap_before => "before"
+    :move(number) => "{number}"
+    :gap_after => "after"
+  }
+
   data_table.column(name, name, sortable: false, has_data: false)
 }
 
-// In pixels, whenever there are enough columns to scroll.
-const column_width = 32
-
-// A long game has only the columns drawn that are this near to the sheet's left edge. That's more
-// than the widest sheet has in view.
-const reach = 30
-
 view Grid() {
-  // How many columns have been scrolled out of view.
-  var passed = 0
-
-  // The past column that the arrow keys have come to.
-  var cursor = 0
-
-  live first = max(1, min(@passed, @sheet.finish) - reach)
-  live last = min(@passed + reach, @sheet.finish)
-  live tab_stop = min(max(@cursor, @first), min(@last, @sheet.moves_made))
+  live scroll = sheet_scroll(@sheet.moves_made, @sheet.finish, on.follow: @cursor.go_to_latest())
+  live span = span_near(@scroll.passed, @sheet.finish)
+  live cursor = sheet_cursor(@sheet.moves_made, @span, on.arrive: @scroll.jump_to(value))
   live lines = lines_of(play.game.puzzle.order)
-  live columns = [column("Stem"), column("before")]
-    + List.filled_by(@last - @first + 1, index => column("{@first + index}"))
-    + [column("after")]
-  live table = data_table.table(@lines, id_of, @columns)
-
-  // The next move comes after the two latest, or after one where the sheet may be very narrow.
-  task follow_next_move {
-    restart on (play.game.puzzle.customer, @sheet.moves_made, @sheet.finish, play.aim)
-
-    @cursor = @sheet.moves_made
-    loop {
-      width = Window.size().0
-      @passed = max(0, @sheet.moves_made - if width < 720 { 1 } else { 2 })
-      Window.scroll("sheet", @passed * column_width, 0)
-
-      // A phone's height changes as its page scrolls, which is no reason to move the sheet.
-      while Window.size().0 == width { await Window.wait_for(["resize"]) }
-    }
-  }
-
-  fn move_cursor(from: Int, event: KeyEvent) {
-    step = list_keys.move_for(event.key, :row) else return
-    index = list_keys.item_after(step, from - 1, @sheet.moves_made, :stop, _ => true) else return
-    event.prevent_default()
-    (@passed, @cursor) = (index, index + 1)
-    Window.focus("column-{@cursor}")
-  }
+  live columns = @span.columns()
+  live table = data_table.table(@lines, id_of, @columns.map(table_column))
 
   <data_table.Table
     id="sheet"
@@ -123,38 +96,28 @@ view Grid() {
     table={@table}
     label="What each stem drinks, by move"
     cards={false}
-    on.scroll={@passed = (event.left / F64(column_width)).to_int_clamped(0, @sheet.finish)}
+    on.scroll={@scroll.note_scroll(event.left)}
   >
-    view header(_, it) {
-      match (it.field, it.field.to_int()) {
-        (_, some(move)) if move > @sheet.moves_made => <ComingHeader move={move}/>
-        (_, some(move)) => <th scope="col" aria-label="Move {move}">
-          <button
-            id="column-{move}"
-            aria-label="Go back to just after move {move}"
-            tabindex={if move == @tab_stop { 0 } else { -1 }}
-            on.click={play.go_back_to(move)}
-            on.keydown={move_cursor(move, event)}
-          >
-            {move}
-          </button>
-        </th>
-        ("before", _) => <Gap columns={@first - 1}/>
-        ("after", _) => <Gap columns={@sheet.finish - @last}/>
-        else => <th scope="col">{it.label}</th>
+    view header(index, _) {
+      match @columns[index] {
+        :stems => <th scope="col">"Stem"</th>
+        :gap_before => <Gap columns={@span.skipped_before()}/>
+        :move(move) if move <= @sheet.moves_made => <PastHeader move={move} cursor={@cursor}/>
+        :move(move) => <ComingHeader move={move}/>
+        :gap_after => <Gap columns={@span.skipped_after()}/>
       }
     }
     view row(stem, line) {
       row = @sheet.rows[stem]
       <tr data-row={stem + 1}>
         <StemHeader number={stem + 1} line={line.record} is_late={row.marks is none}/>
-        <Gap columns={@first - 1}/>
-        for move in @first..=@last key move {
+        <Gap columns={@span.skipped_before()}/>
+        for move in @span.first..=@span.last key move {
           <Entry cell={row.cell(move)} is_shaded={row.is_shaded(move, @sheet.finish)}>
             if move == @sheet.moves_made + 1 { <Preview stem={stem}/> }
           </Entry>
         }
-        <Gap columns={@sheet.finish - @last}/>
+        <Gap columns={@span.skipped_after()}/>
       </tr>
     }
   </data_table.Table>
@@ -165,6 +128,20 @@ view Gap(columns: Int) {
   if columns > 0 {
     <td aria-hidden="true" style.min-width="{columns * column_width}px"></td>
   }
+}
+
+view PastHeader(move: Int, cursor: sheet_cursor) {
+  <th scope="col" aria-label="Move {move}">
+    <button
+      id="column-{move}"
+      aria-label="Go back to just after move {move}"
+      tabindex={if move == cursor.tab_stop { 0 } else { -1 }}
+      on.click={play.go_back_to(move)}
+      on.keydown={cursor.press(move, event)}
+    >
+      {move}
+    </button>
+  </th>
 }
 
 view ComingHeader(move: Int) {
