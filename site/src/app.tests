@@ -1,5 +1,5 @@
 import test_tabs { css, open_tab, wait }
-import ./player { climbing, moves_made, pour, press_all, rings, status, swap, vases }
+import ./player { climbing, follow_hints, moves_made, pour, press_all, rings, status, swap, vases }
 
 with test_tabs
 
@@ -129,12 +129,7 @@ test "a hint lights up its move, and following the hints fills the last order in
   tab.click("Hint")
   expect status(tab) == "Swap vases 1 and 2. The order is 8 moves away."
   expect tab.name_of(css(".hinted")) == "Swap with vase 2"
-  for _ in 0..8 {
-    tab.click("Hint")
-    tab.click(css(".hinted"))
-  }
-
-  wait(3s)
+  follow_hints(tab, 8)
   expect status(tab) == "Filled in 8 moves. It can't be done in fewer." and tab.is_disabled("Hint")
   bouquet = ["#bloom-1", "#bloom-2", "#bloom-3"].map(
     it => "{rings(tab, it, "left")} {rings(tab, it, "right")}"

@@ -1,15 +1,10 @@
-import test_tabs { BrowserTab, css, open_blank_tab, open_tab, wait }
-import ./player { moves_made, press_all, status, swap, vases }
+import test_tabs { BrowserTab, css, open_tab, wait }
+import ./player {
+  carry_to, lift, moves_made, open_in_window, press_all, press_on_vase, status, swap, turn_to,
+  vases,
+}
 
 with test_tabs
-
-// `y` is measured down from the top of the other vase.
-fn carry(tab: BrowserTab, from: Int, to: Int, y: F64) {
-  tab.point_at("Vase {from}", 50.0, 70.0)
-  tab.pointer_down()
-  tab.point_at("Vase {from}", 70.0, 70.0)
-  tab.point_at("Vase {to}", 50.0, y)
-}
 
 fn release(tab: BrowserTab) {
   tab.pointer_up()
@@ -18,7 +13,8 @@ fn release(tab: BrowserTab) {
 
 test "a vase that's dropped on another swaps with it" {
   tab = open_tab("/?order=4")
-  carry(tab, 1, 3, 70.0)
+  lift(tab, 1)
+  carry_to(tab, 3)
   expect status(tab) == "Swap, and the stem will drink yellow."
   release(tab)
   expect vases(tab) == "4 blue, 2 yellow, 3 red" and status(tab) == "Pick up a vase."
@@ -26,7 +22,8 @@ test "a vase that's dropped on another swaps with it" {
 
 test "a vase that's let go above another pours into it" {
   tab = open_tab("/?order=4")
-  carry(tab, 1, 2, -40.0)
+  lift(tab, 1)
+  carry_to(tab, 2, is_above: true)
   release(tab)
   expect vases(tab) == "empty, 5 orange, 4 blue" and moves_made(tab) == "1 move"
 }
@@ -34,7 +31,8 @@ test "a vase that's let go above another pours into it" {
 test "a vase that's brought back, or let go far from the others, costs no move" {
   tab = open_tab("/?order=4")
   (to, y) = each((1, 70.0), (2, -320.0), (2, 230.0))
-  carry(tab, 1, 2, 70.0)
+  lift(tab, 1)
+  carry_to(tab, 2)
   tab.point_at("Vase {to}", 50.0, y)
   expect status(tab) == "Let go on a vase to swap, or just above it to pour."
   release(tab)
@@ -43,7 +41,8 @@ test "a vase that's brought back, or let go far from the others, costs no move" 
 
 test "Escape gives up a drag" {
   tab = open_tab("/?order=4")
-  carry(tab, 1, 2, 70.0)
+  lift(tab, 1)
+  carry_to(tab, 2)
   tab.press("escape")
   release(tab)
   expect moves_made(tab) == "0 moves" and status(tab) == "Pick up a vase."
@@ -51,14 +50,12 @@ test "Escape gives up a drag" {
 
 test "going back to a smaller bench in the middle of a drag leaves it ready to play" {
   tab = open_tab("/?order=1")
-  tab.click("Order book")
-  tab.click(css(".title", text: "15. The Wedding"))
-  tab.point_at("Vase 5", 50.0, 70.0)
-  tab.pointer_down()
-  if each(false, true) { tab.point_at("Vase 4", 50.0, 70.0) }
+  turn_to(tab, "15. The Wedding")
+  press_on_vase(tab, 5)
+  if each(false, true) { carry_to(tab, 4) }
   tab.back()
-  tab.point_at("Vase 2", 50.0, 70.0)
-  tab.point_at("Vase 1", 50.0, 70.0)
+  carry_to(tab, 2)
+  carry_to(tab, 1)
   expect status(tab) == "Pick up a vase."
   release(tab)
   expect moves_made(tab) == "0 moves" and status(tab) == "Pick up a vase."
@@ -70,7 +67,8 @@ test "a key that moves or undoes in the middle of a drag ends it, and letting go
   tab = open_tab("/?order=4")
   swap(tab, 1, 3)
   (key, made) = each(("3", "2 moves"), ("u", "0 moves"))
-  carry(tab, 1, 2, 70.0)
+  lift(tab, 1)
+  carry_to(tab, 2)
   tab.press(key)
   tab.point_at("Vase 2", 60.0, 70.0)
   release(tab)
@@ -79,9 +77,10 @@ test "a key that moves or undoes in the middle of a drag ends it, and letting go
 
 test "a hint in the middle of a drag ends it, and letting go doesn't move the hint's vase" {
   tab = open_tab("/?order=4")
-  carry(tab, 2, 3, 70.0)
+  lift(tab, 2)
+  carry_to(tab, 3)
   tab.press("h")
-  tab.point_at("Vase 2", 50.0, 70.0)
+  carry_to(tab, 2)
   release(tab)
   expect moves_made(tab) == "0 moves"
   tab.hover("Hint")
@@ -98,11 +97,12 @@ test "once keys have taken over from a drag, the pointer does no more" {
   tab.set_reduced_motion(true)
   for second in hand_keys {
     tab.press("s")
-    carry(tab, 2, 1, 70.0)
+    lift(tab, 2)
+    carry_to(tab, 1)
     tab.press(hand_keys[first])
     tab.press(second)
     left_by_keys = (vases(tab), moves_made(tab), tab.count(css(".vase.held")))
-    tab.point_at("Vase 2", 50.0, 70.0)
+    carry_to(tab, 2)
     expect tab.count(css(".vase.carried")) == 0
     tab.pointer_up()
     expect (vases(tab), moves_made(tab), tab.count(css(".vase.held"))) == left_by_keys
@@ -112,23 +112,14 @@ test "once keys have taken over from a drag, the pointer does no more" {
 test "a vase that's pressed while keys fill the order can't then be dragged" {
   tab = open_tab("/?order=1")
   press_all(tab, "1 2 1 3 1 3")
-  tab.point_at("Vase 1", 50.0, 70.0)
-  tab.pointer_down()
+  press_on_vase(tab, 1)
   press_all(tab, "1 3")
   tab.point_at(css(".place:nth-child(2)"), 50.0, 70.0)
   expect status(tab) == "Filled in 4 moves. It can't be done in fewer."
 }
 
-fn open_on_phone() -> BrowserTab {
-  tab = open_blank_tab()
-  tab.add_touch_screen()
-  tab.resize(390, 800)
-  tab.visit("/?order=4")
-  tab
-}
-
 test "a tap picks up a vase, even if the finger rolls a little" {
-  tab = open_on_phone()
+  tab = open_in_window("/?order=4", 390, 800, is_touch: true)
   tab.finger_down("Vase 1", 40.0, 50.0)
   tab.finger_move("Vase 1", 45.0, 50.0)
   tab.finger_up()
@@ -152,7 +143,12 @@ fn click_unsteadily(tab: BrowserTab, vase: Int, slip: (F64, F64), is_finger: Boo
 test "a click or a tap that slips by under ten pixels does all that a steady one does" {
   set_time_limit(120s)
   is_finger = each(false, true)
-  tab = if is_finger { open_on_phone() } else { open_tab("/?order=4") }
+  tab = if is_finger {
+    open_in_window("/?order=4", 390, 800, is_touch: true)
+  } else {
+    open_tab("/?order=4")
+  }
+
   tab.set_reduced_motion(true)
   for slip in [(0.0, 0.0), (4.0, 0.0), (-9.0, 0.0), (0.0, 9.0), (0.0, -9.0), (6.0, -6.0)] {
     for (vase, held) in [(1, 1), (1, 0), (1, 1), (3, 0)] {
@@ -166,7 +162,7 @@ test "a click or a tap that slips by under ten pixels does all that a steady one
 }
 
 test "on a phone, taps and drags both work, and an interrupted drag costs no move" {
-  tab = open_on_phone()
+  tab = open_in_window("/?order=4", 390, 800, is_touch: true)
   tab.finger_down("Vase 1", 40.0, 50.0)
   tab.finger_move("Vase 3", 40.0, 50.0)
   tab.cancel_touch()

@@ -1,7 +1,8 @@
 // "Let it climb", on the page.
 import test_tabs { BrowserTab, css, open_tab, wait }
 import ./player {
-  climbing, finish, moves_made, press_all, results, rings, sheet_rows, status, vases, verdict,
+  climbing, finish, follow_hints, moves_made, open_long_game, press_all, read_book, rings,
+  sheet_rows, status, vases, verdict,
 }
 
 with test_tabs
@@ -25,13 +26,13 @@ test "the button comes once the order is certain, and fills it with the result o
   tab.click(button)
   wait(3s)
   expect status(tab) == "Filled in 4 moves. It can't be done in fewer." and stars(tab) == "★★★"
-  expect tab.is_visible("Next order") and results(tab)[0] == "★★★ 4 moves"
+  expect tab.is_visible("Next order") and read_book(tab)[1] == "★★★ 4 moves"
   expect_no_climbing(tab)
 
   tab.click("Start over")
   press_all(tab, "2 3 2 3 2 3 1 2 1 3 1 3 l")
   expect status(tab) == "Filled in 7 moves. It can be done in 4." and stars(tab) == "★☆☆"
-  expect results(tab)[0] == "★★★ 4 moves"
+  expect read_book(tab)[1] == "★★★ 4 moves"
 }
 
 test "L fills the order, Undo brings the button back, and Redo fills it again" {
@@ -67,14 +68,11 @@ test "in an order that's spoiled or open, L leaves even the hand and the hint al
 
 test "a walk-in climbs too" {
   tab = open_tab("/?walk-in=37")
-  for _ in 0..5 {
-    tab.click("Hint")
-    tab.click(css(".hinted"))
-  }
-
+  follow_hints(tab, 5, then_wait: 0s)
   press_all(tab, "l")
   expect status(tab) == "Filled in 6 moves. It can't be done in fewer."
-  expect tab.is_visible("Next walk-in") and results(tab).all(line => line.starts_with("Par "))
+  expect tab.is_visible("Next walk-in")
+  expect read_book(tab).values().all(entry => entry.starts_with("Par "))
 }
 
 test "with every vase empty, an order is certain though its short stem has more moves to wait" {
@@ -213,10 +211,7 @@ test "once a column in the middle of a press has been chosen, its moves are a st
 
 test "a very long game climbs, and Undo and Start over go back from there" {
   set_time_limit(120s)
-  tab = open_tab("/?order=2")
-  wasted = List.filled(12_000, `{"swap":[0,2]}`).join(",")
-  tab.store(:local, "carnations.game.order.2", "\{\"moves\":[{wasted}]}")
-  tab.reload()
+  tab = open_long_game(2, 3, 12_000)
   press_all(tab, "1 2 2 3 2 3 l")
   expect status(tab) == "Filled in 12005 moves. It can be done in 5."
   press_all(tab, "u")

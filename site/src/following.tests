@@ -4,7 +4,7 @@ import test_tabs { BrowserTab, css, open_blank_tab, open_tab, wait }
 import ./bench { Move }
 import ./catalog { order_book }
 import ./model { Model }
-import ./player { moves_made, press_all, status, vases }
+import ./player { carry_to, lift, moves_made, press_all, press_on_vase, status, vases }
 
 with test_tabs
 
@@ -120,15 +120,6 @@ fn named_by(advice: Str) -> Move {
 
 fn place_of(number: Str) -> Size { (number.to_int() else panic("a vase has a number")) - 1 }
 
-fn drag(tab: BrowserTab, from: Size, to: Size, is_above: Bool, midway: fn()) {
-  tab.point_at("Vase {from + 1}", 50.0, 70.0)
-  tab.pointer_down()
-  tab.point_at("Vase {from + 1}", 70.0, 70.0)
-  midway()
-  tab.point_at("Vase {to + 1}", 50.0, if is_above { -40.0 } else { 70.0 })
-  tab.pointer_up()
-}
-
 // With the first vase in hand, the hint's words and its button have to be there still.
 fn do_as_it_says(tab: BrowserTab, means: Means) {
   (advice, lit) = (status(tab), tab.name_of(css(".hinted")))
@@ -153,7 +144,12 @@ fn do_as_it_says(tab: BrowserTab, means: Means) {
       expect_hint(tab, advice, lit)
       tab.tap(second)
     }
-    :drag => drag(tab, from, to, is_pour, () => expect_hint(tab, advice, lit))
+    :drag => {
+      lift(tab, from + 1)
+      expect_hint(tab, advice, lit)
+      carry_to(tab, to + 1, is_above: is_pour)
+      tab.pointer_up()
+    }
     :lit_button => tab.click(lit)
   }
 }
@@ -182,8 +178,7 @@ test "by any means, doing just what each hint says makes the move that it names"
 test "a drag that ends on the lit button does no more than it would with no button there" {
   tab = open_tab("/?order=12")
   tab.click("Hint")
-  tab.point_at("Vase 2", 50.0, 70.0)
-  tab.pointer_down()
+  press_on_vase(tab, 2)
   for y in [28.0, 30.0] { tab.point_at(css(".hinted"), 30.0, y) }
 
   tab.pointer_up()
@@ -200,7 +195,11 @@ fn after_each(tab: BrowserTab, inputs: [Input]) -> List<(Text, Text, List<Text>)
       :p => tab.press("p")
       :click(place) => tab.click("Vase {place + 1}")
       :tap(place) => tab.tap("Vase {place + 1}")
-      :drag(from, to, is_above) => drag(tab, from, to, is_above, () => {})
+      :drag(from, to, is_above) => {
+        lift(tab, from + 1)
+        carry_to(tab, to + 1, is_above: is_above)
+        tab.pointer_up()
+      }
     }
 
     (moves_made(tab), vases(tab), in_hand(tab))

@@ -1,5 +1,5 @@
 import test_tabs { css, open_tab, wait }
-import ./player { climbing, moves_made, press_all, vases }
+import ./player { climbing, moves_made, press_all, turn_to, vases }
 
 with test_tabs
 
@@ -52,8 +52,7 @@ test "Undo in the middle of a pour leaves no trace of it" {
 
 test "leaving in the middle of a pour opens the other order cleanly" {
   tab = open_tab("/?order=1")
-  tab.click("Order book")
-  tab.click(css(".title", text: "15. The Wedding"))
+  turn_to(tab, "15. The Wedding")
   tab.click("Vase 5")
   tab.click("Pour into vase 4")
   tab.back()

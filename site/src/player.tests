@@ -1,6 +1,24 @@
 // What a player does and sees, for the page tests. Places count from 1, as they do on the page.
-import test_tabs { BrowserTab, css, wait }
+import test_tabs { BrowserTab, css, open_blank_tab, open_tab, wait }
 import ./dye { Dye }
+
+// The page loads in a window that's already this size.
+pub fn open_in_window(address: Str, width: Int, height: Int, is_touch: Bool = false) -> BrowserTab {
+  tab = open_blank_tab()
+  if is_touch { tab.add_touch_screen() }
+  tab.resize(width, height)
+  tab.visit(address)
+  tab
+}
+
+// An order in the book, which was left after swapping vase 1 with another that many times.
+pub fn open_long_game(order: Int, other_vase: Int, moves: Size) -> BrowserTab {
+  tab = open_tab("/?order={order}")
+  swaps = List.filled(moves, "\{\"swap\":[0,{other_vase - 1}]}").join(",")
+  tab.store(:local, "carnations.game.order.{order}", "\{\"moves\":[{swaps}]}")
+  tab.reload()
+  tab
+}
 
 pub fn swap(tab: BrowserTab, from: Int, to: Int) {
   tab.click("Vase {from}")
@@ -18,6 +36,38 @@ pub fn press_all(tab: BrowserTab, keys: Str) {
   for key in keys.words() { tab.press(key) }
 
   wait(3s)
+}
+
+// Holds the pointer's button down on a vase.
+pub fn press_on_vase(tab: BrowserTab, vase: Int) {
+  tab.point_at("Vase {vase}", 50.0, 70.0)
+  tab.pointer_down()
+}
+
+// A drag lifts a vase, carries it to another, and ends with `tab.pointer_up()`.
+pub fn lift(tab: BrowserTab, vase: Int) {
+  press_on_vase(tab, vase)
+  tab.point_at("Vase {vase}", 70.0, 70.0)
+}
+
+pub fn carry_to(tab: BrowserTab, vase: Int, is_above: Bool = false) {
+  tab.point_at("Vase {vase}", 50.0, if is_above { -40.0 } else { 70.0 })
+}
+
+// Asks for each hint and presses its lit button, and then lets the last move be shown.
+pub fn follow_hints(tab: BrowserTab, moves: Int, then_wait: Duration = 3s) {
+  for _ in 0..moves {
+    tab.click("Hint")
+    tab.click(css(".hinted"))
+  }
+
+  wait(then_wait)
+}
+
+// `title` is as the order book has it, such as "4. Marmalade".
+pub fn turn_to(tab: BrowserTab, title: Str) {
+  tab.click("Order book")
+  tab.click(css(".title", text: title))
 }
 
 pub fn status(tab: BrowserTab) -> Text { tab.texts(css(".counter p")).join("") }
@@ -55,12 +105,17 @@ pub fn rings(tab: BrowserTab, inside: Str, side: Str) -> Text {
     .join("")
 }
 
-// What the order book says under each order's title.
-pub fn results(tab: BrowserTab) -> List<Text> {
+// What the order book says under each order's title, such as "Par 5, 2 moves in", by its number.
+pub fn read_book(tab: BrowserTab) -> Map<Int, Text> {
   tab.click("Order book")
-  lines = tab.texts(css(".entry small"))
+  var entries = Map<Int, Text>()
+  for number in 1..=tab.count(css(".entry")) {
+    lines = tab.texts(css(".book li:nth-child({number}) :is(small, .unfinished)"))
+    entries[number] = lines.join(", ")
+  }
+
   tab.click("Close")
-  lines
+  entries
 }
 
 pub fn finish(tab: BrowserTab) -> Int {

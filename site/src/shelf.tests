@@ -1,22 +1,9 @@
 import test_tabs { BrowserTab, css, open_tab }
-import ./player { climbing, moves_made, press_all, status, vases }
+import ./player { climbing, moves_made, press_all, read_book, status, turn_to, vases }
 
 with test_tabs
 
 const marmalade = "carnations.game.order.4"
-
-fn turn_to(tab: BrowserTab, title: Str) {
-  tab.click("Order book")
-  tab.click(css(".title", text: title))
-}
-
-// What the book says under one order's title.
-fn entry(tab: BrowserTab, number: Int) -> List<Text> {
-  tab.click("Order book")
-  lines = tab.texts(css(".book li:nth-child({number}) :is(small, .unfinished)"))
-  tab.click("Close")
-  lines
-}
 
 test "a reload brings back the game, and Undo takes it back, but nothing is kept for Redo" {
   tab = open_tab("/?order=4")
@@ -54,13 +41,13 @@ test "the book marks each unfinished order until it's filled, in one tab or in t
   other = if has_two_tabs { open_tab("/?order=4") } else { tab }
   turn_to(other, "1. First Blush")
   press_all(other, "1 2")
-  expect entry(tab, 4) == ["Par 5", "2 moves in"] and entry(tab, 1) == ["Par 4", "1 move in"]
-  expect entry(tab, 2) == ["Par 5"]
+  book = read_book(tab)
+  expect book[4] == "Par 5, 2 moves in" and book[1] == "Par 4, 1 move in" and book[2] == "Par 5"
   turn_to(tab, "4. Marmalade")
   press_all(tab, "1 3 1 2 1 2")
   expect moves_made(tab) == "5 moves" and tab.texts(css(".rating")) == ["★★★"]
   tab.reload()
-  expect moves_made(tab) == "0 moves" and entry(tab, 4) == ["★★★ 5 moves"]
+  expect moves_made(tab) == "0 moves" and read_book(tab)[4] == "★★★ 5 moves"
   turn_to(tab, "1. First Blush")
   expect moves_made(tab) == "1 move"
 }
@@ -104,9 +91,9 @@ test "a saved game that can't be read or played opens afresh, and the results ar
   tab.store(:local, marmalade, "\{\"moves\":[{moves}]}")
   tab.visit("/?order=4")
   expect moves_made(tab) == "0 moves" and vases(tab) == "3 red, 3 yellow, 4 blue"
-  expect entry(tab, 4) == ["★★☆ 6 moves"]
+  expect read_book(tab)[4] == "★★☆ 6 moves"
   press_all(tab, "1 3 3 p 2")
-  expect entry(tab, 4) == ["★★☆ 6 moves", "2 moves in"]
+  expect read_book(tab)[4] == "★★☆ 6 moves, 2 moves in"
   expect tab.stored(:local, marmalade) == "\{\"moves\":[{swap},{pour}],\"turn\":0}"
   expect tab.stored(:local, "carnations.scores") == `{"best":[[1,4],[4,6]]}`
 }

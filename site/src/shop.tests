@@ -1,11 +1,11 @@
 import test_tabs { BrowserTab, css, open_tab, wait }
-import ./player { fill_first_order, moves_made, press_all, results, swap, status, vases }
+import ./player {
+  fill_first_order, follow_hints, moves_made, press_all, read_book, status, swap, turn_to, vases,
+}
 
 with test_tabs
 
 fn title(tab: BrowserTab) -> Text { tab.texts(css(".brief h2")).join("") }
-
-fn first_results(tab: BrowserTab) -> List<Text> { results(tab)[..2] }
 
 test "a filled order leads to the next, which starts afresh" {
   tab = open_tab("/")
@@ -21,7 +21,7 @@ test "a filled order leads to the next, which starts afresh" {
 test "the best result is kept, and a new visit begins at the first order that's unfilled" {
   set_time_limit(120s)
   tab = open_tab("/")
-  expect first_results(tab) == ["Par 4", "Par 5"]
+  expect read_book(tab).values()[..2] == ["Par 4", "Par 5"]
   fill_first_order(tab, wasted: 1)
   expect status(tab) == "Filled in 5 moves. It can be done in 4."
   tab.click("Start over")
@@ -30,7 +30,7 @@ test "the best result is kept, and a new visit begins at the first order that's 
 
   other = open_tab("/")
   expect title(other) == "Rhubarb and Custard"
-  expect first_results(other) == ["★★☆ 5 moves", "Par 5"]
+  expect read_book(other).values()[..2] == ["★★☆ 5 moves", "Par 5"]
 }
 
 test "two tabs keep each other's results" {
@@ -40,19 +40,24 @@ test "two tabs keep each other's results" {
   fill_first_order(one)
   for (from, to) in [(2, 3), (2, 3), (1, 3), (1, 3)] { swap(other, from, to) }
 
-  expect first_results(one) == ["★★★ 4 moves", "★★★ 5 moves"]
+  expect read_book(one).values()[..2] == ["★★★ 4 moves", "★★★ 5 moves"]
 }
 
 test "the book opens any order, and choosing the one in hand doesn't restart it" {
   tab = open_tab("/")
   swap(tab, 1, 2)
-  tab.click("Order book")
-  tab.click(css(".title", text: "1. First Blush"))
+  turn_to(tab, "1. First Blush")
   expect moves_made(tab) == "1 move"
   tab.click("Vase 3")
-  tab.click("Order book")
-  tab.click(css(".title", text: "15. The Wedding"))
+  turn_to(tab, "15. The Wedding")
   expect title(tab) == "The Wedding" and status(tab) == "Pick up a vase."
+}
+
+test "each order in the book is a button that's named by its title and its par" {
+  tab = open_tab("/")
+  tab.click("Order book")
+  expect tab.name_of(css(".book li:nth-child(4) .entry")) == "4. Marmalade Par 5"
+  expect tab.name_of(css(".book li:nth-child(11) .entry")) == "11. Good Neighbors Par 7"
 }
 
 test "a walk-in's address gives a friend the same bench" {
@@ -63,19 +68,7 @@ test "a walk-in's address gives a friend the same bench" {
   expect title(friend) == "Off the Street" and vases(friend) == vases(tab)
 }
 
-fn all_results(tab: BrowserTab) -> List<Text> {
-  tab.click("Order book")
-  tab.texts(css(".entry small")).filter(result => not result.starts_with("Par "))
-}
-
-fn follow_hints(tab: BrowserTab, moves: Int) {
-  for _ in 0..moves {
-    tab.click("Hint")
-    tab.click(css(".hinted"))
-  }
-
-  wait(3s)
-}
+fn is_result(entry: Text) -> Bool { not entry.starts_with("Par ") }
 
 test "a result is saved for the order that was filled, and for no other" {
   set_time_limit(120s)
@@ -84,8 +77,8 @@ test "a result is saved for the order that was filled, and for no other" {
   expect tab.stored(:local, "carnations.scores") is none
   follow_hints(tab, 1)
   expect tab.stored(:local, "carnations.scores") == `{"best":[[14,8]]}`
-  expect all_results(tab) == ["★★★ 8 moves"]
-  expect tab.texts(css(".book li:nth-child(14) small")) == ["★★★ 8 moves"]
+  expect read_book(tab).values().filter(is_result) == ["★★★ 8 moves"]
+  expect read_book(tab)[14] == "★★★ 8 moves"
 }
 
 test "a result far over par is saved as it is, and each order has stars by its own par" {
@@ -93,7 +86,8 @@ test "a result far over par is saved as it is, and each order has stars by its o
   tab.store(:local, "carnations.scores", `{"best":[[7,7],[13,10],[15,11]]}`)
   press_all(tab, "2 3 ".repeat(20) + "1 2 1 3 1 3 1 3")
   expect status(tab) == "Filled in 24 moves. It can be done in 4."
-  expect all_results(tab) == ["★☆☆ 24 moves", "★★★ 7 moves", "★★☆ 10 moves", "★☆☆ 11 moves"]
+  expect read_book(tab).values().filter(is_result)
+    == ["★☆☆ 24 moves", "★★★ 7 moves", "★★☆ 10 moves", "★☆☆ 11 moves"]
 }
 
 test "each order leads to the next, until the book ends" {
@@ -109,7 +103,7 @@ test "a walk-in's result isn't saved as the order with the same number" {
   tab = open_tab("/?walk-in=3")
   follow_hints(tab, 5)
   expect tab.texts(css(".rating")) == ["★★★"] and tab.is_visible("Next walk-in")
-  expect all_results(tab) == []
+  expect read_book(tab).values().filter(is_result) == []
 }
 
 test "a visit begins at the first gap in the results, or at the start once there's none" {
@@ -125,7 +119,7 @@ test "results that can't be read don't stop an order from being filled and saved
   tab.store(:local, "carnations.scores", each("", "[", `{"best":[["one",4]]}`))
   tab.reload()
   press_all(tab, "1 2 1 3 1 3 1 3")
-  expect all_results(tab) == ["★★★ 4 moves"]
+  expect read_book(tab).values().filter(is_result) == ["★★★ 4 moves"]
 }
 
 // The page runs as JavaScript, where invent.tests runs as native code.

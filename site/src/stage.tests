@@ -1,5 +1,5 @@
 import test_tabs { BoundingBox, BrowserTab, css, open_blank_tab, open_tab }
-import ./player { press_all, status }
+import ./player { open_in_window, press_all, press_on_vase, status }
 
 with test_tabs
 
@@ -131,13 +131,6 @@ fn expect_in_view(tab: BrowserTab, selector: Str, width: Int, height: Int) {
     expect box.x >= 0.0 and box.x + box.width <= F64(width)
     expect box.y >= 0.0 and box.y + box.height <= F64(height)
   }
-}
-
-fn open_in_window(address: Str, width: Int, height: Int) -> BrowserTab {
-  tab = open_blank_tab()
-  tab.resize(width, height)
-  tab.visit(address)
-  tab
 }
 
 test "on a short phone, Let it climb is in view with the tickets, the vases and the status line" {
@@ -366,8 +359,7 @@ test "every vase shows its number during a hint, and all through the order" {
 test "the labels stay clear wherever a vase is dragged" {
   set_time_limit(120s)
   tab = open_tab("/?order=15")
-  tab.point_at("Vase 1", 50.0, 70.0)
-  tab.pointer_down()
+  press_on_vase(tab, 1)
   for y in -10..=120 by 10 {
     tab.point_at("Vase 2", 50.0, F64(y))
     expect tab.count(css(".carried")) == 1

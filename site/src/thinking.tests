@@ -1,6 +1,6 @@
 // Hints on the page that take a while. The page's clock moves only in the florist's pauses.
 import test_tabs { BrowserTab, becomes_true, css, open_tab, wait }
-import ./player { moves_made, press_all, status, vases }
+import ./player { follow_hints, moves_made, press_all, press_on_vase, status, turn_to, vases }
 
 with test_tabs
 
@@ -30,12 +30,7 @@ test "the hints fill order 14 in ten moves in all, after a pour that they used t
   tab = open_tab("/?order=14")
   press_all(tab, "4 p 1")
   expect hint(tab).ends_with("The order is 9 moves away.")
-  for _ in 0..9 {
-    tab.click("Hint")
-    tab.click(css(".hinted"))
-  }
-
-  wait(3s)
+  follow_hints(tab, 9)
   expect status(tab) == "Filled in 10 moves. It can be done in 8."
 }
 
@@ -109,8 +104,7 @@ test "another order drops a slow hint" {
   set_time_limit(120s)
   tab = open_tab("/?order=14")
   start_slow_hint(tab)
-  tab.click("Order book")
-  tab.click(css(".title", text: "1. First Blush"))
+  turn_to(tab, "1. First Blush")
   always(() => status(tab) == "Pick up a vase.", () => wait(1m))
 }
 
@@ -118,8 +112,7 @@ test "a hint doesn't come in the middle of a click, and turn it into a swap" {
   set_time_limit(120s)
   tab = open_tab("/?order=14")
   start_slow_hint(tab)
-  tab.point_at("Vase 5", 50.0, 70.0)
-  tab.pointer_down()
+  press_on_vase(tab, 5)
   wait(5s)
   tab.pointer_up()
   expect moves_made(tab) == "1 move" and status(tab).starts_with("Holding 6 blue.")

@@ -1,7 +1,10 @@
 // A row is written with its past sips before a bar. After it, a capital is a needed mark, a small
 // letter is a faint one, a dot is air, a dash has no mark, and a hash is shaded.
 import test_tabs { BrowserTab, css, open_tab, role }
-import ./player { finish, moves_made, press_all, rings, sheet_rows, status, verdict }
+import ./player {
+  finish, moves_made, open_in_window, open_long_game, press_all, rings, sheet_rows, status, turn_to,
+  verdict,
+}
 
 with test_tabs
 
@@ -184,8 +187,7 @@ test "each row has its stem's number and ticket, and says where the stem is" {
 
 // Walk-in 37 has three stems in one vase.
 test "the stems are numbered from the left in the picture, above the vases, even in a shared one" {
-  tab = open_tab(each("/?order=11", "/?walk-in=37"))
-  tab.resize(each(390, 1280), 800)
+  tab = open_in_window(each("/?order=11", "/?walk-in=37"), each(390, 1280), 800)
   expect tab.texts(css("#picture .stem-number"))
     == tab.texts(css("#sheet .stem-number")).map(number => "stem {number}")
   numbers = tab.bounding_boxes(css("#picture .stem-number"))
@@ -201,9 +203,8 @@ test "the stems are numbered from the left in the picture, above the vases, even
 
 test "another order brings its own rows, whether it has more stems or fewer" {
   tab = open_tab("/?order=15")
-  for (title, stems) in [("4. Marmalade Par 5", 1), ("11. Good Neighbors Par 7", 4)] {
-    tab.click("Order book")
-    tab.click(title)
+  for (title, stems) in [("4. Marmalade", 1), ("11. Good Neighbors", 4)] {
+    turn_to(tab, title)
     expect sheet_rows(tab).size == stems
   }
 }
@@ -246,26 +247,16 @@ fn is_in_the_sheet(tab: BrowserTab, column: Str) -> Bool {
 const next_move = "#sheet [aria-current=step]"
 
 test "at 1280x800, order 15's sheet up to par is in view beside the bench" {
-  tab = open_tab("/?order=15")
-  tab.resize(1280, 800)
+  tab = open_in_window("/?order=15", 1280, 800)
   expect not tab.overflows_horizontally(css("#sheet"))
   (side, frame) = (tab.bounding_box(css("aside")), tab.bounding_box(css(".work-sheet")))
   expect frame.y >= side.y and frame.y + frame.height <= side.y + side.height <= 800.0
   expect frame.x + frame.width <= 1280.0 and not frame.overlaps(tab.bounding_box(css(".stage")))
 }
 
-// Order 4, after swapping vases 1 and 2 that many times.
-fn long_game(moves: Size) -> BrowserTab {
-  tab = open_tab("/?order=4")
-  swaps = List.filled(moves, `{"swap":[0,1]}`).join(",")
-  tab.store(:local, "carnations.game.order.4", "\{\"moves\":[{swaps}]}")
-  tab.reload()
-  tab
-}
-
 test "a long game scrolls inside the sheet, which follows the next move" {
   set_time_limit(120s)
-  tab = long_game(each(25, 12_000))
+  tab = open_long_game(4, 2, each(25, 12_000))
   for (width, height) in [(1280, 800), (859, 1000), (320, 640), (568, 320), (720, 360)] {
     tab.resize(width, height)
     expect is_in_the_sheet(tab, next_move)
@@ -283,17 +274,15 @@ test "a long game scrolls inside the sheet, which follows the next move" {
 }
 
 test "another order opens at its first column, even with the same par" {
-  tab = open_tab("/?order=7")
-  tab.resize(320, 640)
+  tab = open_in_window("/?order=7", 320, 640)
   tab.scroll_by(css("#sheet"), 400.0, 0.0)
   expect not is_in_the_sheet(tab, next_move)
-  tab.click("Order book")
-  tab.click("11. Good Neighbors Par 7")
+  turn_to(tab, "11. Good Neighbors")
   expect is_in_the_sheet(tab, next_move)
 }
 
 test "a preview brings the next column back into view" {
-  tab = long_game(100)
+  tab = open_long_game(4, 2, 100)
   tab.scroll_by(css("#sheet"), -2000.0, 0.0)
   press_all(tab, "1")
   tab.focus("Swap with vase 2")
@@ -309,8 +298,7 @@ fn press_on(tab: BrowserTab, selector: Str) {
 
 test "a press anywhere in a past column chooses it, but not through the stems' names" {
   set_time_limit(120s)
-  tab = open_tab("/?order=15")
-  tab.resize(1280, 800)
+  tab = open_in_window("/?order=15", 1280, 800)
   for _ in 0..20 { press_all(tab, "1 3") }
 
   top = tab.bounding_box(css("[data-row=\"1\"]")).y
@@ -324,7 +312,7 @@ test "a press anywhere in a past column chooses it, but not through the stems' n
 
 test "a very long game can be scrolled back to its first move" {
   set_time_limit(120s)
-  tab = long_game(2000)
+  tab = open_long_game(4, 2, 2000)
   tab.resize(1280, 800)
   tab.scroll_by(css("#sheet"), -100_000.0, 0.0)
   expect tab.texts(css("#sheet [data-kind=drunk]"))[..8].join("") == "RYRYRYairair"
@@ -337,7 +325,7 @@ test "a very long game can be scrolled back to its first move" {
 test "the past columns are one stop for Tab, and the arrow keys move among them" {
   set_time_limit(120s)
   moves = each(4, 2000)
-  tab = long_game(moves)
+  tab = open_long_game(4, 2, moves)
   tab.focus(css("#sheet"))
   for (keys, move) in [
     ("tab", moves),
