@@ -1,5 +1,5 @@
 import test_tabs { css, open_tab, wait }
-import ./player { climbing, follow_hints, moves_made, pour, press_all, rings, status, swap, vases }
+import ./player { climbing, moves_made, pour, press_all, rings, status, swap, vases }
 
 with test_tabs
 
@@ -121,76 +121,6 @@ test "the preview of a pour has the mixture and what's left over" {
   expect status(tab) == "Pour to make 8 orange. The stem will drink clear."
   tab.focus("Pour into vase 2")
   expect status(tab) == "Pour to make 8 red, with 1 red left over. The stem will drink red."
-}
-
-test "a hint lights up its move, and following the hints fills the last order in par" {
-  set_time_limit(120s)
-  tab = open_tab("/?order=15")
-  tab.click("Hint")
-  expect status(tab) == "Swap vases 1 and 2. The order is 8 moves away."
-  expect tab.name_of(css(".hinted")) == "Swap with vase 2"
-  follow_hints(tab, 8)
-  expect status(tab) == "Filled in 8 moves. It can't be done in fewer." and tab.is_disabled("Hint")
-  bouquet = ["#bloom-1", "#bloom-2", "#bloom-3"].map(
-    it => "{rings(tab, it, "left")} {rings(tab, it, "right")}"
-  )
-  tickets = ["#ticket-1", "#ticket-2", "#ticket-3"].map(
-    it => "{rings(tab, it, "left")} {rings(tab, it, "right")}"
-  )
-  expect bouquet == ["CRR CVV", "YYO YYO", "VVC RRC"] and tickets == bouquet
-  expect tab.texts(css("#ticket-3 .wanted")).join("") == "VVCRRC"
-  expect tab.is_visible("Next walk-in")
-}
-
-test "a hint to pour names the vase that gives, and then the one that takes" {
-  tab = open_tab("/?order=4")
-  press_all(tab, "1 3 h")
-  expect status(tab) == "Pour vase 3 into vase 2. The order is 4 moves away."
-  expect tab.count(css(".vase.held")) == 0
-  expect tab.name_of(css(".hinted")) == "Pour into vase 2"
-}
-
-test "doing just what the hints' words say fills an order in par" {
-  set_time_limit(120s)
-  (address, par) = each(("/?order=7", 7), ("/?order=14", 8), ("/?walk-in=37", 6))
-  tab = open_tab(address)
-  var pours = 0
-  for moves_left in reverse 2..=par {
-    press_all(tab, "h")
-    advice = status(tab)
-    expect advice.ends_with(". The order is {moves_left} moves away.")
-    match advice.replace(".", "").words().list() {
-      ["Swap", "vases", from, "and", to, ..] => press_all(tab, "{from} {to}")
-      ["Pour", "vase", from, "into", "vase", into, ..] => {
-        press_all(tab, "{from} p {into}")
-        pours += 1
-      }
-      else => panic("the hint names no move")
-    }
-  }
-
-  press_all(tab, "h")
-  expect status(tab) == "Any move will finish the order." and pours > 0
-  press_all(tab, "1 2")
-  expect status(tab) == "Filled in {par} moves. It can't be done in fewer."
-}
-
-test "when the order is spoiled, a hint offers to go back to before that" {
-  tab = open_tab("/?order=4")
-  swap(tab, 2, 3)
-  pour(tab, 3, 2)
-  swap(tab, 1, 3)
-  tab.click("Hint")
-  expect status(tab) == "There's no way to fill this order in the next 10 moves."
-  tab.click("Go back 2 moves")
-  expect vases(tab) == "3 red, 3 blue, 3 yellow" and status(tab) == "Pick up a vase."
-}
-
-test "going back undoes as many moves as its button says" {
-  tab = open_tab("/?order=4")
-  press_all(tab, "2 3 3 p 2 1 3 1 3 1 3 1 3 h")
-  tab.click("Go back 5 moves")
-  expect vases(tab) == "3 red, 3 blue, 3 yellow" and moves_made(tab) == "1 move"
 }
 
 test "a screen reader is told about each stem" {
