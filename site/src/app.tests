@@ -19,6 +19,27 @@ test "the first order can be filled as its tip says" {
   expect tab.is_disabled("Vase 1")
 }
 
+test "order 4 plays just as the README shows it" {
+  tab = open_tab("/?order=4")
+  expect tab.texts(css(".brief h2")) == ["Marmalade"] and vases(tab) == "3 red, 3 yellow, 4 blue"
+  expect rings(tab, "#ticket-1", "left") == "YOO" and rings(tab, "#bloom-1", "left") == "CCC"
+  press_all(tab, "1")
+  expect status(tab) == "Holding 3 red. Swap it with another vase, or pour it in."
+  press_all(tab, "3")
+  expect climbing(tab, 1) == "Y." and vases(tab) == "4 blue, 2 yellow, 3 red"
+  press_all(tab, "3 p 2")
+  expect climbing(tab, 1) == "OY" and vases(tab) == "4 blue, 4 orange, empty"
+  press_all(tab, "1 3")
+  expect climbing(tab, 1) == "OO" and rings(tab, "#bloom-1", "left") == "CCY"
+  expect tab.texts(css(".caption")) == ["Ready in 2"] and tab.is_visible("Let it climb")
+  expect status(tab) == "It's all on its way up. Any 2 moves will finish the order."
+  press_all(tab, "l")
+  expect rings(tab, "#bloom-1", "left") == "YOO" and tab.texts(css(".rating")) == ["★★★"]
+  expect status(tab) == "Filled in 5 moves. It can't be done in fewer."
+  press_all(tab, "enter")
+  expect tab.address() == "/?order=5"
+}
+
 test "a second click puts a vase down, and a click on another vase swaps them" {
   tab = open_tab("/")
   tab.click("Vase 1")

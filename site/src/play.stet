@@ -12,7 +12,7 @@ import ./solver { OutOfEffort }
 import ./steps
 
 // The florist explores this many positions at a time, which takes about 5 ms, and then pauses so
-// that the page can answer the player.
+// that the page can answer the player. A worker would have to be fetched and started first.
 const effort_between_pauses = 1000
 const pause = 4ms
 

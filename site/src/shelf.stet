@@ -1,5 +1,7 @@
 // The unfinished games that the browser keeps. Each has a key of its own, so that tabs on different
-// orders never write over each other, and a game that's damaged takes nothing else with it.
+// orders never write over each other, and a game that's damaged takes nothing else with it. They're
+// in plain `Storage`, since a slot has one key, and `records` aren't there as soon as the page
+// opens.
 import json
 import ./catalog { Customer, Puzzle }
 import ./game { Game }
